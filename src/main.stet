@@ -12,12 +12,14 @@ import server/members
 import server/saved_state
 import ./access { Role }
 import ./api/accounts
+import ./api/legs
 import ./api/vehicles
 import ./state { database }
 
 fn add_routes(edit router: http.Router<Text>) {
   accounts.add_routes(edit router)
   vehicles.add_routes(edit router)
+  legs.add_routes(edit router)
   router.health("/healthz", () => true)
 }
 

@@ -15,3 +15,10 @@ test "only a manager sets up vehicles" {
   expect broken_rule(State {}, :dispatcher, state => state.vehicles.put("van", van))
     == "only a manager sets up vehicles"
 }
+
+test "only a manager supplies legs" {
+  leg = travel.Leg { seconds: 1, cost: 1 }
+  expect broken_rule(State {}, :manager, state => state.travel.set_leg("a", "b", leg)) is none
+  expect broken_rule(State {}, :dispatcher, state => state.travel.set_leg("a", "b", leg))
+    == "only a manager supplies legs"
+}

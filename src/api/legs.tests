@@ -1,0 +1,30 @@
+import server/scenarios
+import /src/scenes { add_user, signed_in, with_server }
+
+const there = `{"from":"a","to":"b","seconds":60,"cost":5}`
+const slower = `{"from":"a","to":"b","seconds":90,"cost":5}`
+const back = `{"from":"b","to":"a","seconds":70,"cost":6}`
+
+fn batch(legs: [Str]) -> Text { "\{\"legs\":[{legs.join(",")}]}" }
+
+test "a manager adds and replaces legs" with scenarios {
+  with_server(() => {
+    root = signed_in("root")
+    dan = add_user(root, "dan", "dispatcher").client
+    expect root.post("/legs", batch([there, back])).status() == 204
+    expect root.post("/legs", batch([slower])).status() == 204
+    expect dan.post("/legs", batch([there])).status() == 403
+    expect dan.get("/legs").json_at("items") == "[{slower},{back}]"
+  })
+}
+
+test "a batch with a bad leg saves nothing" with scenarios {
+  with_server(() => {
+    root = signed_in("root")
+    loops = `{"from":"a","to":"a","seconds":1,"cost":1}`
+    expect root.post("/legs", batch([there, loops])).text_at("error") == "same_location"
+    expect root.post("/legs", batch([there, slower])).text_at("error") == "repeated_leg"
+    expect root.post("/legs", batch([there, back.replace("70", "-1")])).status() == 400
+    expect root.get("/legs").int_at("items.size") == 0
+  })
+}
