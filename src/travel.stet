@@ -24,6 +24,11 @@ pub fn Travel.leg(self, from: Str, to: Str) -> Leg? {
   if from == to { Leg { seconds: 0, cost: 0 } } else { @legs.get((from, to)) }
 }
 
+// For a leg that's already part of a route.
+pub fn Travel.known_leg(self, from: Str, to: Str) -> Leg {
+  @leg(from, to) else panic("a route has only known legs, and a leg is never removed")
+}
+
 pub fn Travel.set_leg(edit self, from: Str, to: Str, leg: Leg) {
   require from != to
 

@@ -1,0 +1,28 @@
+// Small worlds for tests. Times are in seconds from the epoch.
+import ./job { Job, Time, Visit }
+import ./travel { Leg, Travel }
+
+pub fn at(seconds: Int) -> Time { Moment.from_seconds(seconds) }
+
+pub fn visit(location: Str, opens: Int = 0, closes: Int = 10_000, service: Int = 0) -> Visit {
+  Visit { location, opens: at(opens), closes: at(closes), service_seconds: service }
+}
+
+pub fn job_between(from: Str, to: Str, load: Int = 1) -> Job {
+  Job { load, pickup: visit(from), delivery: visit(to) }
+}
+
+// The locations "0" to "9" along one street. Each block takes 10 seconds and costs 1.
+pub fn street() -> Travel {
+  var roads = Travel()
+  for from in 0..10 {
+    for to in 0..10 {
+      blocks = (from - to).abs()
+      if blocks > 0 {
+        roads.set_leg("{from}", "{to}", Leg { seconds: 10 * blocks, cost: blocks })
+      }
+    }
+  }
+
+  roads
+}
