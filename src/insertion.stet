@@ -3,6 +3,9 @@
 // Every pair of positions is tried, each in constant time: the vehicle is driven forward as far as
 // the delivery, and a `Tail` says at once whether it can do the rest. For n stops that takes O(n²)
 // steps, and O(n) lookups of legs.
+part insertion_proof
+
+import ./feasibility { Van, added_cost, drive, serve, setting_out, trip_cost, with_job }
 import ./job { Stop, Time }
 import ./travel { Leg, Travel }
 
@@ -24,21 +27,62 @@ pub data Insertion { pickup_gap: Size, delivery_gap: Size, added_cost: Int }
 // Returns none if no position is feasible. A tie goes to the earliest pickup, and then to the
 // earliest delivery.
 pub fn cheapest(travel: Travel, outlook: Outlook, pickup: Stop, delivery: Stop) -> Insertion? {
+  // The answer is feasible, and adds the cost that it says.
+  claim if result is some(best) {
+    added_cost(travel, outlook, pickup, delivery, best.pickup_gap, best.delivery_gap)
+      == best.added_cost
+  }
+
+  // If any position is feasible, there's an answer that costs no more.
+  claim every i in 0..=outlook.stops.size {
+    every j in i..=outlook.stops.size {
+      if added_cost(travel, outlook, pickup, delivery, i, j) is some(cost) {
+        result is some(best) and best.added_cost <= cost
+      }
+    }
+  }
+
   gaps = survey(travel, outlook, delivery)
   planned = planned_cost(travel, outlook)
   var best: Insertion? = none
   var progress: Progress? = Progress { time: outlook.leaves_at, load: outlook.load, cost: 0 }
   for gap in 0..gaps.size {
+    invariant if gap < gaps.size {
+      van_at(outlook.location_before(gap), progress)
+        == drive(travel, outlook.capacity, setting_out(outlook), outlook.stops[..gap])
+    }
+
+    invariant if best is some(known) {
+      added_cost(travel, outlook, pickup, delivery, known.pickup_gap, known.delivery_gap)
+        == known.added_cost
+    }
+
+    invariant every i in 0..gap {
+      every j in i..=outlook.stops.size {
+        if added_cost(travel, outlook, pickup, delivery, i, j) is some(cost) {
+          best is some(known) and known.added_cost <= cost
+        }
+      }
+    }
+
     to_pickup = travel.leg(outlook.location_before(gap), pickup.visit.location)
     loaded = advance(progress, to_pickup, pickup, outlook.capacity)
     if cheapest_delivery(travel, outlook, gaps, gap, loaded, pickup, delivery) is some(found) {
-      added_cost = found.total_cost - planned
-      if not (best is some(earlier) and earlier.added_cost <= added_cost) {
-        best = Insertion { pickup_gap: gap, delivery_gap: found.gap, added_cost }
+      added = found.total_cost - planned
+      if not (best is some(earlier) and earlier.added_cost <= added) {
+        best = Insertion { pickup_gap: gap, delivery_gap: found.gap, added_cost: added }
       }
     }
 
     if gap < outlook.stops.size {
+      proof drive_one_more(
+        travel,
+        outlook.capacity,
+        setting_out(outlook),
+        outlook.stops[..gap],
+        outlook.stops[gap],
+      )
+      prove outlook.stops[..gap + 1] == outlook.stops[..gap] + [outlook.stops[gap]]
       progress = advance(progress, gaps[gap].to_next, outlook.stops[gap], outlook.capacity)
     }
   }
@@ -58,8 +102,27 @@ fn cheapest_delivery(
   pickup: Stop,
   delivery: Stop,
 ) -> Delivery? {
+  proved require gaps.size == outlook.stops.size + 1 and pickup_gap < gaps.size
+  proved require every k in 0..gaps.size { is_surveyed(gaps[k], travel, outlook, delivery, k) }
+  proved require van_at(pickup.visit.location, loaded)
+    == carrying(travel, outlook, pickup, pickup_gap, pickup_gap)
+  claim is_best_before(result, travel, outlook, pickup, delivery, pickup_gap, gaps.size)
+
   var best: Delivery? = none, progress = loaded
   for gap in pickup_gap..gaps.size {
+    invariant if gap < gaps.size {
+      van_at(
+        if gap == pickup_gap {
+          pickup.visit.location
+        } else {
+          outlook.stops[gap - 1].visit.location
+        },
+        progress,
+      ) == carrying(travel, outlook, pickup, pickup_gap, gap)
+    }
+
+    invariant is_best_before(best, travel, outlook, pickup, delivery, pickup_gap, gap)
+
     // The survey's legs start at the stop before the gap, so they're no use just after the pickup.
     is_at_pickup = gap == pickup_gap
     to_delivery = if is_at_pickup {
@@ -69,7 +132,20 @@ fn cheapest_delivery(
     }
 
     delivered = advance(progress, to_delivery, delivery, outlook.capacity)
-    if complete(delivered, gaps[gap].after_delivery, outlook.capacity) is some(total_cost) {
+    total = complete(delivered, gaps[gap].after_delivery, outlook.capacity)
+    prove is_surveyed(gaps[gap], travel, outlook, delivery, gap)
+    prove van_at(delivery.visit.location, delivered) == serve(
+      travel,
+      outlook.capacity,
+      carrying(travel, outlook, pickup, pickup_gap, gap),
+      delivery,
+    )
+    prove total == total_with_job(travel, outlook, pickup, delivery, pickup_gap, gap) by {
+      drive_with_job(travel, outlook, pickup, delivery, pickup_gap, gap)
+      failure_is_final(travel, outlook.capacity, outlook.stops[gap..])
+    }
+
+    if total is some(total_cost) {
       if not (best is some(earlier) and earlier.total_cost <= total_cost) {
         best = Delivery { gap, total_cost }
       }
@@ -82,6 +158,7 @@ fn cheapest_delivery(
         gaps[gap].to_next
       }
 
+      proof carry_one_more(travel, outlook, pickup, pickup_gap, gap)
       progress = advance(progress, to_next, outlook.stops[gap], outlook.capacity)
     }
   }
@@ -94,8 +171,12 @@ pub fn Outlook.location_before(self, gap: Size) -> Str {
 }
 
 fn planned_cost(travel: Travel, outlook: Outlook) -> Int {
+  claim result == feasibility.planned_cost(travel, outlook, outlook.stops.size)
+
   var cost = 0
   for index, stop in outlook.stops {
+    invariant cost == feasibility.planned_cost(travel, outlook, index)
+
     cost += travel.known_leg(outlook.location_before(index), stop.visit.location).cost
   }
 
@@ -117,7 +198,7 @@ fn advance(progress: Progress?, leg: Leg?, stop: Stop, capacity: Int) -> Progres
 
 // What the rest of a route asks of a vehicle at some location: it has to leave by `leave_by`, and
 // have `room` to spare. The rest then costs `cost`.
-data Tail { leave_by: Moment, room: Int, cost: Int }
+data Tail { leave_by: Moment, room: Int, cost: Int } where room >= 0
 
 // The tail that drives `leg`, serves `stop` and goes on with `rest`. Returns none if no vehicle
 // could do that, however early it left.
@@ -144,6 +225,9 @@ fn complete(progress: Progress?, tail: Tail?, capacity: Int) -> Int? {
 data Gap { to_next: Leg?, to_delivery: Leg?, after_delivery: Tail? }
 
 fn survey(travel: Travel, outlook: Outlook, delivery: Stop) -> List<Gap> {
+  claim result.size == outlook.stops.size + 1
+  claim every k in 0..result.size { is_surveyed(result[k], travel, outlook, delivery, k) }
+
   stop_count = outlook.stops.size
   var rest: Tail? = Tail { leave_by: outlook.ends_at, room: 0, cost: 0 }
   to_last = travel.leg(outlook.location_before(stop_count), delivery.visit.location)
@@ -152,6 +236,10 @@ fn survey(travel: Travel, outlook: Outlook, delivery: Stop) -> List<Gap> {
   last = Gap { to_next: none, to_delivery: to_last, after_delivery: rest }
   var gaps = List.filled(stop_count + 1, last)
   for gap in reverse 0..stop_count {
+    invariant gaps.size == stop_count + 1
+    invariant summarizes(rest, travel, outlook, outlook.location_before(gap), outlook.stops[gap..])
+    invariant every k in gap..gaps.size { is_surveyed(gaps[k], travel, outlook, delivery, k) }
+
     (from, next) = (outlook.location_before(gap), outlook.stops[gap])
     to_next = travel.leg(from, next.visit.location)
     gaps[gap] = Gap {
@@ -160,7 +248,18 @@ fn survey(travel: Travel, outlook: Outlook, delivery: Stop) -> List<Gap> {
       after_delivery: prepend(travel.leg(delivery.visit.location, next.visit.location), next, rest),
     }
 
+    spec later = rest
     rest = prepend(to_next, next, rest)
+    prove outlook.stops[gap..][1..] == outlook.stops[gap + 1..]
+    proof prepend_is_right(travel, outlook, from, outlook.stops[gap..], later, rest)
+    proof prepend_is_right(
+      travel,
+      outlook,
+      delivery.visit.location,
+      outlook.stops[gap..],
+      later,
+      gaps[gap].after_delivery,
+    )
   }
 
   gaps

@@ -19,8 +19,14 @@ pub Travel is store.Tables
 
 pub fn Travel.new() -> Travel { Travel {} }
 
+pub spec fn Travel.supplied(self, from: Str, to: Str) -> Leg? {
+  if from == to { Leg { seconds: 0, cost: 0 } } else { @legs.contents().get((from, to)) }
+}
+
 // Returns none if no manager has supplied this leg. It can't be driven then.
 pub fn Travel.leg(self, from: Str, to: Str) -> Leg? {
+  claim result == @supplied(from, to)
+
   if from == to { Leg { seconds: 0, cost: 0 } } else { @legs.get((from, to)) }
 }
 

@@ -1,0 +1,68 @@
+// What "feasible" and "added cost" mean, for claims. It drives a route one stop at a time, and
+// shares no arithmetic with the search in insertion.stet.
+import ./insertion { Outlook }
+import ./job { Stop }
+import ./travel { Travel }
+
+// A vehicle as it leaves a location, with what its trip has cost so far.
+pub spec data Van { location: Text, time: Moment, load: Int, cost: Int }
+
+pub spec fn setting_out(outlook: Outlook) -> Van {
+  Van { location: outlook.location, time: outlook.leaves_at, load: outlook.load, cost: 0 }
+}
+
+pub spec fn load_change(stop: Stop) -> Int {
+  if stop.kind is :pickup { stop.load } else { -stop.load }
+}
+
+// None stands for a trip that has driven an unknown leg, broken a window or been overloaded.
+pub spec fn serve(travel: Travel, capacity: Int, van: Van?, stop: Stop) -> Van? {
+  before = try van
+  leg = try travel.supplied(before.location, stop.visit.location)
+  arrives = before.time + Duration.from_seconds(leg.seconds)
+  begins = if arrives < stop.visit.opens { stop.visit.opens } else { arrives }
+  load = before.load + load_change(stop)
+  if begins > stop.visit.closes or load > capacity { return none }
+  time = begins + Duration.from_seconds(stop.visit.service_seconds)
+  Van { location: stop.visit.location, time, load, cost: before.cost + leg.cost }
+}
+
+pub spec fn drive(travel: Travel, capacity: Int, van: Van?, stops: [Stop]) -> Van? {
+  if stops.size == 0 { return van }
+  drive(travel, capacity, serve(travel, capacity, van, stops[0]), stops[1..])
+}
+
+// The trip's cost once `van` has gone on to serve `stops`, or none if that isn't feasible.
+pub spec fn trip_cost(travel: Travel, outlook: Outlook, van: Van?, stops: [Stop]) -> Int? {
+  done = try drive(travel, outlook.capacity, van, stops)
+  if done.time <= outlook.ends_at { done.cost } else { none }
+}
+
+// What the first `count` stops cost as they stand, feasible or not. Their legs are all known.
+pub spec fn planned_cost(travel: Travel, outlook: Outlook, count: Int) -> Int {
+  if count <= 0 or count > outlook.stops.size { return 0 }
+  from = if count == 1 { outlook.location } else { outlook.stops[count - 2].visit.location }
+  leg = travel.supplied(from, outlook.stops[count - 1].visit.location)
+  planned_cost(travel, outlook, count - 1) + (leg?.cost else 0)
+}
+
+pub spec fn with_job(stops: [Stop], pickup: Stop, delivery: Stop, i: Int, j: Int) -> [Stop] {
+  if not 0 <= i <= j <= stops.size { return stops }
+  stops[..i] + [pickup] + stops[i..j] + [delivery] + stops[j..]
+}
+
+// What it adds to put the pickup in gap i and the delivery in gap j, or none if that isn't
+// feasible.
+pub spec fn added_cost(
+  travel: Travel,
+  outlook: Outlook,
+  pickup: Stop,
+  delivery: Stop,
+  i: Int,
+  j: Int,
+) -> Int? {
+  if not 0 <= i <= j <= outlook.stops.size { return none }
+  stops = with_job(outlook.stops, pickup, delivery, i, j)
+  total = try trip_cost(travel, outlook, setting_out(outlook), stops)
+  total - planned_cost(travel, outlook, outlook.stops.size)
+}
