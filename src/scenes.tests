@@ -22,3 +22,24 @@ pub fn add_user(manager: TestClient, name: Str, role: Str) -> User {
   id = manager.post("/users", user_body(name, role)).text_at("id")
   User { id, client: signed_in(name) }
 }
+
+// A time such as "10:30", on the day that a scene starts. It starts just after 09:00.
+pub fn today(clock: Str) -> Text { "2027-03-01T{clock}:00Z" }
+
+pub fn window(
+  location: Str,
+  opens: Str = "09:00",
+  closes: Str = "17:00",
+  service: Int = 0,
+) -> Text {
+  json.object()
+    .put("location", location)
+    .put("opens", today(opens))
+    .put("closes", today(closes))
+    .put("service_seconds", service)
+    .finish()
+}
+
+pub fn job_body(load: Int, pickup: Str, delivery: Str) -> Text {
+  "\{\"load\":{load},\"pickup\":{pickup},\"delivery\":{delivery}}"
+}

@@ -1,6 +1,8 @@
 // These tests break each rule on purpose. The handlers never do, so nothing else would notice if a
 // rule were weakened.
 
+import ./samples
+
 // Returns the name of the rule that refuses this edit, if one does.
 fn broken_rule(before: State, role: Role, make_edit: fn(edit State)) -> Text? {
   var after = copy before, tx = saved_state.fake_tx("cat", Moment.epoch(), role.rank)
@@ -21,4 +23,11 @@ test "only a manager supplies legs" {
   expect broken_rule(State {}, :manager, state => state.travel.set_leg("a", "b", leg)) is none
   expect broken_rule(State {}, :dispatcher, state => state.travel.set_leg("a", "b", leg))
     == "only a manager supplies legs"
+}
+
+test "only a dispatcher changes jobs" {
+  order = Order { job: samples.job_between("1", "2") }
+  expect broken_rule(State {}, :dispatcher, state => state.orders.put("j", order)) is none
+  expect broken_rule(State {}, :courier, state => state.orders.put("j", order))
+    == "only a dispatcher changes jobs"
 }
