@@ -1,8 +1,12 @@
 // Who may do what. A handler says who may call it by taking one of the callers below.
+import error
 import json { Json }
 import server/http
 import server/members
+import server/private_rows { Private }
 import server/verbs
+import ./route { Route }
+import ./state { State }
 
 // A role may do all that those of a lower rank may, apart from driving a route. The ranks are
 // saved with the accounts, so they can't change.
@@ -21,4 +25,24 @@ pub type Manager = http.Staff<Text>  // main sets the staff role to a manager's 
 pub fn role_of(member: members.Member) -> Role {
   Role.all.first_where(role => role.rank == member.role)
     else panic("every account has a known role")
+}
+
+pub fn can_drive(accounts: members.Members, id: Str) -> Bool {
+  accounts.get(id) is some(member) and member.role == Role.courier.rank and not member.disabled
+}
+
+pub fn sees_every_route(caller: http.SignedIn<Text>) -> Bool { caller.role >= Role.dispatcher.rank }
+
+// The only way for a handler to look inside a stored route, whose owner is its courier.
+pub fn read_route(caller: http.SignedIn<Text>, stored: Private<Route>) -> Route? {
+  claim if result is not none and caller.role == Role.courier.rank { stored.owner == caller.id }
+
+  if not sees_every_route(caller) and stored.owner != caller.id { return none }
+  stored.read(private_rows.read_as(stored.owner))
+}
+
+// Returns the route's courier too. Another courier's route gets 404, as if it didn't exist.
+pub fn find_route(state: State, caller: http.SignedIn<Text>, id: Str) -> (Text, Route) {
+  stored = error.found(state.routes.get(id))
+  (stored.owner, error.found(read_route(caller, stored)))
 }

@@ -9,19 +9,26 @@ import server/auth
 import server/config
 import server/http
 import server/members
+import server/private_rows
 import server/saved_state
 import ./access { Role }
 import ./api/accounts
 import ./api/jobs
 import ./api/legs
+import ./api/routes
 import ./api/vehicles
 import ./state { database }
+
+// Only these look inside a stored route. The first refuses another courier's, and the second gives
+// out nothing that it reads.
+claim never uses private_rows.read_as except [access.read_route, state.State.rules]
 
 fn add_routes(edit router: http.Router<Text>) {
   accounts.add_routes(edit router)
   vehicles.add_routes(edit router)
   legs.add_routes(edit router)
   jobs.add_routes(edit router)
+  routes.add_routes(edit router)
   router.health("/healthz", () => true)
 }
 

@@ -1,5 +1,6 @@
 // Small worlds for tests. Times are in seconds from the epoch.
 import ./job { Job, Time, Visit }
+import ./route { Route, Shift }
 import ./travel { Leg, Travel }
 
 pub fn at(seconds: Int) -> Time { Moment.from_seconds(seconds) }
@@ -25,4 +26,8 @@ pub fn street() -> Travel {
   }
 
   roads
+}
+
+pub fn empty_route(capacity: Int = 10, starts: Int = 0, ends: Int = 10_000) -> Route {
+  Route("van", capacity, Shift { start_location: "0", starts_at: at(starts), ends_at: at(ends) })
 }

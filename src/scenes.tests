@@ -43,3 +43,22 @@ pub fn window(
 pub fn job_body(load: Int, pickup: Str, delivery: Str) -> Text {
   "\{\"load\":{load},\"pickup\":{pickup},\"delivery\":{delivery}}"
 }
+
+pub fn route_body(vehicle: Str, courier: Str, starts: Str = "09:00", ends: Str = "17:00") -> Text {
+  json.object()
+    .put("vehicle", vehicle)
+    .put("courier", courier)
+    .put("start_location", "0")
+    .put("starts_at", today(starts))
+    .put("ends_at", today(ends))
+    .finish()
+}
+
+pub data Driver { id: Text, client: TestClient, route: Text }
+
+// Adds a courier, a vehicle with the same name, and a route for them that starts at location 0.
+pub fn add_driver(manager: TestClient, name: Str, capacity: Int, starts: Str = "09:00") -> Driver {
+  User { id, client } = add_user(manager, name, "courier")
+  _ = manager.put("/vehicles/{name}", json.object().put("capacity", capacity).finish())
+  Driver { id, client, route: manager.post("/routes", route_body(name, id, starts)).text_at("id") }
+}

@@ -1,9 +1,12 @@
 // The stored data, and the rules that every change to it has to pass.
 import error
+import server/private_rows { Private }
 import server/saved_state { Tx }
 import server/store
 import ./access { Role }
 import ./job { Job }
+import ./route { Route }
+import ./route_rules { RouteChange }
 import ./travel { Travel }
 import ./vehicle { Vehicle }
 
@@ -16,10 +19,35 @@ pub OrderIndexes is store.Indexes<Text, Order> {
   fn add_keys(edit self, _id: Text, order: Order) { @is_confirmed.add(order.route is not none) }
 }
 
+// A proposal looks at every open route, so this bounds its work.
+pub const max_open_routes = 500
+
+pub data RouteIndexes {
+  is_closed: store.Index<Bool>,
+  courier_and_is_closed: store.Index<(Text, Bool)>,
+  busy_vehicle: store.Index<Text>,
+  busy_courier: store.Index<Text>,
+}
+
+pub RouteIndexes is store.Indexes<Text, Private<Route>> {
+  fn add_keys(edit self, _id: Text, stored: Private<Route>) {
+    route = stored.read_for_index(@is_closed)
+    @is_closed.add(route.is_closed)
+    @courier_and_is_closed.add((stored.owner, route.is_closed))
+
+    // Each route is planned as if it had its vehicle and its courier to itself.
+    if not route.is_closed {
+      @busy_vehicle.add_unique(route.vehicle)
+      @busy_courier.add_unique(stored.owner)
+    }
+  }
+}
+
 pub type State {
   pub vehicles: store.Table<Text, Vehicle> = store.Table(),
   pub travel: Travel = Travel(),
   pub orders: store.Table<Text, Order, store.InMemory, OrderIndexes> = store.Table(),
+  pub routes: store.Table<Text, Private<Route>, store.InMemory, RouteIndexes> = store.Table(),
 }
 
 pub State is store.Tables
@@ -40,7 +68,8 @@ pub State is saved_state.Stored {
 
   // The handlers refuse a bad request themselves. These are for the day that one has a bug.
   fn rules(before: State, after: State, edit tx: Tx) {
-    State { vehicles, travel, orders } = after  // A new table won't compile until it's listed here.
+    // A new table won't compile until it's listed here.
+    State { vehicles, travel, orders, routes } = after
     is_manager = tx.role >= Role.manager.rank
     is_dispatcher = tx.role >= Role.dispatcher.rank
 
@@ -58,5 +87,29 @@ pub State is saved_state.Stored {
       "only a dispatcher changes jobs",
       orders.all_changes(before.orders, (_, _, _) => is_dispatcher),
     )
+
+    // A vehicle's row and its open route both have its capacity, and either could be edited.
+    vehicles_match = vehicles.all_changes(before.vehicles, (name, _, vehicle) => {
+      (_, stored) = routes.find(it => it.busy_vehicle, name) else return true
+      stored.read(private_rows.read_as(stored.owner))?.capacity == vehicle?.capacity
+    })
+
+    tx.guard_rule("a route has its vehicle's capacity", vehicles_match)
+
+    var changes = List<RouteChange>()
+    none_removed = routes.all_changes(before.routes, (id, was, now) => {
+      stored = now else return false
+      changes.push(RouteChange {
+        id,
+        old_courier: was?.owner,
+        old_route: if was is some(row) { row.read(private_rows.read_as(row.owner)) } else { none },
+        route: stored.read(private_rows.read_as(stored.owner)) else panic("its owner can read it"),
+      })
+
+      true
+    })
+
+    tx.guard_rule("a route is never removed", none_removed)
+    for change in changes { route_rules.guard(change, after, edit tx) }
   }
 }

@@ -31,3 +31,43 @@ test "only a dispatcher changes jobs" {
   expect broken_rule(State {}, :courier, state => state.orders.put("j", order))
     == "only a dispatcher changes jobs"
 }
+
+// Cat's route "r", which is under way with the vehicle "van".
+fn state_with_route() -> State {
+  var state = State { travel: samples.street() }
+  state.vehicles.put("van", Vehicle { capacity: 5 })
+  state.routes.put("r", Private("cat", samples.empty_route(5)))
+  state
+}
+
+test "only a dispatcher, or its courier, changes a route" {
+  closed = {
+    var route = samples.empty_route(5)
+    route.close()
+    route
+  }
+
+  expect broken_rule(
+    state_with_route(),
+    :courier,
+    state => state.routes.put("s", Private("cat", closed)),
+  ) == "only a dispatcher, or its courier, changes a route"
+  expect broken_rule(
+    state_with_route(),
+    :dispatcher,
+    state => state.routes.put("s", Private("cat", closed)),
+  ) is none
+}
+
+test "a route is never removed" {
+  expect broken_rule(state_with_route(), :admin, state => state.routes.remove("r"))
+    == "a route is never removed"
+}
+
+test "a route has its vehicle's capacity" {
+  rule = "a route has its vehicle's capacity"
+  (smaller, larger) = (Vehicle { capacity: 4 }, Private("cat", samples.empty_route(6)))
+  expect broken_rule(state_with_route(), :admin, state => state.vehicles.put("van", smaller))
+    == rule
+  expect broken_rule(state_with_route(), :admin, state => state.routes.put("r", larger)) == rule
+}

@@ -1,6 +1,7 @@
 // Setting up vehicles.
 import json { Json }
 import server/http { Request, Response }
+import server/private_rows { Private }
 import server/verbs { Verbs }
 import /src/access { Dispatcher, Manager }
 import /src/state { database }
@@ -27,6 +28,12 @@ fn list(_: Dispatcher, request: Request, paging: Paging) -> Listing<VehicleView>
 
 fn set_up(manager: Manager, request: Request, name: VehicleName, input: VehicleInput) -> Response {
   database.write(request, manager, (state, _) => {
+    if state.routes.find(it => it.busy_vehicle, name) is some((id, _)) {
+      var (courier, route) = access.find_route(state, http.caller_of_staff(manager), id)
+      route.set_capacity(input.capacity)
+      state.routes.put(id, Private(courier, route))
+    }
+
     state.vehicles.put(name, Vehicle { capacity: input.capacity })
     http.json_of(200, VehicleView { name, capacity: input.capacity })
   })

@@ -1,0 +1,97 @@
+// Opening, showing and closing couriers' routes.
+import error
+import json { Json }
+import server/http { Created, Reply, Request, Response, SignedIn }
+import server/private_rows { Private }
+import server/saved_state { Tx }
+import server/verbs { Verbs }
+import /src/access { Dispatcher }
+import /src/job { Time }
+import /src/route { Route, Shift }
+import /src/state { database, max_open_routes, State }
+import /src/travel { Location }
+import /src/vehicle { VehicleName }
+import ./paging { Listing, PageSize }
+import ./route_view { RouteView }
+
+pub fn add_routes(edit router: http.Router<Text>) {
+  router.write("POST /routes", open)
+  router.read("GET /routes", list)
+  router.read("GET /routes/:id", show)
+  router.write("POST /routes/:id/close", close)
+}
+
+type UserId = Text where it.size <= 100
+
+data NewRoute is Json {
+  vehicle: VehicleName,
+  courier: UserId,
+  start_location: Location,
+  starts_at: Time,
+  ends_at: Time,
+}
+
+fn open(dispatcher: Dispatcher, request: Request, new: NewRoute) -> Response {
+  NewRoute { vehicle, courier, start_location, starts_at, ends_at } = new
+  error.check(starts_at < ends_at, "A route has to end after it starts.", code: "empty_shift")
+  database.write(request, dispatcher.caller, (state, tx) => {
+    capacity = error.check_field("vehicle", state.vehicles.get(vehicle), "isn't set up").capacity
+    check_free_courier(state, tx, courier)
+    if state.routes.count_by(it => it.busy_vehicle, vehicle) > 0 {
+      fail error.conflict("This vehicle has an open route already.", code: "vehicle_busy")
+    }
+
+    if state.routes.count_by(it => it.is_closed, false) >= max_open_routes {
+      fail error.conflict("At most {max_open_routes} routes can be open.", code: "too_many_routes")
+    }
+
+    id = tx.new_id()
+    route = Route(vehicle, capacity, Shift { start_location, starts_at, ends_at })
+    state.routes.insert(id, Private(courier, route))
+    Created(route_view.of(id, courier, route)).respond()
+  })
+}
+
+fn check_free_courier(state: State, tx: Tx, courier: Str) {
+  if not access.can_drive(tx.members, courier) {
+    fail error.bad_request("No courier who can log in has this id.", code: "unknown_courier")
+  }
+
+  if state.routes.count_by(it => it.busy_courier, courier) > 0 {
+    fail error.conflict("This courier has an open route already.", code: "courier_busy")
+  }
+}
+
+data RouteFilter is http.Query { is_closed: Bool = false, cursor: Text = "", limit: PageSize = 100 }
+
+fn list(caller: SignedIn<Text>, request: Request, filter: RouteFilter) -> Listing<RouteView> {
+  database.read(request, state => {
+    rows = if access.sees_every_route(caller) {
+      state.routes.all_with_key(it => it.is_closed, filter.is_closed)
+    } else {
+      state.routes.all_with_key(it => it.courier_and_is_closed, (caller.id, filter.is_closed))
+    }
+
+    page = rows.page<RouteView>(filter.cursor, filter.limit, (id, stored) => {
+      route_view.of(id, stored.owner, try access.read_route(caller, stored))
+    })
+
+    Listing { items: page.items, next: page.next }
+  })
+}
+
+fn show(caller: SignedIn<Text>, request: Request, id: Str) -> RouteView {
+  database.read(request, state => {
+    (courier, route) = access.find_route(state, caller, id)
+    route_view.of(id, courier, route)
+  })
+}
+
+fn close(dispatcher: Dispatcher, request: Request, id: Str) -> Response {
+  database.write(request, dispatcher.caller, (state, _) => {
+    var (courier, route) = access.find_route(state, dispatcher.caller, id)
+    route.close()
+    state.routes.put(id, Private(courier, route))
+    http.empty(204)
+  })
+}
