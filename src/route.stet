@@ -1,8 +1,12 @@
 // One vehicle's shift: its stops in order, and how far the courier has got.
 import server/store
-import ./job { Stop, Time }
-import ./travel { Location }
+import ./insertion { Outlook }
+import ./job { Job, Stop, StopKind, Time }
+import ./travel { Location, Travel }
 import ./vehicle { Load }
+
+// A proposal's work grows with the square of this. Finished stops count too.
+pub const max_stops = 400
 
 pub data Shift { start_location: Location, starts_at: Time, ends_at: Time }
 
@@ -11,16 +15,148 @@ pub type Route {
   pub readonly capacity: Load,  // the vehicle's, for as long as the route is open
   pub readonly shift: Shift,
   pub readonly stops: List<Stop> = [],
+  pub readonly finished_at: List<Moment> = [],  // for each finished stop, and those come first
+  pub readonly sets_off_at: Moment,             // for the first stop that isn't finished
   pub readonly is_closed: Bool = false,
 }
+  claim @finished_at.size <= @stops.size
 
 pub Route is store.Row
 pub Route is Equal
 
 pub fn Route.new(vehicle: Str, capacity: Load, shift: Shift) -> Route {
-  Route { vehicle, capacity, shift }
+  Route { vehicle, capacity, shift, sets_off_at: shift.starts_at }
 }
 
-pub fn Route.set_capacity(edit self, capacity: Load) { @capacity = capacity }
+pub type Refusal =
+  | closed
+  | stale_proposal
+  | not_started
+  | unknown_stop
+  | out_of_order
+  | unfinished_stops
+  | overloaded
 
-pub fn Route.close(edit self) { @is_closed = true }
+// A finished stop counts too, in case the clock has been set back.
+pub fn Route.has_started(self, now: Moment) -> Bool {
+  now >= @shift.starts_at or not @finished_at.is_empty()
+}
+
+// How many stops can no longer move: the finished ones, and the one that the courier is heading
+// for.
+pub fn Route.fixed_count(self, now: Moment) -> Size {
+  is_heading = @has_started(now) and @finished_at.size < @stops.size
+  @finished_at.size + if is_heading { 1 } else { 0 }
+}
+
+// What's on board after the first `count` stops.
+pub fn Route.load_after(self, count: Size) -> Int {
+  @stops[..count].sum(stop => stop.load_change())
+}
+
+fn Route.location_after(self, count: Size) -> Location {
+  if count == 0 { @shift.start_location } else { @stops[count - 1].visit.location }
+}
+
+pub data Estimate { begins_at: Moment, finishes_at: Moment, is_late: Bool }
+
+// Returns an estimate for each stop that isn't finished.
+pub fn Route.forecast(self, travel: Travel, now: Moment) -> List<Estimate> {
+  var estimates = List<Estimate>(), leaves_at = @sets_off_at
+  for index in @finished_at.size..@stops.size {
+    visit = @stops[index].visit
+    leg = travel.known_leg(@location_after(index), visit.location)
+    arrives_at = leaves_at + Duration.from_seconds(leg.seconds)
+    service = Duration.from_seconds(visit.service_seconds)
+
+    // A stop that's overdue and hasn't been reported can't finish any sooner than now.
+    begins_at = max(max(arrives_at, visit.opens), now - service)
+    leaves_at = begins_at + service
+    estimates.push(Estimate {
+      begins_at,
+      finishes_at: leaves_at,
+      is_late: begins_at > visit.closes,
+    })
+  }
+
+  estimates
+}
+
+// The stops that can still move, and the vehicle as it will be once it's free to go to them.
+pub fn Route.outlook(self, travel: Travel, now: Moment) -> Outlook {
+  fixed = @fixed_count(now)
+  is_heading = fixed > @finished_at.size
+  Outlook {
+    location: @location_after(fixed),
+    leaves_at: if is_heading {
+      @forecast(travel, now)[0].finishes_at
+    } else {
+      max(@sets_off_at, now)
+    },
+    load: @load_after(fixed),
+    capacity: @capacity,
+    ends_at: @shift.ends_at,
+    stops: @stops[fixed..],
+  }
+}
+
+pub fn Route.is_full(self) -> Bool { @stops.size + 2 > max_stops }
+
+// The indexes that a job's two stops would have among all of the route's stops.
+pub data Placement { pickup_index: Int, delivery_index: Int, added_cost: Int }
+
+// Returns the cheapest feasible placement, or none if there isn't one.
+pub fn Route.propose(self, travel: Travel, id: Str, job: Job, now: Moment) -> Placement? {
+  if @is_closed or @is_full() { return none }
+  outlook = @outlook(travel, now)
+  best = try insertion.cheapest(travel, outlook, job.pickup_stop(id), job.delivery_stop(id))
+  fixed = @fixed_count(now)
+  Placement {
+    pickup_index: fixed + best.pickup_gap,
+    delivery_index: fixed + best.delivery_gap + 1,
+    added_cost: best.added_cost,
+  }
+}
+
+// Adds the job only if `placement` is what the route would propose now, at the same cost.
+pub fn Route.confirm(
+  edit self,
+  travel: Travel,
+  id: Str,
+  job: Job,
+  placement: Placement,
+  now: Moment,
+) {
+  if @is_closed { fail Refusal.closed }
+  if @propose(travel, id, job, now) != placement { fail Refusal.stale_proposal }
+
+  // A courier who had nothing to do sets off now, and not back when they finished their last stop.
+  if @finished_at.size == @stops.size { @sets_off_at = max(@sets_off_at, now) }
+  @stops.insert(placement.pickup_index, job.pickup_stop(id))
+  @stops.insert(placement.delivery_index, job.delivery_stop(id))
+}
+
+// Reporting a stop again changes nothing, so a courier who got no reply can safely retry.
+pub fn Route.finish(edit self, job: Str, kind: StopKind, now: Moment) {
+  index =
+    @stops.find_where(stop => stop.job == job and stop.kind == kind) else fail Refusal.unknown_stop
+  if index < @finished_at.size { return }
+  if not @has_started(now) { fail Refusal.not_started }
+  if index > @finished_at.size { fail Refusal.out_of_order }
+  @finished_at.push(now)
+  @sets_off_at = now
+}
+
+// Legs that have been driven count too, so that no route ever shows more load than capacity.
+pub fn Route.set_capacity(edit self, capacity: Load) {
+  for count in 1..=@stops.size {
+    if @load_after(count) > capacity { fail Refusal.overloaded }
+  }
+
+  @capacity = capacity
+}
+
+pub fn Route.close(edit self) {
+  if @finished_at.size < @stops.size { fail Refusal.unfinished_stops }
+  @is_closed = true
+}

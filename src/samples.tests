@@ -31,3 +31,9 @@ pub fn street() -> Travel {
 pub fn empty_route(capacity: Int = 10, starts: Int = 0, ends: Int = 10_000) -> Route {
   Route("van", capacity, Shift { start_location: "0", starts_at: at(starts), ends_at: at(ends) })
 }
+
+// Confirms whatever the route proposes, on the street.
+pub fn add_job(edit route: Route, id: Str, job: Job, now: Int = 0) {
+  placement = route.propose(street(), id, job, at(now)) else panic("the job fits")
+  route.confirm(street(), id, job, placement, at(now))
+}

@@ -12,6 +12,7 @@ import /src/state { database, max_open_routes, State }
 import /src/travel { Location }
 import /src/vehicle { VehicleName }
 import ./paging { Listing, PageSize }
+import ./route_edits
 import ./route_view { RouteView }
 
 pub fn add_routes(edit router: http.Router<Text>) {
@@ -89,9 +90,7 @@ fn show(caller: SignedIn<Text>, request: Request, id: Str) -> RouteView {
 
 fn close(dispatcher: Dispatcher, request: Request, id: Str) -> Response {
   database.write(request, dispatcher.caller, (state, _) => {
-    var (courier, route) = access.find_route(state, dispatcher.caller, id)
-    route.close()
-    state.routes.put(id, Private(courier, route))
+    route_edits.apply(edit state, dispatcher.caller, id, route => route.close())
     http.empty(204)
   })
 }

@@ -1,12 +1,12 @@
 // Setting up vehicles.
 import json { Json }
 import server/http { Request, Response }
-import server/private_rows { Private }
 import server/verbs { Verbs }
 import /src/access { Dispatcher, Manager }
 import /src/state { database }
 import /src/vehicle { Load, Vehicle, VehicleName }
 import ./paging { Listing, Paging }
+import ./route_edits
 
 pub fn add_routes(edit router: http.Router<Text>) {
   router.read("GET /vehicles", list)
@@ -29,9 +29,8 @@ fn list(_: Dispatcher, request: Request, paging: Paging) -> Listing<VehicleView>
 fn set_up(manager: Manager, request: Request, name: VehicleName, input: VehicleInput) -> Response {
   database.write(request, manager, (state, _) => {
     if state.routes.find(it => it.busy_vehicle, name) is some((id, _)) {
-      var (courier, route) = access.find_route(state, http.caller_of_staff(manager), id)
-      route.set_capacity(input.capacity)
-      state.routes.put(id, Private(courier, route))
+      caller = http.caller_of_staff(manager)
+      route_edits.apply(edit state, caller, id, route => route.set_capacity(input.capacity))
     }
 
     state.vehicles.put(name, Vehicle { capacity: input.capacity })

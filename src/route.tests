@@ -1,0 +1,85 @@
+import ./samples { add_job, at, empty_route, job_between, street, visit }
+
+fn Route.locations(self) -> Text { @stops.map(stop => stop.visit.location).join("") }
+
+test "the first stop can move until the route starts, and not after" {
+  for (now, expected) in [(99, "1258"), (100, "5812")] {
+    var route = empty_route(starts: 100)
+    add_job(edit route, "a", job_between("5", "8"), 0)
+    add_job(edit route, "b", Job { ..job_between("1", "2"), load: 10 }, now)
+    expect route.locations() == expected
+  }
+}
+
+test "the load that's on board at the fixed stops takes up room" {
+  var route = empty_route(capacity: 10)
+  add_job(edit route, "a", job_between("1", "8", 6), 0)
+  expect route.propose(street(), "b", job_between("2", "3", 4), at(5))?.pickup_index == 1
+  expect route.propose(street(), "b", job_between("2", "3", 5), at(5))?.pickup_index == 2
+}
+
+test "a courier who is overdue can't leave before now" {
+  var route = empty_route()
+  add_job(edit route, "a", job_between("1", "8"), 0)
+  urgent = Job { load: 1, pickup: visit("2", 0, 100), delivery: visit("3") }
+  expect route.propose(street(), "b", urgent, at(90)) is not none
+  expect route.propose(street(), "b", urgent, at(91)) is none
+}
+
+test "an idle courier sets off when the job is confirmed" {
+  var route = empty_route()
+  add_job(edit route, "a", job_between("1", "2"), 0)
+  route.finish("a", :pickup, at(10))
+  route.finish("a", :delivery, at(20))
+  add_job(edit route, "b", job_between("7", "9"), 500)
+  expect route.forecast(street(), at(501)).map(it => it.begins_at) == [at(550), at(570)]
+}
+
+test "lateness blocks a new job only at a stop that can still move" {
+  var route = empty_route()
+  add_job(
+    edit route,
+    "a",
+    Job { load: 1, pickup: visit("1", 0, 20), delivery: visit("2", 0, 60) },
+    0,
+  )
+  expect route.forecast(street(), at(50)).map(it => it.is_late) == [true, false]
+  expect route.propose(street(), "b", job_between("3", "4"), at(50)) is not none
+  expect route.propose(street(), "b", job_between("3", "4"), at(51)) is none
+}
+
+test "a placement is refused once its room has gone, or if it's been altered" {
+  var route = empty_route(capacity: 10)
+  add_job(edit route, "a", job_between("1", "8", 4), 0)
+  new = job_between("2", "3", 6)
+  offer = route.propose(street(), "c", new, at(0)) else panic("it fits")
+  for altered in [Placement { ..offer, added_cost: -1 }, Placement { ..offer, pickup_index: 0 }] {
+    expect route.confirm(street(), "c", new, altered, at(0)) fails :stale_proposal
+  }
+
+  add_job(edit route, "b", job_between("1", "8", 6), 0)
+  expect route.confirm(street(), "c", new, offer, at(0)) fails :stale_proposal
+}
+
+test "stops are finished in order, once the route has started" {
+  var route = empty_route(starts: 100)
+  add_job(edit route, "a", job_between("1", "2"), 0)
+  expect route.finish("a", :pickup, at(99)) fails :not_started
+  expect route.finish("a", :delivery, at(100)) fails :out_of_order
+  expect route.finish("b", :pickup, at(100)) fails :unknown_stop
+  route.finish("a", :pickup, at(110))
+  route.finish("a", :pickup, at(115))
+  expect route.finished_at == [at(110)]
+  expect route.close() fails :unfinished_stops
+
+  route.finish("a", :delivery, at(120))
+  route.close()
+  expect route.propose(street(), "b", job_between("3", "4"), at(120)) is none
+}
+
+test "a capacity can't go below a load" {
+  var route = empty_route(capacity: 10)
+  add_job(edit route, "a", job_between("1", "2", 6), 0)
+  expect route.set_capacity(5) fails :overloaded
+  expect route.set_capacity(6) succeeds
+}
