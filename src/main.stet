@@ -13,6 +13,7 @@ import server/private_rows
 import server/saved_state
 import ./access { Role }
 import ./api/accounts
+import ./api/dispatch
 import ./api/jobs
 import ./api/legs
 import ./api/routes
@@ -29,6 +30,7 @@ fn add_routes(edit router: http.Router<Text>) {
   legs.add_routes(edit router)
   jobs.add_routes(edit router)
   routes.add_routes(edit router)
+  dispatch.add_routes(edit router)
   router.health("/healthz", () => true)
 }
 

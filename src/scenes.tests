@@ -62,3 +62,37 @@ pub fn add_driver(manager: TestClient, name: Str, capacity: Int, starts: Str = "
   _ = manager.put("/vehicles/{name}", json.object().put("capacity", capacity).finish())
   Driver { id, client, route: manager.post("/routes", route_body(name, id, starts)).text_at("id") }
 }
+
+// The locations 0 to 9 along one street. Each block takes a minute and costs 1.
+pub fn supply_street(manager: TestClient) {
+  var legs = List<Text>()
+  for from in 0..10 {
+    for to in 0..10 {
+      blocks = (from - to).abs()
+      if blocks > 0 { legs.push(leg_body("{from}", "{to}", 60 * blocks, blocks)) }
+    }
+  }
+
+  expect manager.post("/legs", legs_body(legs)).status() == 204
+}
+
+pub fn leg_body(from: Str, to: Str, seconds: Int, cost: Int) -> Text {
+  json.object().put("from", from).put("to", to).put("seconds", seconds).put("cost", cost).finish()
+}
+
+pub fn legs_body(legs: [Text]) -> Text { "\{\"legs\":[{legs.join(",")}]}" }
+
+pub fn enter_job(dispatcher: TestClient, from: Str, to: Str, load: Int = 1) -> Text {
+  dispatcher.post("/jobs", job_body(load, window(from), window(to))).text_at("id")
+}
+
+pub fn proposal_for(dispatcher: TestClient, job: Str) -> Text {
+  dispatcher.get("/jobs/{job}/proposal").json_at("proposal")
+}
+
+// Enters a job and confirms what's proposed for it. Returns the job's id.
+pub fn book_job(dispatcher: TestClient, from: Str, to: Str, load: Int = 1) -> Text {
+  job = enter_job(dispatcher, from, to, load)
+  expect dispatcher.post("/jobs/{job}/confirm", proposal_for(dispatcher, job)).status() == 200
+  job
+}

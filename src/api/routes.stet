@@ -12,7 +12,7 @@ import /src/state { database, max_open_routes, State }
 import /src/travel { Location }
 import /src/vehicle { VehicleName }
 import ./paging { Listing, PageSize }
-import ./route_edits
+import ./refusals
 import ./route_view { RouteView }
 
 pub fn add_routes(edit router: http.Router<Text>) {
@@ -49,7 +49,7 @@ fn open(dispatcher: Dispatcher, request: Request, new: NewRoute) -> Response {
     id = tx.new_id()
     route = Route(vehicle, capacity, Shift { start_location, starts_at, ends_at })
     state.routes.insert(id, Private(courier, route))
-    Created(route_view.of(id, courier, route)).respond()
+    Created(route_view.of(id, courier, route, state.travel, tx.now)).respond()
   })
 }
 
@@ -66,6 +66,7 @@ fn check_free_courier(state: State, tx: Tx, courier: Str) {
 data RouteFilter is http.Query { is_closed: Bool = false, cursor: Text = "", limit: PageSize = 100 }
 
 fn list(caller: SignedIn<Text>, request: Request, filter: RouteFilter) -> Listing<RouteView> {
+  now = Clock.now()
   database.read(request, state => {
     rows = if access.sees_every_route(caller) {
       state.routes.all_with_key(it => it.is_closed, filter.is_closed)
@@ -74,7 +75,7 @@ fn list(caller: SignedIn<Text>, request: Request, filter: RouteFilter) -> Listin
     }
 
     page = rows.page<RouteView>(filter.cursor, filter.limit, (id, stored) => {
-      route_view.of(id, stored.owner, try access.read_route(caller, stored))
+      route_view.of(id, stored.owner, try access.read_route(caller, stored), state.travel, now)
     })
 
     Listing { items: page.items, next: page.next }
@@ -82,15 +83,18 @@ fn list(caller: SignedIn<Text>, request: Request, filter: RouteFilter) -> Listin
 }
 
 fn show(caller: SignedIn<Text>, request: Request, id: Str) -> RouteView {
+  now = Clock.now()
   database.read(request, state => {
     (courier, route) = access.find_route(state, caller, id)
-    route_view.of(id, courier, route)
+    route_view.of(id, courier, route, state.travel, now)
   })
 }
 
 fn close(dispatcher: Dispatcher, request: Request, id: Str) -> Response {
   database.write(request, dispatcher.caller, (state, _) => {
-    route_edits.apply(edit state, dispatcher.caller, id, route => route.close())
+    var (courier, route) = access.find_route(state, dispatcher.caller, id)
+    route.close() catch why { fail refusals.to_error(why) }
+    state.routes.put(id, Private(courier, route))
     http.empty(204)
   })
 }

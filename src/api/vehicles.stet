@@ -1,12 +1,13 @@
 // Setting up vehicles.
 import json { Json }
 import server/http { Request, Response }
+import server/private_rows { Private }
 import server/verbs { Verbs }
 import /src/access { Dispatcher, Manager }
 import /src/state { database }
 import /src/vehicle { Load, Vehicle, VehicleName }
 import ./paging { Listing, Paging }
-import ./route_edits
+import ./refusals
 
 pub fn add_routes(edit router: http.Router<Text>) {
   router.read("GET /vehicles", list)
@@ -29,8 +30,9 @@ fn list(_: Dispatcher, request: Request, paging: Paging) -> Listing<VehicleView>
 fn set_up(manager: Manager, request: Request, name: VehicleName, input: VehicleInput) -> Response {
   database.write(request, manager, (state, _) => {
     if state.routes.find(it => it.busy_vehicle, name) is some((id, _)) {
-      caller = http.caller_of_staff(manager)
-      route_edits.apply(edit state, caller, id, route => route.set_capacity(input.capacity))
+      var (courier, route) = access.find_route(state, http.caller_of_staff(manager), id)
+      route.set_capacity(input.capacity) catch why { fail refusals.to_error(why) }
+      state.routes.put(id, Private(courier, route))
     }
 
     state.vehicles.put(name, Vehicle { capacity: input.capacity })

@@ -1,0 +1,94 @@
+import tasks
+import server/scenarios { wait }
+import /src/scenes {
+  add_driver, add_user, book_job, enter_job, job_body, proposal_for, signed_in, supply_street,
+  window, with_server,
+}
+
+test "a job goes where it adds the least cost, on any route or on a chosen one" with scenarios {
+  with_server(() => {
+    root = signed_in("root")
+    supply_street(root)
+    cat = add_driver(root, "cat", 10, starts: "10:00")
+    _ = book_job(root, "2", "8", 6)
+    cy = add_driver(root, "cy", 10)
+
+    job = enter_job(root, "3", "5", 4)
+    offer = proposal_for(root, job)
+    expect offer
+      == "\{\"route\":\"{cat.route}\",\"pickup_index\":1,\"delivery_index\":2,\"added_cost\":0}"
+    expect root.get("/jobs/{job}/proposal?route={cy.route}").int_at("proposal.added_cost") == 5
+
+    confirmed = root.post("/jobs/{job}/confirm", offer)
+    expect confirmed.text_at("stops.1.job") == job and confirmed.text_at("stops.1.location") == "3"
+    expect confirmed.int_at("stops.1.load_after") == 10
+    expect confirmed.text_at("stops.2.expected.begins_at") == "2027-03-01T10:05:00.000Z"
+    expect cat.client.get("/routes/{cat.route}").body == confirmed.body
+    expect root.get("/jobs/{job}").text_at("route") == cat.route
+
+    expect root.post("/jobs/{job}/confirm", offer).text_at("error") == "already_confirmed"
+    expect root.delete("/jobs/{job}").text_at("error") == "already_confirmed"
+    expect root.put("/vehicles/cat", `{"capacity":9}`).text_at("error") == "overloaded"
+    expect root.post("/routes/{cat.route}/close", "").text_at("error") == "unfinished_stops"
+  })
+}
+
+test "two dispatchers can't both take the same spare room" with scenarios {
+  with_server(() => {
+    root = signed_in("root")
+    supply_street(root)
+    cat = add_driver(root, "cat", 10)
+    _ = book_job(root, "1", "9", 4)
+    clients = [
+      add_user(root, "dan", "dispatcher").client,
+      add_user(root, "di", "dispatcher").client,
+    ]
+    jobs = [enter_job(root, "2", "8", 6), enter_job(root, "2", "8", 6)]
+    offers = jobs.map(job => proposal_for(root, job))
+    statuses = simulate(only: [], () => {
+      tasks.map_index(2, i => clients[i].post("/jobs/{jobs[i]}/confirm", offers[i]).status())
+    })
+
+    expect statuses.sorted() == [200, 409]
+    expect root.get("/routes/{cat.route}").int_at("stops.size") == 4
+  })
+}
+
+test "two dispatchers can't put one job on two routes" with scenarios {
+  with_server(() => {
+    root = signed_in("root")
+    supply_street(root)
+    routes = [add_driver(root, "cat", 10).route, add_driver(root, "cy", 10).route]
+    job = enter_job(root, "2", "8")
+    offers = routes.map(id => root.get("/jobs/{job}/proposal?route={id}").json_at("proposal"))
+    statuses = simulate(only: [], () => {
+      tasks.map_index(2, i => root.post("/jobs/{job}/confirm", offers[i]).status())
+    })
+
+    expect statuses.sorted() == [200, 409]
+    expect routes.sum(id => root.get("/routes/{id}").int_at("stops.size")) == 2
+  })
+}
+
+test "a proposal goes stale when time runs out, a road slows or the courier is disabled"
+    with scenarios {
+  with_server(() => {
+    root = signed_in("root")
+    supply_street(root)
+    cat = add_driver(root, "cat", 10)
+    job = root.post("/jobs", job_body(1, window("5", "09:00", "09:10"), window("6"))).text_at("id")
+    offer = proposal_for(root, job)
+    var expected = "stale_proposal"
+    match each(0..3) {
+      0 => wait(6m)
+      1 => _ = root.post("/legs", scenes.legs_body([scenes.leg_body("0", "5", 601, 5)]))
+      else => {
+        _ = root.post("/users/{cat.id}/disable", "")
+        expected = "no_courier"
+      }
+    }
+
+    expect root.post("/jobs/{job}/confirm", offer).text_at("error") == expected
+    expect proposal_for(root, job) == "null"
+  })
+}
