@@ -46,3 +46,15 @@ pub fn find_route(state: State, caller: http.SignedIn<Text>, id: Str) -> (Text, 
   stored = error.found(state.routes.get(id))
   (stored.owner, error.found(read_route(caller, stored)))
 }
+
+// A route that the caller may report on. A dispatcher sees every route, but drives none.
+pub fn find_own_route(state: State, caller: http.SignedIn<Text>, id: Str) -> Route {
+  claim if succeeds { state.routes.row(id)?.owner == caller.id }
+
+  (courier, route) = find_route(state, caller, id)
+  if courier != caller.id {
+    fail error.forbidden("Only its courier reports on a route.", code: "not_your_route")
+  }
+
+  route
+}

@@ -1,6 +1,6 @@
 // Helpers for the tests that run the real server, on a simulated network, disk and clock.
 import json
-import server/scenarios { TestClient, anonymous, as_user }
+import server/scenarios { Reply, TestClient, anonymous, as_user }
 import ./main
 
 pub fn with_server(scene: fn()) {
@@ -95,4 +95,8 @@ pub fn book_job(dispatcher: TestClient, from: Str, to: Str, load: Int = 1) -> Te
   job = enter_job(dispatcher, from, to, load)
   expect dispatcher.post("/jobs/{job}/confirm", proposal_for(dispatcher, job)).status() == 200
   job
+}
+
+pub fn report(courier: TestClient, route: Str, job: Str, kind: Str) -> Reply {
+  courier.post("/routes/{route}/finish", json.object().put("job", job).put("kind", kind).finish())
 }

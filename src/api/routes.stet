@@ -1,4 +1,4 @@
-// Opening, showing and closing couriers' routes.
+// Couriers' routes, from opening one to closing it.
 import error
 import json { Json }
 import server/http { Created, Reply, Request, Response, SignedIn }
@@ -6,8 +6,8 @@ import server/private_rows { Private }
 import server/saved_state { Tx }
 import server/verbs { Verbs }
 import /src/access { Dispatcher }
-import /src/job { Time }
-import /src/route { Route, Shift }
+import /src/job { StopKind, Time }
+import /src/route { Refusal, Route, Shift }
 import /src/state { database, max_open_routes, State }
 import /src/travel { Location }
 import /src/vehicle { VehicleName }
@@ -19,14 +19,16 @@ pub fn add_routes(edit router: http.Router<Text>) {
   router.write("POST /routes", open)
   router.read("GET /routes", list)
   router.read("GET /routes/:id", show)
+  router.write("POST /routes/:id/finish", finish_stop)
+  router.write("PUT /routes/:id/courier", hand_over)
   router.write("POST /routes/:id/close", close)
 }
 
-type UserId = Text where it.size <= 100
+type Id = Text where it.size <= 100
 
 data NewRoute is Json {
   vehicle: VehicleName,
-  courier: UserId,
+  courier: Id,
   start_location: Location,
   starts_at: Time,
   ends_at: Time,
@@ -87,6 +89,37 @@ fn show(caller: SignedIn<Text>, request: Request, id: Str) -> RouteView {
   database.read(request, state => {
     (courier, route) = access.find_route(state, caller, id)
     route_view.of(id, courier, route, state.travel, now)
+  })
+}
+
+// A stop is named by its job, since its index may have changed since the courier last looked.
+data Report is Json { job: Id, kind: StopKind }
+
+fn finish_stop(caller: SignedIn<Text>, request: Request, id: Str, report: Report) -> Response {
+  database.write(request, caller, (state, tx) => {
+    var route = access.find_own_route(state, caller, id)
+    route.finish(report.job, report.kind, tx.now) catch why { fail refusals.to_error(why) }
+    state.routes.put(id, Private(caller.id, route))
+    http.json_of(200, route_view.of(id, caller.id, route, state.travel, tx.now))
+  })
+}
+
+data Handover is Json { courier: Id }
+
+// Only a route's courier can finish its stops, so this is the way out when they can't go on.
+fn hand_over(dispatcher: Dispatcher, request: Request, id: Str, handover: Handover) -> Response {
+  database.write(request, dispatcher.caller, (state, tx) => {
+    (old_courier, route) = access.find_route(state, dispatcher.caller, id)
+    if route.is_closed { fail refusals.to_error(Refusal.closed) }
+    if handover.courier != old_courier {
+      check_free_courier(state, tx, handover.courier)
+      state.routes.put(id, Private(handover.courier, route))
+
+      // Otherwise they could see the route again, by repeating a report's idempotency key.
+      tx.withhold_stored_responses(old_courier)
+    }
+
+    http.json_of(200, route_view.of(id, handover.courier, route, state.travel, tx.now))
   })
 }
 

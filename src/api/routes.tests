@@ -1,5 +1,8 @@
-import server/scenarios
-import /src/scenes { add_driver, add_user, route_body, signed_in, with_server }
+import server/scenarios { wait }
+import /src/scenes {
+  add_driver, add_user, book_job, job_body, legs_body, leg_body, proposal_for, report, route_body,
+  signed_in, supply_street, window, with_server,
+}
 
 test "a courier sees only their own routes" with scenarios {
   with_server(() => {
@@ -46,5 +49,65 @@ test "an open route follows its vehicle's capacity" with scenarios {
     cat = add_driver(root, "cat", 10)
     expect root.put("/vehicles/cat", `{"capacity":4}`).status() == 200
     expect root.get("/routes/{cat.route}").int_at("capacity") == 4
+  })
+}
+
+test "a courier reports their stops in order, and nobody else can" with scenarios {
+  with_server(() => {
+    root = signed_in("root")
+    supply_street(root)
+    cat = add_driver(root, "cat", 10)
+    job = book_job(root, "2", "8")
+    cy = add_driver(root, "cy", 10)
+    expect report(cy.client, cat.route, job, "pickup").status() == 404
+    expect report(root, cat.route, job, "pickup").status() == 403
+    expect report(cat.client, cat.route, job, "delivery").text_at("error") == "out_of_order"
+
+    wait(5m)
+    reported = report(cat.client, cat.route, job, "pickup")
+    expect reported.text_at("stops.0.status") == "finished"
+    expect reported.text_at("stops.1.status") == "heading"
+    expect reported.is_time_near("stops.1.expected.begins_at", 6m)
+    expect report(cat.client, cat.route, job, "pickup").body == reported.body
+
+    // The new job is on the way to location 8, but Cat is already heading there.
+    _ = root.post("/routes/{cy.route}/close", "")
+    later = book_job(root, "3", "4")
+    expect root.get("/routes/{cat.route}").text_at("stops.2.job") == later
+  })
+}
+
+test "a slower road is accepted, and the route shows what it makes late" with scenarios {
+  with_server(() => {
+    root = signed_in("root")
+    supply_street(root)
+    cat = add_driver(root, "cat", 10)
+    job = root.post("/jobs", job_body(1, window("1"), window("2", "09:00", "09:30"))).text_at("id")
+    confirmed = root.post("/jobs/{job}/confirm", proposal_for(root, job))
+    expect confirmed.json_at("stops.1.expected.is_late") == "false"
+    expect root.post("/legs", legs_body([leg_body("1", "2", 3_600, 1)])).status() == 204
+    expect root.get("/routes/{cat.route}").json_at("stops.1.expected.is_late") == "true"
+  })
+}
+
+test "a route that's handed over belongs to its new courier alone" with scenarios {
+  with_server(() => {
+    root = signed_in("root")
+    supply_street(root)
+    (cat, cy) = (add_driver(root, "cat", 10), add_user(root, "cy", "courier"))
+    job = book_job(root, "2", "8")
+    retrying = cat.client.with_header("idempotency-key", "k")
+    expect report(retrying, cat.route, job, "pickup").status() == 200
+
+    to_cy = json.object().put("courier", cy.id).finish()
+    expect cat.client.put("/routes/{cat.route}/courier", to_cy).status() == 403
+    expect root.put("/routes/{cat.route}/courier", to_cy).status() == 200
+    expect cat.client.get("/routes/{cat.route}").status() == 404
+    expect not report(retrying, cat.route, job, "pickup").contains(job)
+    expect report(cat.client, cat.route, job, "delivery").status() == 404
+    expect report(cy.client, cat.route, job, "delivery").status() == 200
+
+    expect root.post("/routes/{cat.route}/close", "").status() == 204
+    expect root.put("/routes/{cat.route}/courier", to_cy).text_at("error") == "closed"
   })
 }
