@@ -82,6 +82,13 @@ pub fn Route.forecast(self, travel: Travel, now: Moment) -> List<Estimate> {
   estimates
 }
 
+// Whether a stop that can still move is expected to miss its window, or the route to miss its end.
+pub fn Route.is_running_late(self, travel: Travel, now: Moment) -> Bool {
+  estimates = @forecast(travel, now)
+  movable = estimates[@fixed_count(now) - @finished_at.size..]
+  movable.any(it => it.is_late) or (estimates.last()?.finishes_at else now) > @shift.ends_at
+}
+
 // The stops that can still move, and the vehicle as it will be once it's free to go to them.
 pub fn Route.outlook(self, travel: Travel, now: Moment) -> Outlook {
   fixed = @fixed_count(now)

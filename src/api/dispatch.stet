@@ -6,6 +6,7 @@ import server/members { Members }
 import server/private_rows { Private }
 import server/verbs { Verbs }
 import /src/access { Dispatcher }
+import /src/obstacle { MissingLeg, Obstacle, Reason }
 import /src/planner { Candidate }
 import /src/route { Placement }
 import /src/state { database, Order, State }
@@ -20,7 +21,10 @@ pub fn add_routes(edit router: http.Router<Text>) {
 // A proposal isn't stored and holds no room. The dispatcher sends it back to confirm it.
 data Proposal is Json { route: Text, pickup_index: Int, delivery_index: Int, added_cost: Int }
 
-data ProposalReply { proposal: Proposal? }
+data ObstacleView { route: Text, reason: Reason, message: Text, missing_leg: MissingLeg? }
+
+// If the job fits nowhere, there's an obstacle for each route that was tried.
+data ProposalReply { proposal: Proposal?, obstacles: List<ObstacleView> = [] }
 ProposalReply is Json { writes_null = true }
 
 // With `route`, only that route is tried.
@@ -31,8 +35,14 @@ fn propose(dispatcher: Dispatcher, request: Request, id: Str, scope: Scope) -> P
   database.read(request, state => {
     job = state.unconfirmed_job(id)
     candidates = find_candidates(state, accounts, dispatcher.caller, scope)
-    choice = planner.choose(state.travel, candidates, id, job, now)
-      else return ProposalReply { proposal: none }
+    choice = planner.choose(state.travel, candidates, id, job, now) else {
+      obstacles = candidates.map(candidate => {
+        Obstacle { reason, missing_leg } = obstacle.find(state.travel, candidate, id, job, now)
+        ObstacleView { route: candidate.id, reason, message: reason.message, missing_leg }
+      })
+
+      return ProposalReply { proposal: none, obstacles }
+    }
 
     Placement { pickup_index, delivery_index, added_cost } = choice.placement
     route_id = candidates[choice.candidate].id

@@ -92,3 +92,19 @@ test "a proposal goes stale when time runs out, a road slows or the courier is d
     expect proposal_for(root, job) == "null"
   })
 }
+
+test "a job that fits nowhere gets a reason for each route" with scenarios {
+  with_server(() => {
+    root = signed_in("root")
+    supply_street(root)
+    job = enter_job(root, "2", "island", 5)
+    expect root.get("/jobs/{job}/proposal").body == `{"proposal":null,"obstacles":[]}`
+
+    (small, large) = (add_driver(root, "cat", 4), add_driver(root, "cy", 10))
+    reply = root.get("/jobs/{job}/proposal")
+    expect reply.text_at("obstacles.0.route") == small.route
+    expect reply.text_at("obstacles.0.reason") == "vehicle_too_small"
+    expect reply.text_at("obstacles.1.route") == large.route
+    expect reply.json_at("obstacles.1.missing_leg") == `{"from":"2","to":"island"}`
+  })
+}
