@@ -1,8 +1,10 @@
 // The rules that `State.rules` checks for each route that a change adds or edits.
 import server/saved_state { Tx }
 import ./access { Role }
+import ./job { Stop }
 import ./route { Route }
 import ./state { State }
+import ./travel { Travel }
 
 // The old values are none for a new route.
 pub data RouteChange { id: Text, old_courier: Text?, old_route: Route?, route: Route }
@@ -18,4 +20,57 @@ pub fn guard(change: RouteChange, after: State, edit tx: Tx) {
     "a route has its vehicle's capacity",
     route.is_closed or after.vehicles.get(route.vehicle)?.capacity == route.capacity,
   )
+
+  tx.guard_rule(
+    "a job is picked up and then delivered, on its own route",
+    has_whole_jobs(change, after),
+  )
+
+  // A new route is compared with an empty one.
+  was = change.old_route else Route(route.vehicle, route.capacity, route.shift)
+  tx.guard_rule("a confirmed job keeps its stops, in order", keeps_jobs(was, route))
+  tx.guard_rule("fixed stops never move", keeps_fixed_stops(was, route, tx.now))
+  tx.guard_rule(
+    "only its courier finishes a route's stops",
+    route.finished_at == was.finished_at or change.old_courier == tx.user_id,
+  )
+
+  tx.guard_rule(
+    "a new job breaks no window",
+    route.stops == was.stops or keeps_windows(was, route, after.travel, tx.now),
+  )
+}
+
+fn has_whole_jobs(change: RouteChange, state: State) -> Bool {
+  var by_job = Map<Text, List<Stop>>()
+  for stop in change.route.stops { by_job.get_or_insert(stop.job, []).push(stop) }
+
+  by_job.all((id, stops) => {
+    order = state.orders.get(id) else return false
+    order.route == change.id and stops == [order.job.pickup_stop(id), order.job.delivery_stop(id)]
+  })
+}
+
+fn keeps_jobs(was: Route, route: Route) -> Bool {
+  old_jobs = Set.of(was.stops.map(stop => stop.job))
+  route.stops.filter(stop => old_jobs.has(stop.job)) == was.stops
+}
+
+fn keeps_fixed_stops(was: Route, route: Route, now: Moment) -> Bool {
+  fixed = was.fixed_count(now)
+  route.stops.first_items(fixed) == was.stops[..fixed]
+    and route.finished_at.first_items(was.finished_at.size) == was.finished_at
+}
+
+// The forecast drives the whole route stop by stop, so this doesn't rely on the search.
+fn keeps_windows(was: Route, route: Route, travel: Travel, now: Moment) -> Bool {
+  fixed = was.fixed_count(now)
+  for ahead, estimate in route.forecast(travel, now) {
+    is_movable = route.finished_at.size + ahead >= fixed
+    if is_movable and (estimate.is_late or estimate.finishes_at > route.shift.ends_at) {
+      return false
+    }
+  }
+
+  true
 }

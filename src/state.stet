@@ -88,6 +88,20 @@ pub State is saved_state.Stored {
       orders.all_changes(before.orders, (_, _, _) => is_dispatcher),
     )
 
+    tx.guard_rule(
+      "a confirmed job never changes",
+      orders.all_old_rows(before.orders, order => order.route is none),
+    )
+
+    confirmed_are_routed = orders.all_changes(before.orders, (id, _, order) => {
+      route_id = order?.route else return true
+      stored = routes.get(route_id) else return false
+      stored.read(private_rows.read_as(stored.owner)) is some(route)
+        and route.stops.any(stop => stop.job == id)
+    })
+
+    tx.guard_rule("a confirmed job is on its route", confirmed_are_routed)
+
     // A vehicle's row and its open route both have its capacity, and either could be edited.
     vehicles_match = vehicles.all_changes(before.vehicles, (name, _, vehicle) => {
       (_, stored) = routes.find(it => it.busy_vehicle, name) else return true

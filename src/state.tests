@@ -3,9 +3,16 @@
 
 import ./samples
 
+// Each edit is made just as the route starts.
+const starts = 100
+
 // Returns the name of the rule that refuses this edit, if one does.
 fn broken_rule(before: State, role: Role, make_edit: fn(edit State)) -> Text? {
-  var after = copy before, tx = saved_state.fake_tx("cat", Moment.epoch(), role.rank)
+  broken_for("cat", before, role, make_edit)
+}
+
+fn broken_for(user: Str, before: State, role: Role, make_edit: fn(edit State)) -> Text? {
+  var after = copy before, tx = saved_state.fake_tx(user, samples.at(starts), role.rank)
   make_edit(edit after)
   saved_state.run_rules(before, after, edit tx)
   tx.broken_rule.map(broken => "{broken.text()}")
@@ -36,13 +43,13 @@ test "only a dispatcher changes jobs" {
 fn state_with_route() -> State {
   var state = State { travel: samples.street() }
   state.vehicles.put("van", Vehicle { capacity: 5 })
-  state.routes.put("r", Private("cat", samples.empty_route(5)))
+  state.routes.put("r", Private("cat", samples.empty_route(5, starts)))
   state
 }
 
 test "only a dispatcher, or its courier, changes a route" {
   closed = {
-    var route = samples.empty_route(5)
+    var route = samples.empty_route(5, starts)
     route.close()
     route
   }
@@ -70,4 +77,71 @@ test "a route has its vehicle's capacity" {
   expect broken_rule(state_with_route(), :admin, state => state.vehicles.put("van", smaller))
     == rule
   expect broken_rule(state_with_route(), :admin, state => state.routes.put("r", larger)) == rule
+}
+
+// Saves a route that has these jobs, which were confirmed in this order before it started.
+fn save_jobs(edit state: State, jobs: [(Text, Job)]) {
+  var route = samples.empty_route(5, starts)
+  for (id, job) in jobs {
+    samples.add_job(edit route, id, job)
+    state.orders.put(id, Order { job, route: "r" })
+  }
+
+  state.routes.put("r", Private("cat", route))
+}
+
+const far =
+  ("far", Job { load: 1, pickup: samples.visit("5"), delivery: samples.visit("8", 0, starts + 80) })
+
+fn state_with_job() -> State {
+  var state = state_with_route()
+  save_jobs(edit state, [far])
+  state
+}
+
+test "a job and its route agree" {
+  expect broken_rule(state_with_route(), :dispatcher, state => save_jobs(edit state, [far])) is none
+  expect broken_rule(state_with_job(), :dispatcher, state => state.orders.remove("far"))
+    == "a confirmed job never changes"
+  expect broken_rule(state_with_job(), :dispatcher, state => save_jobs(edit state, []))
+    == "a confirmed job keeps its stops, in order"
+
+  stray = Order { job: far.1, route: "r" }
+  expect broken_rule(state_with_job(), :dispatcher, state => state.orders.put("stray", stray))
+    == "a confirmed job is on its route"
+  expect broken_rule(state_with_route(), :dispatcher, state => {
+    save_jobs(edit state, [far])
+    state.orders.put("far", Order { job: far.1 })
+  }) == "a job is picked up and then delivered, on its own route"
+}
+
+test "fixed stops never move" {
+  (ahead, behind) = (samples.job_between("1", "2"), samples.job_between("6", "7"))
+  expect broken_rule(state_with_job(), :dispatcher, state => save_jobs(edit state, [
+    far,
+    ("new", behind),
+  ])) is none
+  expect broken_rule(state_with_job(), :dispatcher, state => save_jobs(edit state, [
+    far,
+    ("new", ahead),
+  ])) == "fixed stops never move"
+}
+
+test "a new job breaks no window" {
+  var slow = state_with_job()
+  slow.travel.set_leg("6", "7", travel.Leg { seconds: 11, cost: 1 })
+  new = ("new", samples.job_between("6", "7"))
+  expect broken_rule(slow, :dispatcher, state => save_jobs(edit state, [far, new]))
+    == "a new job breaks no window"
+}
+
+test "only its courier finishes a route's stops" {
+  var route = samples.empty_route(5, starts)
+  samples.add_job(edit route, far.0, far.1)
+  route.finish("far", :pickup, samples.at(starts))
+  finished = Private("cat", route)
+  expect broken_for("cat", state_with_job(), :courier, state => state.routes.put("r", finished))
+    is none
+  expect broken_for("dan", state_with_job(), :admin, state => state.routes.put("r", finished))
+    == "only its courier finishes a route's stops"
 }
