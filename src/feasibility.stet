@@ -66,3 +66,48 @@ pub spec fn added_cost(
   total = try trip_cost(travel, outlook, setting_out(outlook), stops)
   total - planned_cost(travel, outlook, outlook.stops.size)
 }
+
+pub proof fn failure_is_final(travel: Travel, capacity: Int, stops: [Stop]) {
+  claim drive(travel, capacity, none, stops) is none
+}
+
+// A feasible trip has no leg with too much on board.
+pub proof fn never_overloaded(travel: Travel, capacity: Int, van: Van, stops: [Stop]) {
+  require drive(travel, capacity, van, stops) is not none
+  claim every count in 1..=stops.size {
+    van.load + stops[..count].sum(stop => load_change(stop)) <= capacity
+  }
+
+  if stops.size > 0 {
+    failure_is_final(travel, capacity, stops[1..])
+    if serve(travel, capacity, van, stops[0]) is some(next) {
+      never_overloaded(travel, capacity, next, stops[1..])
+      prove every count in 1..=stops.size {
+        van.load + stops[..count].sum(stop => load_change(stop)) <= capacity
+      } by {
+        prove stops[..count] == [stops[0]] + stops[1..][..count - 1]
+      }
+    }
+  }
+}
+
+pub proof fn loads_join(first: [Stop], second: [Stop], capacity: Int) {
+  require every count in 0..=first.size {
+    first[..count].sum(stop => load_change(stop)) <= capacity
+  }
+
+  require every count in 1..=second.size {
+    first.sum(stop => load_change(stop)) + second[..count].sum(stop => load_change(stop))
+      <= capacity
+  }
+
+  claim every count in 0..=first.size + second.size {
+    (first + second)[..count].sum(stop => load_change(stop)) <= capacity
+  } by {
+    if count <= first.size {
+      prove (first + second)[..count] == first[..count]
+    } else {
+      prove (first + second)[..count] == first + second[..count - first.size]
+    }
+  }
+}

@@ -5,7 +5,9 @@
 // steps, and O(n) lookups of legs.
 part insertion_proof
 
-import ./feasibility { Van, added_cost, drive, serve, setting_out, trip_cost, with_job }
+import ./feasibility {
+  Van, added_cost, drive, failure_is_final, serve, setting_out, trip_cost, with_job,
+}
 import ./job { Stop, Time }
 import ./travel { Leg, Travel }
 

@@ -82,10 +82,6 @@ spec fn is_best_before(
   }
 }
 
-proof fn failure_is_final(travel: Travel, capacity: Int, stops: [Stop]) {
-  claim drive(travel, capacity, none, stops) is none
-}
-
 proof fn drive_in_two(travel: Travel, capacity: Int, van: Van?, first: [Stop], second: [Stop]) {
   claim drive(travel, capacity, van, first + second)
     == drive(travel, capacity, drive(travel, capacity, van, first), second)

@@ -11,8 +11,32 @@ pub data Choice { candidate: Size, placement: Placement }
 
 // Returns the cheapest feasible placement on any of the routes. A tie goes to the first of them.
 pub fn choose(travel: Travel, candidates: [Candidate], id: Str, job: Job, now: Moment) -> Choice? {
+  claim if result is some(best) {
+    best.candidate < candidates.size
+      and candidates[best.candidate].has_courier
+      and candidates[best.candidate].route.propose(travel, id, job, now) == best.placement
+  }
+
+  claim every other in candidates {
+    if other.has_courier and other.route.propose(travel, id, job, now) is some(offer) {
+      result is some(best) and best.placement.added_cost <= offer.added_cost
+    }
+  }
+
   var best: Choice? = none
   for index, candidate in candidates {
+    invariant if best is some(known) {
+      known.candidate < index
+        and candidates[known.candidate].has_courier
+        and candidates[known.candidate].route.propose(travel, id, job, now) == known.placement
+    }
+
+    invariant every other in candidates[..index] {
+      if other.has_courier and other.route.propose(travel, id, job, now) is some(offer) {
+        best is some(known) and known.placement.added_cost <= offer.added_cost
+      }
+    }
+
     if not candidate.has_courier { continue }
     placement = candidate.route.propose(travel, id, job, now) else continue
     if not (best is some(earlier) and earlier.placement.added_cost <= placement.added_cost) {

@@ -1,5 +1,6 @@
 // One vehicle's shift: its stops in order, and how far the courier has got.
 import server/store
+import ./feasibility { load_change, with_job }
 import ./insertion { Outlook }
 import ./job { Job, Stop, StopKind, Time }
 import ./travel { Location, Travel }
@@ -20,6 +21,18 @@ pub type Route {
   pub readonly is_closed: Bool = false,
 }
   claim @finished_at.size <= @stops.size
+
+  // No leg is overloaded.
+  // allow(slow-guard): a route has at most `max_stops` stops.
+  claim every count in 0..=@stops.size {
+    @stops[..count].sum(stop => load_change(stop)) <= @capacity
+  }
+
+  // A finished stop stays finished, and stays where it is.
+  claim every method {
+    (old self).finished_at.is_prefix_of(@finished_at)
+      and (old self).stops[..(old self).finished_at.size].is_prefix_of(@stops)
+  }
 
 pub Route is store.Row
 pub Route is Equal
@@ -45,12 +58,18 @@ pub fn Route.has_started(self, now: Moment) -> Bool {
 // How many stops can no longer move: the finished ones, and the one that the courier is heading
 // for.
 pub fn Route.fixed_count(self, now: Moment) -> Size {
+  claim @finished_at.size <= result <= @stops.size
+  claim if now >= @shift.starts_at { result == min(@finished_at.size + 1, @stops.size) }
+  claim if now < @shift.starts_at and @finished_at.is_empty() { result == 0 }
+
   is_heading = @has_started(now) and @finished_at.size < @stops.size
   @finished_at.size + if is_heading { 1 } else { 0 }
 }
 
 // What's on board after the first `count` stops.
 pub fn Route.load_after(self, count: Size) -> Int {
+  claim result == @stops[..count].sum(stop => load_change(stop))
+
   @stops[..count].sum(stop => stop.load_change())
 }
 
@@ -60,10 +79,31 @@ fn Route.location_after(self, count: Size) -> Location {
 
 pub data Estimate { begins_at: Moment, finishes_at: Moment, is_late: Bool }
 
+// When the first unfinished stop will be done: after the drive, any wait and the work, and no
+// sooner than now.
+pub spec fn Route.next_finish(self, travel: Travel, now: Moment) -> Moment? {
+  done = @finished_at.size
+  visit = (try @stops.get(done)).visit
+  from = if done == 0 { @shift.start_location } else { @stops[done - 1].visit.location }
+  arrives_at =
+    @sets_off_at + Duration.from_seconds((try travel.supplied(from, visit.location)).seconds)
+  max(max(arrives_at, visit.opens) + Duration.from_seconds(visit.service_seconds), now)
+}
+
 // Returns an estimate for each stop that isn't finished.
 pub fn Route.forecast(self, travel: Travel, now: Moment) -> List<Estimate> {
+  claim result.size == @stops.size - @finished_at.size
+  claim if result.size > 0 { result[0].finishes_at == @next_finish(travel, now) }
+
   var estimates = List<Estimate>(), leaves_at = @sets_off_at
   for index in @finished_at.size..@stops.size {
+    invariant estimates.size == index - @finished_at.size
+    invariant if estimates.size == 0 {
+      leaves_at == @sets_off_at
+    } else {
+      estimates[0].finishes_at == @next_finish(travel, now)
+    }
+
     visit = @stops[index].visit
     leg = travel.known_leg(@location_after(index), visit.location)
     arrives_at = leaves_at + Duration.from_seconds(leg.seconds)
@@ -91,6 +131,22 @@ pub fn Route.is_running_late(self, travel: Travel, now: Moment) -> Bool {
 
 // The stops that can still move, and the vehicle as it will be once it's free to go to them.
 pub fn Route.outlook(self, travel: Travel, now: Moment) -> Outlook {
+  claim result.stops == @stops[@fixed_count(now)..]
+  claim result.load == @stops[..@fixed_count(now)].sum(stop => load_change(stop))
+  claim result.capacity == @capacity and result.ends_at == @shift.ends_at
+  claim result.location
+    == if @fixed_count(now) == 0 {
+      @shift.start_location
+    } else {
+      @stops[@fixed_count(now) - 1].visit.location
+    }
+
+  claim if @fixed_count(now) > @finished_at.size {
+    result.leaves_at == @next_finish(travel, now)
+  } else {
+    result.leaves_at == max(@sets_off_at, now)
+  }
+
   fixed = @fixed_count(now)
   is_heading = fixed > @finished_at.size
   Outlook {
@@ -112,8 +168,45 @@ pub fn Route.is_full(self) -> Bool { @stops.size + 2 > max_stops }
 // The indexes that a job's two stops would have among all of the route's stops.
 pub data Placement { pickup_index: Int, delivery_index: Int, added_cost: Int }
 
+// What it would add to give the job's stops these indexes, or none if that isn't feasible or would
+// move a fixed stop. `outlook` is the route's.
+pub spec fn Route.cost_at(
+  self,
+  travel: Travel,
+  outlook: Outlook,
+  pickup: Stop,
+  delivery: Stop,
+  pickup_index: Int,
+  delivery_index: Int,
+) -> Int? {
+  if @is_closed or @stops.size + 2 > max_stops { return none }
+  fixed = @stops.size - outlook.stops.size
+  feasibility.added_cost(
+    travel,
+    outlook,
+    pickup,
+    delivery,
+    pickup_index - fixed,
+    delivery_index - fixed - 1,
+  )
+}
+
 // Returns the cheapest feasible placement, or none if there isn't one.
 pub fn Route.propose(self, travel: Travel, id: Str, job: Job, now: Moment) -> Placement? {
+  spec ahead = @outlook(travel, now)
+  spec pickup = Stop { job: id, kind: :pickup, load: job.load, visit: job.pickup }
+  spec delivery = Stop { job: id, kind: :delivery, load: job.load, visit: job.delivery }
+  claim if result is some(best) {
+    @cost_at(travel, ahead, pickup, delivery, best.pickup_index, best.delivery_index)
+      == best.added_cost
+  }
+
+  claim every i: Int, j: Int {
+    if @cost_at(travel, ahead, pickup, delivery, i, j) is some(cost) {
+      result is some(best) and best.added_cost <= cost
+    }
+  }
+
   if @is_closed or @is_full() { return none }
   outlook = @outlook(travel, now)
   best = try insertion.cheapest(travel, outlook, job.pickup_stop(id), job.delivery_stop(id))
@@ -134,13 +227,54 @@ pub fn Route.confirm(
   placement: Placement,
   now: Moment,
 ) {
+  claim succeeds == ((old self).propose(travel, id, job, now) == placement)
+  claim if fails { identical(self, old self) }
+  claim if succeeds {
+    (old self).fixed_count(now)
+        <= placement.pickup_index
+        < placement.delivery_index
+        <= (old @stops).size + 1
+      and @stops == with_job(
+        old @stops,
+        job.pickup_stop(id),
+        job.delivery_stop(id),
+        placement.pickup_index,
+        placement.delivery_index - 1,
+      )
+  }
+
+  // Neither a finished stop nor the one that the courier is heading for moves.
+  claim (old @stops)[..(old self).fixed_count(now)].is_prefix_of(@stops)
+
   if @is_closed { fail Refusal.closed }
   if @propose(travel, id, job, now) != placement { fail Refusal.stale_proposal }
+
+  spec ahead = @outlook(travel, now)
+  spec fixed = @fixed_count(now)
+  spec rest = with_job(
+    ahead.stops,
+    job.pickup_stop(id),
+    job.delivery_stop(id),
+    placement.pickup_index - fixed,
+    placement.delivery_index - fixed - 1,
+  )
+  spec kept = @stops[..fixed]
+  prove @cost_at(
+    travel,
+    ahead,
+    job.pickup_stop(id),
+    job.delivery_stop(id),
+    placement.pickup_index,
+    placement.delivery_index,
+  ) is not none
+  proof feasibility.never_overloaded(travel, @capacity, feasibility.setting_out(ahead), rest)
+  proof feasibility.loads_join(kept, rest, @capacity)
 
   // A courier who had nothing to do sets off now, and not back when they finished their last stop.
   if @finished_at.size == @stops.size { @sets_off_at = max(@sets_off_at, now) }
   @stops.insert(placement.pickup_index, job.pickup_stop(id))
   @stops.insert(placement.delivery_index, job.delivery_stop(id))
+  prove @stops == kept + rest
 }
 
 // Reporting a stop again changes nothing, so a courier who got no reply can safely retry.
@@ -156,7 +290,11 @@ pub fn Route.finish(edit self, job: Str, kind: StopKind, now: Moment) {
 
 // Legs that have been driven count too, so that no route ever shows more load than capacity.
 pub fn Route.set_capacity(edit self, capacity: Load) {
-  for count in 1..=@stops.size {
+  for count in 0..@stops.size + 1 {
+    invariant every earlier in 0..count {
+      @stops[..earlier].sum(stop => load_change(stop)) <= capacity
+    }
+
     if @load_after(count) > capacity { fail Refusal.overloaded }
   }
 
