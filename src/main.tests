@@ -1,0 +1,111 @@
+// Tests of the whole server. The first two find each HTTP route by themselves.
+import json
+import tasks
+import server/access_test { Customer }
+import server/request_search
+import server/scenarios
+import ./scenes {
+  add_driver, add_user, book_job, enter_job, leg_body, legs_body, proposal_for, report, route_body,
+  signed_in, supply_street, with_server,
+}
+
+// Those whom the server keeps apart are its couriers, so each "customer" is one of them.
+fn set_up_courier(name: Str) -> Customer {
+  root = signed_in("root")
+  manager = add_user(root, "manager-{name}", "manager").client
+  dispatcher = add_user(root, "dispatcher-{name}", "dispatcher").client
+  legs = [leg_body("0", "1", 60, 1), leg_body("1", "2", 60, 1), leg_body("2", "1", 60, 1)]
+  _ = manager.post("/legs", legs_body(legs))
+
+  // The courier's first route is closed, and the second has a job that's been picked up.
+  var courier = add_driver(manager, name, 3)
+  _ = dispatcher.post("/routes/{courier.route}/close", "")
+  courier.route = dispatcher.post("/routes", route_body(name, courier.id)).text_at("id")
+  for load in [1, 2, 3] {
+    job = enter_job(dispatcher, "1", "2", load)
+    offer = dispatcher.get("/jobs/{job}/proposal?route={courier.route}").json_at("proposal")
+    if load < 3 { _ = dispatcher.post("/jobs/{job}/confirm", offer) }
+    if load == 1 { _ = report(courier.client, courier.route, job, "pickup") }
+  }
+
+  _ = dispatcher.put(
+    "/routes/{courier.route}/courier",
+    json.object().put("courier", courier.id).finish(),
+  )
+  absent = add_user(manager, "absent-{name}", "courier")
+  _ = absent.client.post(
+    "/password",
+    "\{\"old_password\":\"absent-{name} password\",\"password\":\"another one\"}",
+  )
+  for step in ["disable", "enable"] { _ = manager.post("/users/{absent.id}/{step}", "") }
+
+  spare = signed_in(name)
+  Customer {
+    people: [courier.client],
+    staff: [manager, dispatcher],
+    staff_only: [
+      "/users/*", "/vehicles/*", "/legs", "/jobs/*", "POST /routes", "/routes/:id/courier",
+      "/routes/:id/close",
+    ],
+    refused: [
+      (dispatcher, "POST PUT /users/*"),
+      (dispatcher, "PUT /vehicles/*"),
+      (dispatcher, "POST /legs"),
+    ],
+    leavers: [(spare, spare.new_request("POST", "/logout", ""))],
+  }
+}
+
+test "each route keeps couriers apart, and refuses a role that's too low" with scenarios {
+  set_time_limit(5m)
+  access_test.run(with_server, set_up_courier)
+}
+
+test "no sequence of requests breaks a rule" (seed: request_search.Seed) with scenarios {
+  set_time_limit(5m)
+  request_search.run(with_server, seed, set_up_courier)
+}
+
+// Each run has a different fault: a crash, a power loss, a full disk or a failed sync.
+test "whatever fails, a confirmed job is kept, and a retry doesn't add it twice" with scenarios {
+  set_time_limit(5m)
+  with_server(() => {
+    root = signed_in("root")
+    supply_street(root)
+    cat = add_driver(root, "cat", 10)
+    job = enter_job(root, "2", "8")
+    offer = proposal_for(root, job)
+    retrying = root.with_header("idempotency-key", "k")
+    reply = simulate(() => retrying.post("/jobs/{job}/confirm", offer))
+
+    is_confirmed = root.get("/jobs/{job}").json_at("route") != "null"
+    if reply.end is :status(200) { expect is_confirmed }
+    expect root.get("/routes/{cat.route}").int_at("stops.size") == if is_confirmed { 2 } else { 0 }
+
+    expect retrying.post("/jobs/{job}/confirm", offer).status() == 200
+    expect root.get("/routes/{cat.route}").int_at("stops.size") == 2
+  })
+}
+
+test "a confirmation that races a report never goes ahead of the courier's next stop"
+    with scenarios {
+  with_server(() => {
+    root = signed_in("root")
+    supply_street(root)
+    cat = add_driver(root, "cat", 10)
+    (first, second) = (book_job(root, "1", "9"), enter_job(root, "2", "3"))
+    offer = proposal_for(root, second)
+    replies = simulate(only: [], () => tasks.map_index(2, i => {
+      if i == 0 {
+        root.post("/jobs/{second}/confirm", offer)
+      } else {
+        report(cat.client, cat.route, first, "pickup")
+      }
+    }))
+
+    // Cat is still heading for whichever stop the reply to the report named.
+    heading = root.get("/routes/{cat.route}").text_at("stops.1.job")
+    expect heading == replies[1].text_at("stops.1.job")
+    expect replies[0].status() == if heading == second { 200 } else { 409 }
+  })
+}
