@@ -14,6 +14,7 @@ fn set_up_courier(name: Str) -> Customer {
   root = signed_in("root")
   manager = add_user(root, "manager-{name}", "manager").client
   dispatcher = add_user(root, "dispatcher-{name}", "dispatcher").client
+  _ = add_user(root, "admin-{name}", "admin")
   legs = [leg_body("0", "1", 60, 1), leg_body("1", "2", 60, 1), leg_body("2", "1", 60, 1)]
   _ = manager.post("/legs", legs_body(legs))
 
@@ -42,7 +43,7 @@ fn set_up_courier(name: Str) -> Customer {
   spare = signed_in(name)
   Customer {
     people: [courier.client],
-    staff: [manager, dispatcher],
+    staff: [root, manager, dispatcher],
     staff_only: [
       "/users/*", "/vehicles/*", "/legs", "/jobs/*", "POST /routes", "/routes/:id/courier",
       "/routes/:id/close",

@@ -1,3 +1,4 @@
+import random
 import ./samples { add_job, at, empty_route, job_between, street, visit }
 
 fn Route.locations(self) -> Text { @stops.map(stop => stop.visit.location).join("") }
@@ -82,4 +83,51 @@ test "a capacity can't go below a load" {
   add_job(edit route, "a", job_between("1", "2", 6), 0)
   expect route.set_capacity(5) fails :overloaded
   expect route.set_capacity(6) succeeds
+}
+
+// A courier who drives just as the legs say. They pick their next stop as they set off, and know
+// nothing of the route's own forecast.
+type Courier { location: Int = 0, load: Int = 0, next: Stop? = none, done_at: Int = 0 }
+
+fn Courier.set_off(edit self, stop: Stop, now: Int) {
+  destination = stop.visit.location.to_int() else panic("it's on the street")
+  begins = max(now + 10 * (destination - @location).abs(), stop.visit.opens.seconds())
+  expect begins <= stop.visit.closes.seconds()
+  @location = destination
+  @load += if stop.kind is :pickup { stop.load } else { -stop.load }
+  @next = stop
+  @done_at = begins + stop.visit.service_seconds
+}
+
+fn random_visit(edit rng: random.Rng, now: Int) -> job.Visit {
+  opens = now + rng.below(150)
+  visit("{rng.below(10)}", opens, opens + rng.below(300), rng.below(15))
+}
+
+test "over a day of new jobs, a punctual courier keeps every promise" (seed: u32) {
+  (roads, capacity, starts, ends) = (street(), 5, 100, 1_500)
+  var rng = random.new(seed), route = empty_route(capacity, starts, ends), courier = Courier {}
+  for now in 0..=ends {
+    if rng.below(25) == 0 {
+      (pickup, delivery) = (random_visit(edit rng, now), random_visit(edit rng, now))
+      new = Job { load: 1 + rng.below(4), pickup, delivery }
+      if route.propose(roads, "{now}", new, at(now)) is some(offer) {
+        route.confirm(roads, "{now}", new, offer, at(now))
+      }
+    }
+
+    while now >= starts {
+      if courier.next is some(stop) {
+        if courier.done_at > now { break }
+        route.finish(stop.job, stop.kind, at(now))
+        courier.next = none
+      }
+
+      courier.set_off(route.stops.get(route.finished_at.size) else break, now)
+      expect 0 <= courier.load <= capacity
+    }
+  }
+
+  expect route.stops.size > 0 and route.finished_at.size == route.stops.size
+  expect courier.load == 0
 }

@@ -1,0 +1,114 @@
+// Runs the built server with the largest batch of legs and the longest route, and checks that a
+// kill loses nothing. The program's path is in PROGRAM, and its address is in URL.
+import exec
+import json { Json }
+import settings
+import web
+
+const stops_per_route = 400
+const legs_per_batch = 10_000
+
+data Created is Json { id: Text }
+data Session is Json { token: Text }
+data Leg is Json { from: Text, to: Text, seconds: Int, cost: Int }
+data Legs is Json { legs: List<Leg> }
+data Visit is Json { location: Text, opens: Moment, closes: Moment, service_seconds: Int }
+data Job is Json { load: Int, pickup: Visit, delivery: Visit }
+data Proposal is Json { route: Text, pickup_index: Int, delivery_index: Int, added_cost: Int }
+data Obstacle is Json { reason: Text }
+data Answer is Json { proposal: Proposal?, obstacles: List<Obstacle> }
+data Stop is Json { job: Text, kind: Text }
+data Route is Json { stops: List<Stop> }
+
+data NewRoute is Json {
+  vehicle: Text,
+  courier: Text,
+  start_location: Text,
+  starts_at: Moment,
+  ends_at: Moment,
+}
+
+// Starts the server, and waits until it says that it's ready.
+fn start() -> exec.Child {
+  program = settings.program("PROGRAM") else panic("PROGRAM isn't set")
+  options = exec.Start {
+    output: :pipe,
+    overrides: exec.any_environment(),
+    settings: [
+      exec.EnvVar { name: "ADMIN_NAME", value: "root" },
+      exec.EnvVar { name: "ADMIN_PASSWORD", value: "a long password" },
+    ],
+  }
+
+  :started(server) = exec.start(program, options) else panic("the server didn't start")
+  if Exec.stream(server, :output)?.next() is none { panic("the server didn't start") }
+  server
+}
+
+// Each name is as long as a location's may be.
+fn location(number: Int) -> Text { "{number}".pad_start(100, '0') }
+
+// The first 100 locations are all joined to each other.
+fn largest_batch() -> Legs {
+  var legs = List<Leg>()
+  for index in 0..legs_per_batch {
+    (from, step) = (index % 100, index / 100 + 1)
+    to = if step < 100 { (from + step) % 100 } else { 100 }
+    legs.push(Leg { from: location(from), to: location(to), seconds: 60, cost: (from - to).abs() })
+  }
+
+  Legs { legs }
+}
+
+// Returns the job's id.
+fn enter_job(api: web.Client, number: Int, opens: Moment) -> Text {
+  pickup = Visit {
+    location: location(number * 7 % 100),
+    opens,
+    closes: opens + 24h,
+    service_seconds: 30,
+  }
+
+  delivery = Visit { ..pickup, location: location(number * 13 % 100) }
+  api.post_json<Created>("/jobs", json.encode(Job { load: 1, pickup, delivery })).id
+}
+
+fn main() {
+  url = settings.url("URL") else panic("URL isn't set")
+  var api = web.Client { site: web.site(url) }, server = start()
+  token = api.post_json<Session>("/login", `{"name":"root","password":"a long password"}`).token
+  api.auth = web.bearer_from_secret(copy token, url)
+
+  _ = api.post("/legs", :json(json.encode(largest_batch())))
+  _ = api.request("/vehicles/van", web.Request { method: "PUT", body: :json(`{"capacity":20}`) })
+  cat = api.post_json<Created>(
+    "/users",
+    `{"name":"cat","password":"a long password","role":"courier"}`,
+  )
+  now = Clock.now()
+  new_route = NewRoute {
+    vehicle: "van",
+    courier: cat.id,
+    start_location: location(0),
+    starts_at: now,
+    ends_at: now + 24h,
+  }
+
+  route_id = api.post_json<Created>("/routes", json.encode(new_route)).id
+
+  var confirmed = Route { stops: [] }
+  for number in 0..stops_per_route / 2 {
+    job = enter_job(api, number, now)
+    proposal = api.get_json<Answer>("/jobs/{job}/proposal").proposal else panic("a job didn't fit")
+    confirmed = api.post_json<Route>("/jobs/{job}/confirm", json.encode(proposal))
+  }
+
+  if confirmed.stops.size != stops_per_route { panic("a stop is missing") }
+  refused = api.get_json<Answer>("/jobs/{enter_job(api, 0, now)}/proposal")
+  if refused.obstacles != [Obstacle { reason: "route_full" }] { panic("the route should be full") }
+
+  _ = exec.stop(server, :kill, 0s)
+  server = start()
+  if api.get_json<Route>("/routes/{route_id}") != confirmed { panic("the route has changed") }
+  if exec.stop(server, :term, 10s) is not :exited(0) { panic("the server didn't stop cleanly") }
+}
