@@ -82,15 +82,11 @@ pub proof fn never_overloaded(travel: Travel, capacity: Int, van: Van, stops: [S
     failure_is_final(travel, capacity, stops[1..])
     if serve(travel, capacity, van, stops[0]) is some(next) {
       never_overloaded(travel, capacity, next, stops[1..])
-      prove every count in 1..=stops.size {
-        van.load + stops[..count].sum(stop => load_change(stop)) <= capacity
-      } by {
-        prove stops[..count] == [stops[0]] + stops[1..][..count - 1]
-      }
     }
   }
 }
 
+// Two runs of stops that are each within capacity still are, one after the other.
 pub proof fn loads_join(first: [Stop], second: [Stop], capacity: Int) {
   require every count in 0..=first.size {
     first[..count].sum(stop => load_change(stop)) <= capacity
@@ -103,11 +99,5 @@ pub proof fn loads_join(first: [Stop], second: [Stop], capacity: Int) {
 
   claim every count in 0..=first.size + second.size {
     (first + second)[..count].sum(stop => load_change(stop)) <= capacity
-  } by {
-    if count <= first.size {
-      prove (first + second)[..count] == first[..count]
-    } else {
-      prove (first + second)[..count] == first + second[..count - first.size]
-    }
   }
 }

@@ -54,11 +54,7 @@ pub fn cheapest(travel: Travel, outlook: Outlook, pickup: Stop, delivery: Stop) 
         == drive(travel, outlook.capacity, setting_out(outlook), outlook.stops[..gap])
     }
 
-    invariant if best is some(known) {
-      added_cost(travel, outlook, pickup, delivery, known.pickup_gap, known.delivery_gap)
-        == known.added_cost
-    }
-
+    // Nothing with an earlier pickup is cheaper than `best`.
     invariant every i in 0..gap {
       every j in i..=outlook.stops.size {
         if added_cost(travel, outlook, pickup, delivery, i, j) is some(cost) {
@@ -84,7 +80,6 @@ pub fn cheapest(travel: Travel, outlook: Outlook, pickup: Stop, delivery: Stop) 
         outlook.stops[..gap],
         outlook.stops[gap],
       )
-      prove outlook.stops[..gap + 1] == outlook.stops[..gap] + [outlook.stops[gap]]
       progress = advance(progress, gaps[gap].to_next, outlook.stops[gap], outlook.capacity)
     }
   }
@@ -238,7 +233,6 @@ fn survey(travel: Travel, outlook: Outlook, delivery: Stop) -> List<Gap> {
   last = Gap { to_next: none, to_delivery: to_last, after_delivery: rest }
   var gaps = List.filled(stop_count + 1, last)
   for gap in reverse 0..stop_count {
-    invariant gaps.size == stop_count + 1
     invariant summarizes(rest, travel, outlook, outlook.location_before(gap), outlook.stops[gap..])
     invariant every k in gap..gaps.size { is_surveyed(gaps[k], travel, outlook, delivery, k) }
 
@@ -252,7 +246,6 @@ fn survey(travel: Travel, outlook: Outlook, delivery: Stop) -> List<Gap> {
 
     spec later = rest
     rest = prepend(to_next, next, rest)
-    prove outlook.stops[gap..][1..] == outlook.stops[gap + 1..]
     proof prepend_is_right(travel, outlook, from, outlook.stops[gap..], later, rest)
     proof prepend_is_right(
       travel,

@@ -88,15 +88,12 @@ proof fn drive_in_two(travel: Travel, capacity: Int, van: Van?, first: [Stop], s
 
   if first.size > 0 {
     drive_in_two(travel, capacity, serve(travel, capacity, van, first[0]), first[1..], second)
-    prove (first + second)[1..] == first[1..] + second
   }
 }
 
 proof fn drive_one_more(travel: Travel, capacity: Int, van: Van?, stops: [Stop], last: Stop) {
   claim drive(travel, capacity, van, stops + [last])
     == serve(travel, capacity, drive(travel, capacity, van, stops), last)
-
-  drive_in_two(travel, capacity, van, stops, [last])
 }
 
 proof fn drive_with_job(
@@ -122,6 +119,9 @@ proof fn drive_with_job(
     )
 
   spec (stops, capacity, start) = (outlook.stops, outlook.capacity, setting_out(outlook))
+
+  // The route is driven in five parts: up to the pickup, the pickup, up to the delivery, the
+  // delivery, and the rest.
   drive_one_more(travel, capacity, start, stops[..i], pickup)
   drive_in_two(travel, capacity, start, stops[..i] + [pickup], stops[i..j])
   drive_one_more(travel, capacity, start, stops[..i] + [pickup] + stops[i..j], delivery)
@@ -143,7 +143,6 @@ proof fn carry_one_more(travel: Travel, outlook: Outlook, pickup: Stop, i: Int, 
   spec loaded =
     serve(travel, capacity, drive(travel, capacity, setting_out(outlook), stops[..i]), pickup)
   drive_one_more(travel, capacity, loaded, stops[i..j], stops[j])
-  prove stops[i..j + 1] == stops[i..j] + [stops[j]]
 }
 
 proof fn prepend_is_right(
@@ -160,16 +159,4 @@ proof fn prepend_is_right(
   claim summarizes(tail, travel, outlook, from, stops)
 
   failure_is_final(travel, outlook.capacity, stops[1..])
-  prove every van: Van {
-    if van.location == from and van.load <= outlook.capacity {
-      trip_cost(travel, outlook, van, stops) == tail_cost(van, tail, outlook.capacity)
-    }
-  } by {
-    if serve(travel, outlook.capacity, van, stops[0]) is some(next) {
-      prove trip_cost(travel, outlook, van, stops) == trip_cost(travel, outlook, next, stops[1..])
-      prove trip_cost(travel, outlook, next, stops[1..]) == tail_cost(next, rest, outlook.capacity)
-    } else {
-      prove trip_cost(travel, outlook, van, stops) is none
-    }
-  }
 }

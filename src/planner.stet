@@ -25,18 +25,6 @@ pub fn choose(travel: Travel, candidates: [Candidate], id: Str, job: Job, now: M
 
   var best: Choice? = none
   for index, candidate in candidates {
-    invariant if best is some(known) {
-      known.candidate < index
-        and candidates[known.candidate].has_courier
-        and candidates[known.candidate].route.propose(travel, id, job, now) == known.placement
-    }
-
-    invariant every other in candidates[..index] {
-      if other.has_courier and other.route.propose(travel, id, job, now) is some(offer) {
-        best is some(known) and known.placement.added_cost <= offer.added_cost
-      }
-    }
-
     if not candidate.has_courier { continue }
     placement = candidate.route.propose(travel, id, job, now) else continue
     if not (best is some(earlier) and earlier.placement.added_cost <= placement.added_cost) {

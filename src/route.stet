@@ -97,7 +97,6 @@ pub fn Route.forecast(self, travel: Travel, now: Moment) -> List<Estimate> {
 
   var estimates = List<Estimate>(), leaves_at = @sets_off_at
   for index in @finished_at.size..@stops.size {
-    invariant estimates.size == index - @finished_at.size
     invariant if estimates.size == 0 {
       leaves_at == @sets_off_at
     } else {
@@ -259,14 +258,6 @@ pub fn Route.confirm(
     placement.delivery_index - fixed - 1,
   )
   spec kept = @stops[..fixed]
-  prove @cost_at(
-    travel,
-    ahead,
-    job.pickup_stop(id),
-    job.delivery_stop(id),
-    placement.pickup_index,
-    placement.delivery_index,
-  ) is not none
   proof feasibility.never_overloaded(travel, @capacity, feasibility.setting_out(ahead), rest)
   proof feasibility.loads_join(kept, rest, @capacity)
 
@@ -291,10 +282,6 @@ pub fn Route.finish(edit self, job: Str, kind: StopKind, now: Moment) {
 // Legs that have been driven count too, so that no route ever shows more load than capacity.
 pub fn Route.set_capacity(edit self, capacity: Load) {
   for count in 0..@stops.size + 1 {
-    invariant every earlier in 0..count {
-      @stops[..earlier].sum(stop => load_change(stop)) <= capacity
-    }
-
     if @load_after(count) > capacity { fail Refusal.overloaded }
   }
 
