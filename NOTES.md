@@ -8,9 +8,12 @@
   move is then in time. Lateness at a finished stop, or at the one that the courier is heading for,
   doesn't count, as no choice of position can change it.
 - **When is a courier heading for a stop?** Here, from the route's start time on, for the first
-  stop that isn't finished. Before then, a job may go in ahead of every stop.
+  stop that isn't finished. Before then, a job may go in ahead of every stop. That holds even if
+  the stop's window is hours away, so a late job on an idle route ties its courier up until then.
 - **Does a route return to a depot?** Here it doesn't. It ends at its last stop.
 - **Can a promise be withdrawn?** The spec gives no way, so a confirmed job stays on its route.
+- **What if a manager's new travel time makes a promise late?** Here it's accepted, since the road
+  is slower either way, and the route shows `is_late` at each stop that it affects.
 
 ## Rules that must always hold
 
@@ -21,3 +24,24 @@
 5. The stops I've finished, and the one I'm heading for, never move.
 6. A courier sees and reports only their own routes.
 7. What the service has confirmed is still there after a crash.
+
+## Other rules
+
+- A route's last stop has to be finished by its `ends_at`. Both ends of a window count as inside it.
+- A vehicle and a courier each have at most one open route, even if the shifts don't overlap.
+- A leg that no manager has supplied can't be driven, and isn't pieced together from others. Staying
+  at a location is free. A detour may be cheaper than the direct leg, so `added_cost` can be negative.
+- Only driving costs money. Waiting and loading take time, but cost nothing.
+- A tie goes to the route that was opened first, then the earliest pickup, then the earliest delivery.
+- Confirming checks only the proposal's own route, and not whether another has become cheaper.
+- A stop counts as finished when its report arrives. Reports come in the route's order, and not
+  before its start time. Repeating one changes nothing.
+- A courier who is overdue at a stop, and hasn't reported it, is expected to finish it right now.
+- A courier who has nothing left to do waits where they are, and sets off when a job is confirmed.
+- A route whose courier is disabled takes no job until they're enabled or it's handed over.
+- A vehicle's capacity can't be lowered below the load on any leg of its open route, even a past one.
+- A job whose delivery window closes before its pickup window opens is refused.
+- Vehicles, legs, users, routes and confirmed jobs are never deleted.
+- The limits are 500 open routes, 400 stops on a route (finished ones too), 10,000 legs in a request,
+  100 bytes in a location's or a vehicle's name, 10⁹ for a load or a capacity, 10¹² for a leg's cost,
+  30 days for a leg or for the work at a stop, and the years 1970 to 9999.
