@@ -59,8 +59,11 @@ pub fn Route.has_started(self, now: Moment) -> Bool {
 // for.
 pub fn Route.fixed_count(self, now: Moment) -> Size {
   claim @finished_at.size <= result <= @stops.size
-  claim if now >= @shift.starts_at { result == min(@finished_at.size + 1, @stops.size) }
-  claim if now < @shift.starts_at and @finished_at.is_empty() { result == 0 }
+  claim if now < @shift.starts_at and @finished_at.is_empty() {
+    result == 0
+  } else {
+    result == min(@finished_at.size + 1, @stops.size)
+  }
 
   is_heading = @has_started(now) and @finished_at.size < @stops.size
   @finished_at.size + if is_heading { 1 } else { 0 }
@@ -235,8 +238,8 @@ pub fn Route.confirm(
         <= (old @stops).size + 1
       and @stops == with_job(
         old @stops,
-        job.pickup_stop(id),
-        job.delivery_stop(id),
+        Stop { job: id, kind: :pickup, load: job.load, visit: job.pickup },
+        Stop { job: id, kind: :delivery, load: job.load, visit: job.delivery },
         placement.pickup_index,
         placement.delivery_index - 1,
       )
