@@ -22,6 +22,9 @@ pub type Route {
 }
   claim @finished_at.size <= @stops.size
 
+  // Closing a route strands no job.
+  claim if @is_closed { @finished_at.size == @stops.size }
+
   // No leg is overloaded.
   // allow(slow-guard): a route has at most `max_stops` stops.
   claim every count in 0..=@stops.size {
@@ -32,6 +35,11 @@ pub type Route {
   claim every method {
     (old self).finished_at.is_prefix_of(@finished_at)
       and (old self).stops[..(old self).finished_at.size].is_prefix_of(@stops)
+  }
+
+  // A route keeps its vehicle and its shift, and once it's closed it stays so.
+  claim every method {
+    @vehicle == old @vehicle and @shift == old @shift and (@is_closed or not old @is_closed)
   }
 
 pub Route is store.Row
@@ -271,8 +279,30 @@ pub fn Route.confirm(
   prove @stops == kept + rest
 }
 
+// Whether one of the stops from `start` up to `end` is the one that a report names.
+pub spec fn Route.has_stop(self, job: Str, kind: StopKind, start: Int, end: Int) -> Bool {
+  any index in 0..@stops.size {
+    start <= index < end and @stops[index].job == job and @stops[index].kind == kind
+  }
+}
+
 // Reporting a stop again changes nothing, so a courier who got no reply can safely retry.
 pub fn Route.finish(edit self, job: Str, kind: StopKind, now: Moment) {
+  spec done = (old @finished_at).size
+  spec is_repeat = (old self).has_stop(job, kind, 0, done)
+  spec is_next = (old self).has_stop(job, kind, done, done + 1)
+  spec is_under_way = now >= (old @shift).starts_at or done > 0
+  claim succeeds == (is_repeat or (is_next and is_under_way))
+
+  // It finishes that one stop, and the next drive starts then. Nothing else ever changes.
+  claim if succeeds and not is_repeat {
+    @finished_at == old @finished_at + [now] and @sets_off_at == now
+  } else {
+    identical(self, old self)
+  }
+
+  claim @stops == old @stops and @is_closed == old @is_closed and @capacity == old @capacity
+
   index =
     @stops.find_where(stop => stop.job == job and stop.kind == kind) else fail Refusal.unknown_stop
   if index < @finished_at.size { return }
@@ -284,6 +314,12 @@ pub fn Route.finish(edit self, job: Str, kind: StopKind, now: Moment) {
 
 // Legs that have been driven count too, so that no route ever shows more load than capacity.
 pub fn Route.set_capacity(edit self, capacity: Load) {
+  claim succeeds == every count in 0..=(old @stops).size {
+    (old @stops)[..count].sum(stop => load_change(stop)) <= capacity
+  }
+
+  claim identical(self, if succeeds { Route { ..old self, capacity } } else { old self })
+
   for count in 0..@stops.size + 1 {
     if @load_after(count) > capacity { fail Refusal.overloaded }
   }
@@ -292,6 +328,9 @@ pub fn Route.set_capacity(edit self, capacity: Load) {
 }
 
 pub fn Route.close(edit self) {
+  claim succeeds == ((old @finished_at).size == (old @stops).size)
+  claim identical(self, if succeeds { Route { ..old self, is_closed: true } } else { old self })
+
   if @finished_at.size < @stops.size { fail Refusal.unfinished_stops }
   @is_closed = true
 }

@@ -1,7 +1,7 @@
 import server/scenarios { wait }
 import /src/scenes {
-  add_driver, add_user, book_job, job_body, legs_body, leg_body, proposal_for, report, route_body,
-  signed_in, supply_street, window, with_server,
+  add_driver, add_user, book_job, enter_job, job_body, legs_body, leg_body, proposal_for, report,
+  route_body, signed_in, supply_street, window, with_server,
 }
 
 test "a courier sees only their own routes" with scenarios {
@@ -68,12 +68,29 @@ test "a courier reports their stops in order, and nobody else can" with scenario
     expect reported.text_at("stops.0.status") == "finished"
     expect reported.text_at("stops.1.status") == "heading"
     expect reported.is_time_near("stops.1.expected.begins_at", 6m)
+
+    // A repeat doesn't start the drive again.
+    wait(1m)
     expect report(cat.client, cat.route, job, "pickup").body == reported.body
 
     // The new job is on the way to location 8, but Cat is already heading there.
     _ = root.post("/routes/{cy.route}/close", "")
     later = book_job(root, "3", "4")
     expect root.get("/routes/{cat.route}").text_at("stops.2.job") == later
+  })
+}
+
+test "a report is refused before the route starts, or for a stop that isn't on it" with scenarios {
+  with_server(() => {
+    root = signed_in("root")
+    supply_street(root)
+    cat = add_driver(root, "cat", 10, starts: "10:00")
+    (booked, waiting) = (book_job(root, "2", "8"), enter_job(root, "2", "8"))
+    expect report(cat.client, cat.route, booked, "pickup").text_at("error") == "not_started"
+
+    wait(1h)
+    expect report(cat.client, cat.route, waiting, "pickup").text_at("error") == "unknown_stop"
+    expect report(cat.client, cat.route, booked, "pickup").status() == 200
   })
 }
 
