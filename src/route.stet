@@ -3,6 +3,7 @@ import server/store
 import ./feasibility { load_change, with_job }
 import ./insertion { Outlook }
 import ./job { Job, Stop, StopKind, Time }
+import ./timetable
 import ./travel { Location, Travel }
 import ./vehicle { Load }
 
@@ -24,6 +25,9 @@ pub type Route {
 
   // Closing a route strands no job.
   claim if @is_closed { @finished_at.size == @stops.size }
+
+  // A courier doesn't set off before their shift.
+  claim if @finished_at.is_empty() { @sets_off_at >= @shift.starts_at }
 
   // No leg is overloaded.
   // allow(slow-guard): a route has at most `max_stops` stops.
@@ -101,10 +105,27 @@ pub spec fn Route.next_finish(self, travel: Travel, now: Moment) -> Moment? {
   max(max(arrives_at, visit.opens) + Duration.from_seconds(visit.service_seconds), now)
 }
 
+// Whether `estimate` is what the timetable says of the stop at `index`.
+pub spec fn Route.is_estimate(
+  self,
+  estimate: Estimate,
+  travel: Travel,
+  now: Moment,
+  index: Int,
+) -> Bool {
+  0 <= index < @stops.size
+    and timetable.begins(self, travel, now, index) == estimate.begins_at
+    and timetable.leaves(self, travel, now, index + 1) == estimate.finishes_at
+    and estimate.is_late == (estimate.begins_at > @stops[index].visit.closes)
+}
+
 // Returns an estimate for each stop that isn't finished.
 pub fn Route.forecast(self, travel: Travel, now: Moment) -> List<Estimate> {
   claim result.size == @stops.size - @finished_at.size
   claim if result.size > 0 { result[0].finishes_at == @next_finish(travel, now) }
+  claim every ahead in 0..result.size {
+    @is_estimate(result[ahead], travel, now, @finished_at.size + ahead)
+  }
 
   var estimates = List<Estimate>(), leaves_at = @sets_off_at
   for index in @finished_at.size..@stops.size {
@@ -112,6 +133,12 @@ pub fn Route.forecast(self, travel: Travel, now: Moment) -> List<Estimate> {
       leaves_at == @sets_off_at
     } else {
       estimates[0].finishes_at == @next_finish(travel, now)
+    }
+
+    invariant estimates.size == index - @finished_at.size
+    invariant timetable.leaves(self, travel, now, index) == leaves_at
+    invariant every ahead in 0..estimates.size {
+      @is_estimate(estimates[ahead], travel, now, @finished_at.size + ahead)
     }
 
     visit = @stops[index].visit
@@ -255,6 +282,24 @@ pub fn Route.confirm(
 
   // Neither a finished stop nor the one that the courier is heading for moves.
   claim (old @stops)[..(old self).fixed_count(now)].is_prefix_of(@stops)
+  claim @finished_at == old @finished_at and @capacity == old @capacity
+
+  // The route as it now stands expects to keep the window of every other stop, and its own end.
+  claim if succeeds {
+    timetable.is_on_time_from(self, travel, now, (old self).fixed_count(now))
+  }
+
+  // A courier who is on their way isn't held up, and one who was idle sets off as soon as they can.
+  claim if (old self).fixed_count(now) > @finished_at.size {
+    timetable.begins(self, travel, now, @finished_at.size)
+      == timetable.begins(old self, travel, now, @finished_at.size)
+  }
+
+  claim if succeeds and @finished_at.size == (old @stops).size {
+    @sets_off_at == max(old @sets_off_at, now)
+  } else {
+    @sets_off_at == old @sets_off_at
+  }
 
   if @is_closed { fail Refusal.closed }
   if @propose(travel, id, job, now) != placement { fail Refusal.stale_proposal }
@@ -277,6 +322,10 @@ pub fn Route.confirm(
   @stops.insert(placement.pickup_index, job.pickup_stop(id))
   @stops.insert(placement.delivery_index, job.delivery_stop(id))
   prove @stops == kept + rest
+  prove @stops[fixed..] == rest
+  prove ahead.location == timetable.whereabouts(self, fixed)
+  prove timetable.leaves(self, travel, now, fixed) == ahead.leaves_at
+  proof timetable.feasible_is_on_time(self, travel, now, fixed, feasibility.setting_out(ahead))
 }
 
 // Whether one of the stops from `start` up to `end` is the one that a report names.

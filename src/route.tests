@@ -36,6 +36,15 @@ test "an idle courier sets off when the job is confirmed" {
   expect route.forecast(street(), at(501)).map(it => it.begins_at) == [at(550), at(570)]
 }
 
+test "a new job doesn't restart the drive of a courier who is on their way, or start it early" {
+  var route = empty_route(starts: 100)
+  add_job(edit route, "a", job_between("5", "6"), 0)
+  expect route.forecast(street(), at(0)).map(it => it.begins_at) == [at(150), at(160)]
+  add_job(edit route, "b", job_between("7", "9"), 140)
+  expect route.forecast(street(), at(140)).map(it => it.begins_at)
+    == [at(150), at(160), at(170), at(190)]
+}
+
 test "lateness blocks a new job only at a stop that can still move" {
   var route = empty_route()
   add_job(

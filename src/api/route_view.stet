@@ -1,6 +1,7 @@
 // A route as it's sent to its courier and to dispatchers.
 import format
 import json { Json }
+import /src/feasibility
 import /src/job { StopKind, Visit }
 import /src/route { Estimate, Route }
 import /src/travel { Travel }
@@ -32,6 +33,9 @@ pub data RouteView is Json {
 }
 
 pub fn of(id: Str, courier: Str, route: Route, travel: Travel, now: Moment) -> RouteView {
+  claim result.stops.size == route.stops.size
+  claim every index, view in result.stops { shows(view, route, travel, now, index) }
+
   RouteView {
     id,
     vehicle: route.vehicle,
@@ -45,11 +49,37 @@ pub fn of(id: Str, courier: Str, route: Route, travel: Travel, now: Moment) -> R
   }
 }
 
+// Whether `view` tells the truth about the stop at `index`.
+spec fn shows(view: StopView, route: Route, travel: Travel, now: Moment, index: Int) -> Bool {
+  stop = route.stops.get(index) else return false
+  is_same_stop = view.job == stop.job
+    and view.kind == stop.kind
+    and view.load == stop.load
+    and view.visit.value == stop.visit
+    and view.load_after == route.stops[..index + 1].sum(each => feasibility.load_change(each))
+
+  is_same_stop
+    and if index < route.finished_at.size {
+      view.status is :finished
+        and view.finished_at == route.finished_at[index]
+        and view.expected is none
+    } else {
+      view.status == (if index < route.fixed_count(now) { :heading } else { :planned })
+        and view.finished_at is none
+        and view.expected is some(estimate)
+        and route.is_estimate(estimate, travel, now, index)
+    }
+}
+
 fn stop_views(route: Route, travel: Travel, now: Moment) -> List<StopView> {
   (finished, fixed) = (route.finished_at.size, route.fixed_count(now))
   estimates = route.forecast(travel, now)
   var views = List<StopView>(), load_after = 0
   for index, stop in route.stops {
+    invariant views.size == index
+    invariant load_after == route.stops[..index].sum(each => feasibility.load_change(each))
+    invariant every earlier, view in views { shows(view, route, travel, now, earlier) }
+
     load_after += stop.load_change()
     views.push(StopView {
       job: stop.job,
