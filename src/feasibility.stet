@@ -101,3 +101,19 @@ pub proof fn loads_join(first: [Stop], second: [Stop], capacity: Int) {
     (first + second)[..count].sum(stop => load_change(stop)) <= capacity
   }
 }
+
+// A job's two stops go in once each, in that order, and every other job's stay as they were.
+pub proof fn adds_one_job(stops: [Stop], pickup: Stop, delivery: Stop, i: Int, j: Int, id: Str) {
+  require 0 <= i <= j <= stops.size and pickup.job == delivery.job
+
+  spec was = stops.filter(stop => stop.job == id)
+  spec now = with_job(stops, pickup, delivery, i, j).filter(stop => stop.job == id)
+  claim if id != pickup.job { now == was }
+  claim if id == pickup.job and was.size == 0 { now == [pickup, delivery] }
+
+  prove stops == stops[..i] + stops[i..j] + stops[j..]
+  prove was
+    == stops[..i].filter(stop => stop.job == id)
+      + stops[i..j].filter(stop => stop.job == id)
+      + stops[j..].filter(stop => stop.job == id)
+}

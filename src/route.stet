@@ -255,6 +255,8 @@ pub fn Route.propose(self, travel: Travel, id: Str, job: Job, now: Moment) -> Pl
   }
 }
 
+pub spec fn Route.stops_of(self, job: Str) -> [Stop] { @stops.filter(stop => stop.job == job) }
+
 // Adds the job only if `placement` is what the route would propose now, at the same cost.
 pub fn Route.confirm(
   edit self,
@@ -278,6 +280,15 @@ pub fn Route.confirm(
         placement.pickup_index,
         placement.delivery_index - 1,
       )
+  }
+
+  // A job that's new to the route is picked up once and then delivered once. No other is touched.
+  claim if succeeds and (old self).stops_of(id).size == 0 {
+    @stops_of(id) == [job.pickup_stop(id), job.delivery_stop(id)]
+  }
+
+  claim every other: Text {
+    if other != id { @stops_of(other) == (old self).stops_of(other) }
   }
 
   // Neither a finished stop nor the one that the courier is heading for moves.
@@ -321,6 +332,16 @@ pub fn Route.confirm(
   if @finished_at.size == @stops.size { @sets_off_at = max(@sets_off_at, now) }
   @stops.insert(placement.pickup_index, job.pickup_stop(id))
   @stops.insert(placement.delivery_index, job.delivery_stop(id))
+  spec (i, j) = (placement.pickup_index, placement.delivery_index - 1)
+  spec (pickup, delivery) = (job.pickup_stop(id), job.delivery_stop(id))
+  prove @stops == with_job(old @stops, pickup, delivery, i, j)
+  proof feasibility.adds_one_job(old @stops, pickup, delivery, i, j, id)
+  prove every other: Text {
+    if other != id { @stops_of(other) == (old self).stops_of(other) }
+  } by {
+    feasibility.adds_one_job(old @stops, pickup, delivery, i, j, other)
+  }
+
   prove @stops == kept + rest
   prove @stops[fixed..] == rest
   prove ahead.location == timetable.whereabouts(self, fixed)

@@ -5,6 +5,7 @@ import server/saved_state { Tx }
 import server/store
 import ./access { Role }
 import ./job { Job }
+import ./promises
 import ./route { Route }
 import ./route_rules { RouteChange }
 import ./travel { Travel }
@@ -66,64 +67,75 @@ pub fn State.unconfirmed_job(self, id: Str) -> Job {
 pub State is saved_state.Stored {
   keeps_members = true
 
-  // The handlers refuse a bad request themselves. These are for the day that one has a bug.
   fn rules(before: State, after: State, edit tx: Tx) {
-    // A new table won't compile until it's listed here.
-    State { vehicles, travel, orders, routes } = after
-    is_manager = tx.role >= Role.manager.rank
-    is_dispatcher = tx.role >= Role.dispatcher.rank
+    // Only tests skip these proofs, as package.stet makes sure.
+    if not tx.skips_proof {
+      proved require promises.keeps_confirmed_jobs(before, after)
+      proved require if promises.jobs_match_routes(before) { promises.jobs_match_routes(after) }
+    }
 
-    tx.guard_rule(
-      "only a manager sets up vehicles",
-      vehicles.all_changes(before.vehicles, (_, _, _) => is_manager),
-    )
-
-    tx.guard_rule(
-      "only a manager supplies legs",
-      travel.legs.all_changes(before.travel.legs, (_, _, _) => is_manager),
-    )
-
-    tx.guard_rule(
-      "only a dispatcher changes jobs",
-      orders.all_changes(before.orders, (_, _, _) => is_dispatcher),
-    )
-
-    tx.guard_rule(
-      "a confirmed job never changes",
-      orders.all_old_rows(before.orders, order => order.route is none),
-    )
-
-    confirmed_are_routed = orders.all_changes(before.orders, (id, _, order) => {
-      route_id = order?.route else return true
-      stored = routes.get(route_id) else return false
-      stored.read(private_rows.read_as(stored.owner)) is some(route)
-        and route.stops.any(stop => stop.job == id)
-    })
-
-    tx.guard_rule("a confirmed job is on its route", confirmed_are_routed)
-
-    // A vehicle's row and its open route both have its capacity, and either could be edited.
-    vehicles_match = vehicles.all_changes(before.vehicles, (name, _, vehicle) => {
-      (_, stored) = routes.find(it => it.busy_vehicle, name) else return true
-      stored.read(private_rows.read_as(stored.owner))?.capacity == vehicle?.capacity
-    })
-
-    tx.guard_rule("a route has its vehicle's capacity", vehicles_match)
-
-    var changes = List<RouteChange>()
-    none_removed = routes.all_changes(before.routes, (id, was, now) => {
-      stored = now else return false
-      changes.push(RouteChange {
-        id,
-        old_courier: was?.owner,
-        old_route: if was is some(row) { row.read(private_rows.read_as(row.owner)) } else { none },
-        route: stored.read(private_rows.read_as(stored.owner)) else panic("its owner can read it"),
-      })
-
-      true
-    })
-
-    tx.guard_rule("a route is never removed", none_removed)
-    for change in changes { route_rules.guard(change, after, edit tx) }
+    guard_change(before, after, edit tx)
   }
+}
+
+// The handlers refuse a bad request themselves. These are for the day that one has a bug. They're
+// kept out of `rules`, where each handler's proof would have to follow them, and runs out of time.
+fn guard_change(before: State, after: State, edit tx: Tx) {
+  // A new table won't compile until it's listed here.
+  State { vehicles, travel, orders, routes } = after
+  is_manager = tx.role >= Role.manager.rank
+  is_dispatcher = tx.role >= Role.dispatcher.rank
+
+  tx.guard_rule(
+    "only a manager sets up vehicles",
+    vehicles.all_changes(before.vehicles, (_, _, _) => is_manager),
+  )
+
+  tx.guard_rule(
+    "only a manager supplies legs",
+    travel.legs.all_changes(before.travel.legs, (_, _, _) => is_manager),
+  )
+
+  tx.guard_rule(
+    "only a dispatcher changes jobs",
+    orders.all_changes(before.orders, (_, _, _) => is_dispatcher),
+  )
+
+  tx.guard_rule(
+    "a confirmed job never changes",
+    orders.all_old_rows(before.orders, order => order.route is none),
+  )
+
+  confirmed_are_routed = orders.all_changes(before.orders, (id, _, order) => {
+    route_id = order?.route else return true
+    stored = routes.get(route_id) else return false
+    stored.read(private_rows.read_as(stored.owner)) is some(route)
+      and route.stops.any(stop => stop.job == id)
+  })
+
+  tx.guard_rule("a confirmed job is on its route", confirmed_are_routed)
+
+  // A vehicle's row and its open route both have its capacity, and either could be edited.
+  vehicles_match = vehicles.all_changes(before.vehicles, (name, _, vehicle) => {
+    (_, stored) = routes.find(it => it.busy_vehicle, name) else return true
+    stored.read(private_rows.read_as(stored.owner))?.capacity == vehicle?.capacity
+  })
+
+  tx.guard_rule("a route has its vehicle's capacity", vehicles_match)
+
+  var changes = List<RouteChange>()
+  none_removed = routes.all_changes(before.routes, (id, was, now) => {
+    stored = now else return false
+    changes.push(RouteChange {
+      id,
+      old_courier: was?.owner,
+      old_route: if was is some(row) { row.read(private_rows.read_as(row.owner)) } else { none },
+      route: stored.read(private_rows.read_as(stored.owner)) else panic("its owner can read it"),
+    })
+
+    true
+  })
+
+  tx.guard_rule("a route is never removed", none_removed)
+  for change in changes { route_rules.guard(change, after, edit tx) }
 }

@@ -115,6 +115,16 @@ test "a job and its route agree" {
   }) == "a job is picked up and then delivered, on its own route"
 }
 
+test "a job and its route both exist" {
+  lost = Order { job: far.1, route: "nowhere" }
+  expect broken_rule(state_with_route(), :dispatcher, state => state.orders.put("lost", lost))
+    == "a confirmed job is on its route"
+  expect broken_rule(state_with_route(), :dispatcher, state => {
+    save_jobs(edit state, [far])
+    state.orders.remove("far")
+  }) == "a job is picked up and then delivered, on its own route"
+}
+
 test "fixed stops never move" {
   (ahead, behind) = (samples.job_between("1", "2"), samples.job_between("6", "7"))
   expect broken_rule(state_with_job(), :dispatcher, state => save_jobs(edit state, [

@@ -5,10 +5,12 @@ import server/http { Request, Response, SignedIn }
 import server/members { Members }
 import server/private_rows { Private }
 import server/verbs { Verbs }
-import /src/access { Dispatcher }
+import /src/access { Dispatcher, Role }
+import /src/job { Job }
 import /src/obstacle { MissingLeg, Obstacle, Reason }
 import /src/planner { Candidate }
-import /src/route { Placement }
+import /src/promises
+import /src/route { Placement, Route }
 import /src/state { database, Order, State }
 import ./refusals
 import ./route_view
@@ -29,6 +31,20 @@ ProposalReply is Json { writes_null = true }
 
 // With `route`, only that route is tried.
 data Scope is http.Query { route: Text? = none }
+
+// What a saved route proposes for a job. It has no offer if it's closed, or its courier can't
+// drive.
+spec fn offer_of(
+  state: State,
+  accounts: Members,
+  route_id: Str,
+  id: Str,
+  job: Job,
+  now: Moment,
+) -> Placement? {
+  if not access.can_drive(accounts, (try state.routes.row(route_id)).owner) { return none }
+  (try promises.saved_route(state, route_id)).propose(state.travel, id, job, now)
+}
 
 fn propose(dispatcher: Dispatcher, request: Request, id: Str, scope: Scope) -> ProposalReply {
   (now, accounts) = (Clock.now(), database.members())
@@ -76,18 +92,70 @@ fn confirm(dispatcher: Dispatcher, request: Request, id: Str, proposal: Proposal
   Proposal { route: route_id, pickup_index, delivery_index, added_cost } = proposal
   placement = Placement { pickup_index, delivery_index, added_cost }
   database.write(request, dispatcher.caller, (state, tx) => {
-    job = state.unconfirmed_job(id)
-    var (courier, route) = access.find_route(state, dispatcher.caller, route_id)
-    if not access.can_drive(tx.members, courier) {
-      fail error.conflict("This route's courier has been disabled.", code: "no_courier")
-    }
-
-    route.confirm(state.travel, id, job, placement, tx.now) catch why {
-      fail refusals.to_error(why)
-    }
-
-    state.routes.put(route_id, Private(courier, route))
-    state.orders.put(id, Order { job, route: route_id })
+    (courier, route) =
+      book(edit state, tx.members, dispatcher.caller, id, route_id, placement, tx.now)
     http.json_of(200, route_view.of(route_id, courier, route, state.travel, tx.now))
   })
+}
+
+// Puts the job on the route. Returns its courier, and the route as it's saved.
+fn book(
+  edit state: State,
+  accounts: Members,
+  caller: SignedIn<Text>,
+  id: Str,
+  route_id: Str,
+  placement: Placement,
+  now: Moment,
+) -> (Text, Route) {
+  // A dispatcher's confirmation is accepted exactly when the route would still propose it.
+  claim if caller.role >= Role.dispatcher.rank {
+    succeeds
+      == ((old state).orders.row(id) is some(order)
+        and order.route is none
+        and offer_of(old state, accounts, route_id, id, order.job, now) == placement)
+  }
+
+  claim if succeeds {
+    promises.saved_route(state, route_id) == result.1 and state.orders.row(id)?.route == route_id
+  }
+
+  claim if promises.jobs_match_routes(old state) { promises.jobs_match_routes(state) }
+
+  job = state.unconfirmed_job(id)
+  var (courier, route) = access.find_route(state, caller, route_id)
+  if not access.can_drive(accounts, courier) {
+    fail error.conflict("This route's courier has been disabled.", code: "no_courier")
+  }
+
+  spec before = state
+  spec was = route
+  spec is_sound = promises.jobs_match_routes(state)
+  prove promises.saved_route(state, route_id) == route
+  prove if is_sound { route.stops_of(id).size == 0 }
+  route.confirm(state.travel, id, job, placement, now) catch why { fail refusals.to_error(why) }
+  state.routes.put(route_id, Private(courier, route))
+  state.orders.put(id, Order { job, route: route_id })
+  prove promises.saved_route(state, route_id) == route
+  prove every other: Text {
+    if other != route_id {
+      promises.saved_route(state, other) == promises.saved_route(before, other)
+    }
+  }
+
+  prove every r: Text, j: Text {
+    if r != route_id or j != id {
+      promises.stops_due(state, r, j) == promises.stops_due(before, r, j)
+    }
+  }
+
+  prove if is_sound {
+    route.stops_of(id) == promises.stops_due(state, route_id, id)
+  }
+
+  prove every j: Text {
+    if is_sound { route.stops_of(j) == promises.stops_due(state, route_id, j) }
+  }
+
+  (courier, route)
 }

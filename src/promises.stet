@@ -1,0 +1,47 @@
+// What's proved of everything that's saved, whichever request saves it. None of this runs.
+// `State.rules` requires it of every change, and checks the same rules in its own way at run time.
+import server/private_rows
+import ./job { Stop }
+import ./route { Route }
+import ./state { State }
+
+pub spec fn saved_route(state: State, id: Str) -> Route? {
+  stored = try state.routes.row(id)
+  try stored.read(private_rows.read_as(stored.owner))
+}
+
+// A job has a pickup and then a delivery on the route that it was confirmed for, and nothing on
+// any other.
+pub spec fn stops_due(state: State, route_id: Str, job_id: Str) -> [Stop] {
+  order = state.orders.row(job_id) else return []
+  if order.route != route_id { return [] }
+  [
+    Stop { job: job_id, kind: :pickup, load: order.job.load, visit: order.job.pickup },
+    Stop { job: job_id, kind: :delivery, load: order.job.load, visit: order.job.delivery },
+  ]
+}
+
+// A confirmed job is on exactly one route, where it's picked up once and then delivered once. No
+// other job is on any.
+pub spec fn jobs_match_routes(state: State) -> Bool {
+  routes_exist = every job_id: Text {
+    if state.orders.row(job_id)?.route is some(route_id) { state.routes.row(route_id) is not none }
+  }
+
+  routes_exist and every route_id: Text, job_id: Text {
+    if saved_route(state, route_id) is some(route) {
+      route.stops_of(job_id) == stops_due(state, route_id, job_id)
+    }
+  }
+}
+
+// A confirmed job is never changed, moved or withdrawn.
+pub spec fn keeps_confirmed_jobs(before: State, after: State) -> Bool {
+  every id: Text {
+    if before.orders.row(id) is some(order) and order.route is not none {
+      after.orders.row(id) == order
+    }
+  }
+}
+
+pub proof fn new_state_is_sound() { claim jobs_match_routes(State {}) }
