@@ -4,6 +4,7 @@ import server/private_rows
 import ./job { Stop }
 import ./route { Route }
 import ./state { State }
+import ./timetable
 
 pub spec fn saved_route(state: State, id: Str) -> Route? {
   stored = try state.routes.row(id)
@@ -44,4 +45,48 @@ pub spec fn keeps_confirmed_jobs(before: State, after: State) -> Bool {
   }
 }
 
-pub proof fn new_state_is_sound() { claim jobs_match_routes(State {}) }
+// A Route's own claim keeps its load within its capacity. This makes that the vehicle's.
+pub spec fn capacities_match(state: State) -> Bool {
+  every id: Text {
+    if saved_route(state, id) is some(route) and not route.is_closed {
+      state.vehicles.row(route.vehicle)?.capacity == route.capacity
+    }
+  }
+}
+
+// No route is removed, and neither its finished stops nor the one that its courier is heading for
+// move. What was reported stays reported.
+pub spec fn keeps_fixed_stops(before: State, after: State, now: Moment) -> Bool {
+  every id: Text {
+    if saved_route(before, id) is some(was) {
+      saved_route(after, id) is some(route)
+        and was.stops[..fixed_count(was, now)].is_prefix_of(route.stops)
+        and was.finished_at.is_prefix_of(route.finished_at)
+    }
+  }
+}
+
+// A route starts out empty. Whenever its stops change, it expects to keep the window of each stop
+// that could move, and to be done by its end.
+pub spec fn keeps_windows(before: State, after: State, now: Moment) -> Bool {
+  every id: Text {
+    if saved_route(after, id) is some(route) {
+      if saved_route(before, id) is some(was) {
+        route.stops == was.stops
+          or timetable.is_on_time_from(route, after.travel, now, fixed_count(was, now))
+      } else {
+        route.stops.size == 0
+      }
+    }
+  }
+}
+
+// The finished stops, and once the route is under way, the next one.
+spec fn fixed_count(route: Route, now: Moment) -> Int {
+  done = route.finished_at.size
+  if done == 0 and now < route.shift.starts_at { 0 } else { min(done + 1, route.stops.size) }
+}
+
+pub proof fn new_state_is_sound() {
+  claim jobs_match_routes(State {}) and capacities_match(State {})
+}

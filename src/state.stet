@@ -72,6 +72,9 @@ pub State is saved_state.Stored {
     if not tx.skips_proof {
       proved require promises.keeps_confirmed_jobs(before, after)
       proved require if promises.jobs_match_routes(before) { promises.jobs_match_routes(after) }
+      proved require if promises.capacities_match(before) { promises.capacities_match(after) }
+      proved require promises.keeps_fixed_stops(before, after, tx.now)
+      proved require promises.keeps_windows(before, after, tx.now)
     }
 
     guard_change(before, after, edit tx)

@@ -121,6 +121,9 @@ fn book(
   }
 
   claim if promises.jobs_match_routes(old state) { promises.jobs_match_routes(state) }
+  claim if promises.capacities_match(old state) { promises.capacities_match(state) }
+  claim promises.keeps_fixed_stops(old state, state, now)
+  claim promises.keeps_windows(old state, state, now)
 
   job = state.unconfirmed_job(id)
   var (courier, route) = access.find_route(state, caller, route_id)

@@ -1,10 +1,11 @@
 // Setting up vehicles.
 import json { Json }
-import server/http { Request, Response }
+import server/http { Request, Response, SignedIn }
 import server/private_rows { Private }
 import server/verbs { Verbs }
 import /src/access { Dispatcher, Manager }
-import /src/state { database }
+import /src/promises
+import /src/state { database, State }
 import /src/vehicle { Load, Vehicle, VehicleName }
 import ./paging { Listing, Paging }
 import ./refusals
@@ -29,13 +30,38 @@ fn list(_: Dispatcher, request: Request, paging: Paging) -> Listing<VehicleView>
 
 fn set_up(manager: Manager, request: Request, name: VehicleName, input: VehicleInput) -> Response {
   database.write(request, manager, (state, _) => {
-    if state.routes.find(it => it.busy_vehicle, name) is some((id, _)) {
-      var (courier, route) = access.find_route(state, http.caller_of_staff(manager), id)
-      route.set_capacity(input.capacity) catch why { fail refusals.to_error(why) }
-      state.routes.put(id, Private(courier, route))
-    }
-
-    state.vehicles.put(name, Vehicle { capacity: input.capacity })
+    set_capacity(edit state, http.caller_of_staff(manager), name, input.capacity)
     http.json_of(200, VehicleView { name, capacity: input.capacity })
   })
+}
+
+// The vehicle's open route, if it has one, gets the new capacity too.
+fn set_capacity(edit state: State, caller: SignedIn<Text>, name: Str, capacity: Load) {
+  claim if succeeds and promises.capacities_match(old state) { promises.capacities_match(state) }
+
+  found = state.routes.find(it => it.busy_vehicle, name)
+  prove every id: Text {
+    if promises.saved_route(state, id) is some(route)
+        and not route.is_closed
+        and route.vehicle == name {
+      state.routes.rows_with(it => it.busy_vehicle, name).get(id) is not none
+    }
+  }
+
+  prove every id: Text {
+    if promises.saved_route(state, id) is some(route)
+        and not route.is_closed
+        and route.vehicle == name {
+      found is some((busy, _)) and busy == id
+    }
+  }
+
+  if found is some((id, _)) {
+    var (courier, route) = access.find_route(state, caller, id)
+    prove route.vehicle == name
+    route.set_capacity(capacity) catch why { fail refusals.to_error(why) }
+    state.routes.put(id, Private(courier, route))
+  }
+
+  state.vehicles.put(name, Vehicle { capacity })
 }
