@@ -23,6 +23,16 @@ pub fn choose(travel: Travel, candidates: [Candidate], id: Str, job: Job, now: M
     }
   }
 
+  // No earlier route is as cheap.
+  claim every index, other in candidates {
+    if result is some(best)
+        and index < best.candidate
+        and other.has_courier
+        and other.route.propose(travel, id, job, now) is some(offer) {
+      best.placement.added_cost < offer.added_cost
+    }
+  }
+
   var best: Choice? = none
   for index, candidate in candidates {
     if not candidate.has_courier { continue }

@@ -100,3 +100,7 @@ pub fn book_job(dispatcher: TestClient, from: Str, to: Str, load: Int = 1) -> Te
 pub fn report(courier: TestClient, route: Str, job: Str, kind: Str) -> Reply {
   courier.post("/routes/{route}/finish", json.object().put("job", job).put("kind", kind).finish())
 }
+
+pub fn hand_over(dispatcher: TestClient, route: Str, courier: Str) -> Reply {
+  dispatcher.put("/routes/{route}/courier", json.object().put("courier", courier).finish())
+}

@@ -49,23 +49,60 @@ spec fn offer_of(
 fn propose(dispatcher: Dispatcher, request: Request, id: Str, scope: Scope) -> ProposalReply {
   (now, accounts) = (Clock.now(), database.members())
   database.read(request, state => {
-    job = state.unconfirmed_job(id)
-    candidates = find_candidates(state, accounts, dispatcher.caller, scope)
-    choice = planner.choose(state.travel, candidates, id, job, now) else {
-      obstacles = candidates.map(candidate => {
-        Obstacle { reason, missing_leg } = obstacle.find(state.travel, candidate, id, job, now)
-        ObstacleView { route: candidate.id, reason, message: reason.message, missing_leg }
-      })
-
-      return ProposalReply { proposal: none, obstacles }
-    }
-
-    Placement { pickup_index, delivery_index, added_cost } = choice.placement
-    route_id = candidates[choice.candidate].id
-    ProposalReply {
-      proposal: Proposal { route: route_id, pickup_index, delivery_index, added_cost },
-    }
+    answer(state, accounts, dispatcher.caller, id, state.unconfirmed_job(id), scope, now)
   })
+}
+
+spec fn Scope.covers(self, route_id: Str) -> Bool { @route is none or @route == route_id }
+
+fn answer(
+  state: State,
+  accounts: Members,
+  caller: SignedIn<Text>,
+  id: Str,
+  job: Job,
+  scope: Scope,
+  now: Moment,
+) -> ProposalReply {
+  // A dispatcher gets an answer, unless they name a route that doesn't exist.
+  claim if caller.role >= Role.dispatcher.rank {
+    fails == (scope.route is some(only) and state.routes.row(only) is none)
+  }
+
+  // The proposal is its route's own, so confirming it at once succeeds.
+  claim if succeeds and result.proposal is some(best) {
+    scope.covers(best.route)
+      and offer_of(state, accounts, best.route, id, job, now) == Placement {
+        pickup_index: best.pickup_index,
+        delivery_index: best.delivery_index,
+        added_cost: best.added_cost,
+      }
+  }
+
+  // No saved route has a cheaper offer. A tie goes to the lowest id, which was opened first.
+  claim every route_id: Text {
+    if succeeds
+        and scope.covers(route_id)
+        and offer_of(state, accounts, route_id, id, job, now) is some(offer) {
+      result.proposal is some(best)
+        and (best.added_cost < offer.added_cost
+          or (best.added_cost == offer.added_cost and best.route <= route_id))
+    }
+  }
+
+  candidates = find_candidates(state, accounts, caller, scope)
+  choice = planner.choose(state.travel, candidates, id, job, now) else {
+    obstacles = candidates.map(candidate => {
+      Obstacle { reason, missing_leg } = obstacle.find(state.travel, candidate, id, job, now)
+      ObstacleView { route: candidate.id, reason, message: reason.message, missing_leg }
+    })
+
+    return ProposalReply { proposal: none, obstacles }
+  }
+
+  Placement { pickup_index, delivery_index, added_cost } = choice.placement
+  route_id = candidates[choice.candidate].id
+  ProposalReply { proposal: Proposal { route: route_id, pickup_index, delivery_index, added_cost } }
 }
 
 fn find_candidates(
@@ -74,6 +111,33 @@ fn find_candidates(
   caller: SignedIn<Text>,
   scope: Scope,
 ) -> List<Candidate> {
+  claim if caller.role >= Role.dispatcher.rank {
+    fails == (scope.route is some(only) and state.routes.row(only) is none)
+  }
+
+  // Each is a saved route, and they're in the order of their ids.
+  claim if succeeds {
+    every candidate in result {
+      scope.covers(candidate.id)
+        and promises.saved_route(state, candidate.id) == candidate.route
+        and state.routes.row(candidate.id) is some(stored)
+        and candidate.has_courier == access.can_drive(accounts, stored.owner)
+    }
+  }
+
+  claim if succeeds {
+    every i in 0..result.size {
+      every j in i..result.size { result[i].id <= result[j].id }
+    }
+  }
+
+  // No open route is left out.
+  claim every id: Text {
+    if succeeds and scope.covers(id) and promises.saved_route(state, id)?.is_closed == false {
+      any candidate in result { candidate.id == id }
+    }
+  }
+
   ids: List<Text> = if scope.route is some(only) {
     [only]
   } else {

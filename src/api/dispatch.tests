@@ -1,8 +1,12 @@
 import tasks
-import server/scenarios { wait }
+import server/scenarios { TestClient, kill, start, wait }
 import /src/scenes {
-  add_driver, add_user, book_job, enter_job, job_body, proposal_for, signed_in, supply_street,
-  window, with_server,
+  add_driver, add_user, book_job, enter_job, hand_over, job_body, proposal_for, signed_in,
+  supply_street, window, with_server,
+}
+
+fn proposed_route(dispatcher: TestClient, job: Str) -> Text {
+  dispatcher.get("/jobs/{job}/proposal").text_at("proposal.route")
 }
 
 test "a job goes where it adds the least cost, on any route or on a chosen one" with scenarios {
@@ -30,6 +34,35 @@ test "a job goes where it adds the least cost, on any route or on a chosen one" 
     expect root.delete("/jobs/{job}").text_at("error") == "already_confirmed"
     expect root.put("/vehicles/cat", `{"capacity":9}`).text_at("error") == "overloaded"
     expect root.post("/routes/{cat.route}/close", "").text_at("error") == "unfinished_stops"
+  })
+}
+
+test "a tie goes to the route that was opened first, whatever has happened since" with scenarios {
+  with_server(() => {
+    root = signed_in("root")
+    supply_street(root)
+    spare = add_user(root, "spare", "courier")
+
+    // Neither the names nor the start times are in the order that the routes are opened in.
+    first = add_driver(root, "mo", 10, starts: "11:00")
+    second = add_driver(root, "zed", 10, starts: "10:00")
+    kill()
+    start([])
+    third = add_driver(root, "abe", 10)
+    job = enter_job(root, "2", "8")
+    expect proposed_route(root, job) == first.route
+
+    // These save the first route again.
+    expect hand_over(root, first.route, spare.id).status() == 200
+    expect root.put("/vehicles/mo", `{"capacity":9}`).status() == 200
+    expect proposed_route(root, job) == first.route
+
+    expect root.post("/users/{spare.id}/disable", "").status() == 204
+    expect proposed_route(root, job) == second.route
+    expect root.post("/routes/{second.route}/close", "").status() == 204
+    expect proposed_route(root, job) == third.route
+    expect root.post("/users/{spare.id}/enable", "").status() == 204
+    expect proposed_route(root, job) == first.route
   })
 }
 
