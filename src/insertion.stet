@@ -44,6 +44,16 @@ pub fn cheapest(travel: Travel, outlook: Outlook, pickup: Stop, delivery: Stop) 
     }
   }
 
+  // No earlier position is as cheap.
+  claim every i in 0..=outlook.stops.size {
+    every j in i..=outlook.stops.size {
+      if result is some(best)
+          and added_cost(travel, outlook, pickup, delivery, i, j) == best.added_cost {
+        best.pickup_gap < i or (best.pickup_gap == i and best.delivery_gap <= j)
+      }
+    }
+  }
+
   gaps = survey(travel, outlook, delivery)
   planned = planned_cost(travel, outlook)
   var best: Insertion? = none
@@ -59,6 +69,17 @@ pub fn cheapest(travel: Travel, outlook: Outlook, pickup: Stop, delivery: Stop) 
       every j in i..=outlook.stops.size {
         if added_cost(travel, outlook, pickup, delivery, i, j) is some(cost) {
           best is some(known) and known.added_cost <= cost
+        }
+      }
+    }
+
+    // `best` has an earlier pickup, and wins each of its ties.
+    invariant if best is some(known) { known.pickup_gap < gap }
+    invariant every i in 0..gap {
+      every j in i..=outlook.stops.size {
+        if best is some(known)
+            and added_cost(travel, outlook, pickup, delivery, i, j) == known.added_cost {
+          known.pickup_gap < i or (known.pickup_gap == i and known.delivery_gap <= j)
         }
       }
     }

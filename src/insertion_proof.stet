@@ -58,7 +58,8 @@ spec fn total_with_job(
   trip_cost(travel, outlook, setting_out(outlook), with_job(outlook.stops, pickup, delivery, i, j))
 }
 
-// With the pickup in gap i, `best` is the cheapest feasible delivery in the gaps before `end`.
+// With the pickup in gap i, `best` is the cheapest feasible delivery in the gaps before `end`,
+// and the first of those that are as cheap.
 spec fn is_best_before(
   best: Delivery?,
   travel: Travel,
@@ -77,7 +78,8 @@ spec fn is_best_before(
 
   is_feasible and every j in i..end {
     if total_with_job(travel, outlook, pickup, delivery, i, j) is some(cost) {
-      best is some(found) and found.total_cost <= cost
+      best is some(found)
+        and (found.total_cost < cost or (found.total_cost == cost and found.gap <= j))
     }
   }
 }

@@ -244,6 +244,13 @@ pub fn Route.propose(self, travel: Travel, id: Str, job: Job, now: Moment) -> Pl
     }
   }
 
+  // A tie goes to the earliest pickup, and then to the earliest delivery.
+  claim every i: Int, j: Int {
+    if result is some(best) and @cost_at(travel, ahead, pickup, delivery, i, j) == best.added_cost {
+      best.pickup_index < i or (best.pickup_index == i and best.delivery_index <= j)
+    }
+  }
+
   if @is_closed or @is_full() { return none }
   outlook = @outlook(travel, now)
   best = try insertion.cheapest(travel, outlook, job.pickup_stop(id), job.delivery_stop(id))
