@@ -3,10 +3,10 @@ import json
 import tasks
 import server/access_test { Customer }
 import server/request_search
-import server/scenarios
+import server/scenarios { power_loss, start, wait }
 import ./scenes {
-  add_driver, add_user, book_job, enter_job, leg_body, legs_body, proposal_for, report, route_body,
-  signed_in, supply_street, with_server,
+  add_driver, add_user, book_job, enter_job, hand_over, leg_body, legs_body, moment_at,
+  proposal_for, report, route_body, signed_in, supply_street, with_server,
 }
 
 // Those whom the server keeps apart are its couriers, so each "customer" is one of them.
@@ -88,6 +88,73 @@ test "whatever fails, a confirmed job is kept, and a retry doesn't add it twice"
   })
 }
 
+test "whatever fails, a report is kept, and a retry finishes no other stop" with scenarios {
+  set_time_limit(5m)
+  with_server(() => {
+    root = signed_in("root")
+    supply_street(root)
+    cat = add_driver(root, "cat", 10)
+    job = book_job(root, "2", "8")
+    wait(5m)
+    reply = simulate(() => report(cat.client, cat.route, job, "pickup"))
+
+    saved = root.get("/routes/{cat.route}")
+    is_finished = saved.text_at("stops.0.status") == "finished"
+    if reply.end is :status(200) {
+      expect saved.text_at("stops.0.finished_at") == reply.text_at("stops.0.finished_at")
+    }
+
+    // The retry has no idempotency key. It keeps the first report's time, if that was saved.
+    wait(1m)
+    retried = report(cat.client, cat.route, job, "pickup")
+    finished_at = retried.text_at("stops.0.finished_at")
+    if is_finished { expect finished_at == saved.text_at("stops.0.finished_at") }
+    expect retried.text_at("stops.1.status") == "heading"
+
+    // The drive to the delivery still starts from the report.
+    power_loss()
+    start([])
+    restored = cat.client.get("/routes/{cat.route}")
+    expect restored.text_at("stops.0.finished_at") == finished_at
+    expect restored.text_at("stops.1.status") == "heading"
+    expect moment_at(restored, "stops.1.expected.begins_at")
+      == moment_at(restored, "stops.0.finished_at") + 6m
+  })
+}
+
+test "whatever fails, a route that's handed over has one courier, and keeps its progress"
+    with scenarios {
+  set_time_limit(5m)
+  with_server(() => {
+    root = signed_in("root")
+    supply_street(root)
+    (cat, cy) = (add_driver(root, "cat", 10), add_user(root, "cy", "courier"))
+    job = book_job(root, "2", "8")
+    replaying = cat.client.with_header("idempotency-key", "k")
+    picked_up = report(replaying, cat.route, job, "pickup").json_at("stops.0")
+    reply = simulate(() => hand_over(root, cat.route, cy.id))
+
+    courier = root.get("/routes/{cat.route}").text_at("courier")
+    is_handed_over = courier == cy.id
+    expect is_handed_over or courier == cat.id
+    if reply.end is :status(200) { expect is_handed_over }
+    for (client, is_theirs) in [(cat.client, not is_handed_over), (cy.client, is_handed_over)] {
+      expect client.get("/routes/{cat.route}").status() == if is_theirs { 200 } else { 404 }
+      expect client.get("/routes").int_at("items.size") == if is_theirs { 1 } else { 0 }
+    }
+
+    // Cat's stored reply is withheld in the same change.
+    expect report(replaying, cat.route, job, "pickup").contains(job) == not is_handed_over
+
+    expect hand_over(root, cat.route, cy.id).status() == 200
+    power_loss()
+    start([])
+    expect not report(replaying, cat.route, job, "pickup").contains(job)
+    expect report(cat.client, cat.route, job, "delivery").status() == 404
+    expect report(cy.client, cat.route, job, "delivery").json_at("stops.0") == picked_up
+  })
+}
+
 test "a confirmation that races a report never goes ahead of the courier's next stop"
     with scenarios {
   with_server(() => {
@@ -108,5 +175,54 @@ test "a confirmation that races a report never goes ahead of the courier's next 
     heading = root.get("/routes/{cat.route}").text_at("stops.1.job")
     expect heading == replies[1].text_at("stops.1.job")
     expect replies[0].status() == if heading == second { 200 } else { 409 }
+  })
+}
+
+test "of a confirmation and a change that rules it out, just one succeeds" with scenarios {
+  with_server(() => {
+    root = signed_in("root")
+    supply_street(root)
+    cat = add_driver(root, "cat", 10)
+    job = enter_job(root, "2", "8", 6)
+    offer = proposal_for(root, job)
+
+    // Each rival has its status if it wins, and the confirmation's if that loses.
+    (method, path, body, won, lost) = each(
+      ("POST", "/routes/{cat.route}/close", "", 204, 409),
+      ("PUT", "/vehicles/cat", `{"capacity":5}`, 200, 409),
+      ("DELETE", "/jobs/{job}", "", 204, 404),
+    )
+
+    statuses = simulate(only: [], () => tasks.map_index(2, i => {
+      if i == 0 {
+        root.post("/jobs/{job}/confirm", offer).status()
+      } else {
+        root.call(method, path, body).status()
+      }
+    }))
+
+    is_confirmed = root.get("/routes/{cat.route}").int_at("stops.size") == 2
+    expect statuses == if is_confirmed { [200, 409] } else { [lost, won] }
+  })
+}
+
+test "a report that races a handover counts only if it comes first" with scenarios {
+  with_server(() => {
+    root = signed_in("root")
+    supply_street(root)
+    (cat, cy) = (add_driver(root, "cat", 10), add_user(root, "cy", "courier"))
+    job = book_job(root, "2", "8")
+    replies = simulate(only: [], () => tasks.map_index(2, i => {
+      if i == 0 {
+        hand_over(root, cat.route, cy.id)
+      } else {
+        report(cat.client, cat.route, job, "pickup")
+      }
+    }))
+
+    // The report neither takes the route back, nor changes it behind Cy's back.
+    status = cy.client.get("/routes/{cat.route}").text_at("stops.0.status")
+    expect status == replies[0].text_at("stops.0.status")
+    expect replies[1].status() == if status == "finished" { 200 } else { 404 }
   })
 }

@@ -1,5 +1,6 @@
 // Helpers for the tests that run the real server, on a simulated network, disk and clock.
 import json
+import time
 import server/scenarios { Reply, TestClient, anonymous, as_user }
 import ./main
 
@@ -25,6 +26,10 @@ pub fn add_user(manager: TestClient, name: Str, role: Str) -> User {
 
 // A time such as "10:30", on the day that a scene starts. It starts just after 09:00.
 pub fn today(clock: Str) -> Text { "2027-03-01T{clock}:00Z" }
+
+pub fn moment_at(reply: Reply, path: Str) -> Moment {
+  time.parse(reply.text_at(path)) else panic("{path} isn't a time")
+}
 
 pub fn window(
   location: Str,
