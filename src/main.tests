@@ -3,7 +3,8 @@ import json
 import tasks
 import server/access_test { Customer }
 import server/request_search
-import server/scenarios { power_loss, start, wait }
+import server/scenarios { anonymous, power_loss, start, wait }
+import server/two_worlds
 import ./scenes {
   add_driver, add_user, book_job, enter_job, hand_over, leg_body, legs_body, moment_at,
   proposal_for, report, route_body, signed_in, supply_street, with_server,
@@ -65,6 +66,45 @@ test "each route keeps couriers apart, and refuses a role that's too low" with s
 test "no sequence of requests breaks a rule" (seed: request_search.Seed) with scenarios {
   set_time_limit(5m)
   request_search.run(with_server, seed, set_up_courier)
+}
+
+type Secret = opened | booked | reported | handed_over | closed
+
+// Cy has a route on either side of Cat's, to show up a leak through a page's cursor.
+test "a courier can't tell what happens on another's route, or that it exists" with scenarios {
+  set_time_limit(5m)
+  secret = each(Secret.all)
+  two_worlds.run(with_server, worlds => {
+    root = signed_in("root")
+    legs = [leg_body("0", "1", 60, 1), leg_body("1", "2", 60, 1), leg_body("2", "1", 60, 1)]
+    _ = root.post("/legs", legs_body(legs))
+    cy = add_driver(root, "cy", 10)
+    _ = root.post("/routes/{cy.route}/close", "")
+    (cat, spare) = (add_driver(root, "cat", 10), add_user(root, "spare", "courier"))
+    _ = root.put("/vehicles/spare", `{"capacity":10}`)
+    (booked, waiting) = (book_job(root, "1", "2"), enter_job(root, "1", "2"))
+    offer = proposal_for(root, waiting)
+    if secret is :closed {
+      for kind in ["pickup", "delivery"] { _ = report(cat.client, cat.route, booked, kind) }
+    }
+
+    _ = root.post("/routes", route_body("cy", cy.id))
+    _ = worlds.secretly(owner: root, outsiders: [cy.client, anonymous()], () => match secret {
+      :opened => root.post("/routes", route_body("spare", spare.id))
+      :booked => root.post("/jobs/{waiting}/confirm", offer)
+      :reported => report(cat.client, cat.route, booked, "pickup")
+      :handed_over => hand_over(root, cat.route, spare.id)
+      :closed => root.post("/routes/{cat.route}/close", "")
+    })
+
+    for kind in ["pickup", "delivery"] {
+      for job in [booked, waiting] { _ = report(cy.client, cat.route, job, kind) }
+    }
+
+    _ = hand_over(cy.client, cat.route, cy.id)
+    _ = cy.client.delete("/jobs/{waiting}")
+    worlds.also_get(["/routes?limit=1", "/routes?is_closed=true&limit=1"])
+  })
 }
 
 // Each run has a different fault: a crash, a power loss, a full disk or a failed sync.

@@ -1,12 +1,15 @@
 // Couriers' routes, from opening one to closing it.
+part routes_privacy
+
 import error
 import json { Json }
 import server/http { Created, Reply, Request, Response, SignedIn }
 import server/private_rows { Private }
 import server/saved_state { Tx }
 import server/verbs { Verbs }
-import /src/access { Dispatcher }
+import /src/access { Dispatcher, Role }
 import /src/job { StopKind, Time }
+import /src/promises
 import /src/route { Refusal, Route, Shift }
 import /src/state { database, max_open_routes, State }
 import /src/travel { Location }
@@ -86,10 +89,12 @@ fn list(caller: SignedIn<Text>, request: Request, filter: RouteFilter) -> Listin
 
 fn show(caller: SignedIn<Text>, request: Request, id: Str) -> RouteView {
   now = Clock.now()
-  database.read(request, state => {
-    (courier, route) = access.find_route(state, caller, id)
-    route_view.of(id, courier, route, state.travel, now)
-  })
+  database.read(request, state => find_view(state, caller, id, now))
+}
+
+fn find_view(state: State, caller: SignedIn<Text>, id: Str, now: Moment) -> RouteView {
+  (courier, route) = access.find_route(state, caller, id)
+  route_view.of(id, courier, route, state.travel, now)
 }
 
 // A stop is named by its job, since its index may have changed since the courier last looked.
@@ -97,11 +102,34 @@ data Report is Json { job: Id, kind: StopKind }
 
 fn finish_stop(caller: SignedIn<Text>, request: Request, id: Str, report: Report) -> Response {
   database.write(request, caller, (state, tx) => {
-    var route = access.find_own_route(state, caller, id)
-    route.finish(report.job, report.kind, tx.now) catch why { fail refusals.to_error(why) }
-    state.routes.put(id, Private(caller.id, route))
-    http.json_of(200, route_view.of(id, caller.id, route, state.travel, tx.now))
+    http.json_of(200, save_report(edit state, caller, id, report, tx.now))
   })
+}
+
+fn save_report(
+  edit state: State,
+  caller: SignedIn<Text>,
+  id: Str,
+  report: Report,
+  now: Moment,
+) -> RouteView {
+  // Only its courier reports on a route. It stays theirs, and no other route changes.
+  claim if succeeds {
+    (old state).routes.row(id)?.owner == caller.id and state.routes.row(id)?.owner == caller.id
+  }
+
+  claim state.routes.differs_only_at((old state).routes, id)
+
+  // What's saved has the reported stop among its finished ones.
+  claim if succeeds {
+    promises.saved_route(state, id) is some(route)
+      and route.has_stop(report.job, report.kind, 0, route.finished_at.size)
+  }
+
+  var route = access.find_own_route(state, caller, id)
+  route.finish(report.job, report.kind, now) catch why { fail refusals.to_error(why) }
+  state.routes.put(id, Private(caller.id, route))
+  route_view.of(id, caller.id, route, state.travel, now)
 }
 
 data Handover is Json { courier: Id }
