@@ -1,0 +1,263 @@
+// Runs a random day on the server and on a plain model of NOTES.md, and compares them after each
+// step. The model shares no code with the server, so it also checks the handlers and the JSON.
+//
+// The model counts whole minutes from 09:00. Each request really comes a moment after its minute,
+// so the server is given deadlines that are 30 seconds later than the model's.
+import json { Json }
+import random
+import server/scenarios { TestClient, power_loss, start, wait }
+import ./scenes {
+  Driver, add_user, job_body, leg_body, legs_body, moment_at, report, signed_in, with_server,
+}
+
+const places = 4
+const nine_o_clock = Moment.from_seconds(1_803_891_600)
+
+data Road { minutes: Int, cost: Int }
+type Roads = Map<(Int, Int), Road>
+
+// `load` is negative at a delivery.
+data Stop { job: Text, place: Int, load: Int, opens: Int, closes: Int, service: Int }
+
+fn Stop.kind(self) -> Text {
+  if @load > 0 { "pickup" } else { "delivery" }
+}
+
+data Offer is Json { route: Text, pickup_index: Int, delivery_index: Int, added_cost: Int }
+
+// `left_at` is when it set off for the first stop that isn't `done`.
+data Van {
+  name: Text,
+  driver: Driver,
+  capacity: Int,
+  starts: Int,
+  ends: Int,
+  left_at: Int,
+  stops: List<Stop> = [],
+  done: Int = 0,
+  is_disabled: Bool = false,
+}
+
+fn Van.loads(self) -> List<Int> {
+  List.filled_by(@stops.size, index => @stops[..index + 1].sum(stop => stop.load))
+}
+
+// Returns when each unfinished stop begins and what they cost, or none if a road is missing.
+fn Van.drive(self, roads: Roads, now: Int) -> (List<Int>, Int)? {
+  var place = if @done == 0 { 0 } else { @stops[@done - 1].place }
+  var clock = @left_at, cost = 0, begins = List<Int>()
+  for stop in @stops[@done..] {
+    road = try roads.get((place, stop.place))
+    clock = max(max(clock + road.minutes, stop.opens) + stop.service, now)
+    begins.push(clock - stop.service)
+    cost += road.cost
+    place = stop.place
+  }
+
+  (begins, cost)
+}
+
+fn Van.fixed(self, now: Int) -> Int {
+  if now < @starts { 0 } else { min(@done + 1, @stops.size) }
+}
+
+fn Van.with_job(self, job: (Stop, Stop), pickup_index: Int, delivery_index: Int, now: Int) -> Van {
+  var van = copy self
+  if @done == @stops.size { van.left_at = max(@left_at, now) }
+  van.stops.insert(pickup_index, job.0)
+  van.stops.insert(delivery_index, job.1)
+  van
+}
+
+fn Van.offer(self, roads: Roads, job: (Stop, Stop), now: Int) -> Offer? {
+  if @is_disabled { return none }
+  (_, old_cost) = @drive(roads, now) else panic("no road is removed")
+  var offers = List<Offer>()
+  for pickup_index in @fixed(now)..=@stops.size {
+    for delivery_index in pickup_index + 1..=@stops.size + 1 {
+      van = @with_job(job, pickup_index, delivery_index, now)
+      (begins, cost) = van.drive(roads, now) else continue
+      var is_feasible = van.loads().all(load => load <= @capacity)
+      for index in @fixed(now)..van.stops.size {
+        (stop, at) = (van.stops[index], begins[index - @done])
+        if at > stop.closes or at + stop.service > @ends { is_feasible = false }
+      }
+
+      added_cost = cost - old_cost
+      if is_feasible {
+        offers.push(Offer { route: @driver.route, pickup_index, delivery_index, added_cost })
+      }
+    }
+  }
+
+  offers.min_by(offer => offer.added_cost)
+}
+
+fn Van.compare(self, root: TestClient, roads: Roads, now: Int) {
+  shown = root.get("/routes/{@driver.route}")
+  expect shown.int_at("capacity") == @capacity and shown.int_at("stops.size") == @stops.size
+  (begins, _) = @drive(roads, now) else panic("no road is removed")
+  for index, stop in @stops {
+    at = "stops.{index}"
+    expect (shown.text_at("{at}.job"), shown.text_at("{at}.kind")) == (stop.job, stop.kind())
+    expect shown.int_at("{at}.load_after") == @loads()[index]
+    if index < @done {
+      expect shown.text_at("{at}.status") == "finished"
+    } else {
+      expect shown.text_at("{at}.status") == if index < @fixed(now) { "heading" } else { "planned" }
+      begins_at = moment_at(shown, "{at}.expected.begins_at")
+      expect (begins_at - nine_o_clock) / 1m == begins[index - @done]
+      expect shown.json_at("{at}.expected.is_late") == "{begins[index - @done] > stop.closes}"
+    }
+  }
+}
+
+fn minute(count: Int) -> Moment { nine_o_clock + count * 1m }
+
+// `proposed` has the jobs that got a proposal, which may have gone stale since.
+type Day {
+  root: TestClient,
+  rng: random.Rng,
+  now: Int = 0,
+  roads: Roads = Map(),
+  vans: List<Van> = [],
+  proposed: List<((Stop, Stop), Offer)> = [],
+}
+
+fn Day.set_road(edit self, from: Int, to: Int) {
+  if from == to {
+    @roads[(from, to)] = Road { minutes: 0, cost: 0 }
+    return
+  }
+
+  road = Road { minutes: @rng.below(6), cost: @rng.below(4) }
+  @roads[(from, to)] = road
+  leg = leg_body("{from}", "{to}", 60 * road.minutes, road.cost)
+  expect @root.post("/legs", legs_body([leg])).status() == 204
+}
+
+fn Day.open_route(edit self, name: Str) {
+  (capacity, starts, ends) = (3 + @rng.below(3), @rng.below(10), 40 + @rng.below(40))
+  courier = add_user(@root, name, "courier")
+  _ = @root.put("/vehicles/{name}", json.object().put("capacity", capacity).finish())
+  body = json.object()
+    .put("vehicle", name)
+    .put("courier", courier.id)
+    .put("start_location", "0")
+    .put("starts_at", minute(starts))
+    .put("ends_at", minute(ends) + 30s)
+    .finish()
+  route = @root.post("/routes", body).text_at("id")
+  driver = Driver { id: courier.id, client: courier.client, route }
+  @vans.push(Van { name, driver, capacity, starts, ends, left_at: starts })
+}
+
+// Returns the stop, whose job has no id yet, and its JSON.
+fn Day.random_stop(edit self, load: Int) -> (Stop, Text) {
+  (place, opens, service) = (@rng.below(places), @now + @rng.below(8), @rng.below(3))
+  closes = @now + 8 + @rng.below(25)
+  body = json.object()
+    .put("location", "{place}")
+    .put("opens", minute(opens))
+    .put("closes", minute(closes) + 30s)
+    .put("service_seconds", 60 * service)
+    .finish()
+  (Stop { job: "", place, load, opens, closes, service }, body)
+}
+
+fn Day.propose(edit self) {
+  load = 1 + @rng.below(3)
+  (pickup, pickup_body) = @random_stop(load)
+  (delivery, delivery_body) = @random_stop(-load)
+  id = @root.post("/jobs", job_body(load, pickup_body, delivery_body)).text_at("id")
+  job = (Stop { ..pickup, job: id }, Stop { ..delivery, job: id })
+  offers = @vans.filter_map(van => van.offer(@roads, job, @now))
+  reply = @root.get("/jobs/{id}/proposal")
+  if offers.min_by(offer => offer.added_cost) is some(best) {
+    expect reply.json_at("proposal") == json.encode(best)
+    @proposed.push((job, best))
+  } else {
+    expect reply.json_at("proposal") == "null" and reply.int_at("obstacles.size") == @vans.size
+  }
+}
+
+fn Day.confirm(edit self) {
+  (job, offer) = @proposed.pop() else return
+  index = @vans.find_where(van => van.driver.route == offer.route) else panic("a van offered it")
+  is_fresh = @vans[index].offer(@roads, job, @now) == offer
+  status = @root.post("/jobs/{job.0.job}/confirm", json.encode(offer)).status()
+  expect status == if is_fresh { 200 } else { 409 }
+  if is_fresh {
+    @vans[index] = @vans[index].with_job(job, offer.pickup_index, offer.delivery_index, @now)
+  }
+}
+
+// Reports the stop at `index`, which may be a repeat or out of order.
+fn Van.report_stop(edit self, index: Int, now: Int) {
+  stop = @stops.get(index) else return
+  if @is_disabled { return }
+  is_next = index == @done and now >= @starts
+  status = report(@driver.client, @driver.route, stop.job, stop.kind()).status()
+  expect status == if is_next or index < @done { 200 } else { 409 }
+  if is_next {
+    @done += 1
+    @left_at = now
+  }
+}
+
+fn Van.resize(edit self, root: TestClient, capacity: Int) {
+  fits = @loads().all(load => load <= capacity)
+  status = root.put("/vehicles/{@name}", json.object().put("capacity", capacity).finish()).status()
+  expect status == if fits { 200 } else { 409 }
+  if fits { @capacity = capacity }
+}
+
+fn Van.disable_or_enable(edit self, root: TestClient) {
+  @is_disabled = not @is_disabled
+  step = if @is_disabled { "disable" } else { "enable" }
+  expect root.post("/users/{@driver.id}/{step}", "").status() == 204
+  if not @is_disabled { @driver.client = signed_in(@name) }
+}
+
+fn Day.step(edit self) {
+  van = @rng.below(@vans.size)
+  match @rng.below(25) {
+    0..=6 => {
+      @propose()
+      if @rng.below(3) > 0 { @confirm() }
+    }
+    7..=9 => @confirm()
+    10..=15 => @vans[van].report_stop(@vans[van].done, @now)
+    16 => @vans[van].report_stop(@rng.below(6), @now)
+    17 => @vans[van].resize(@root, 2 + @rng.below(4))
+    18 => @vans[van].disable_or_enable(@root)
+    19 => @set_road(@rng.below(places), @rng.below(places))
+    kind => {
+      if kind == 20 {
+        power_loss()
+        start([])
+      }
+
+      @now += 1 + @rng.below(5)
+      wait(minute(@now) + 1s - Clock.now())
+    }
+  }
+}
+
+test "over a random day, the server agrees with a plain model" (seed: u32) with scenarios {
+  set_time_limit(5m)
+  with_server(() => {
+    var day = Day { root: signed_in("root"), rng: random.new(seed) }
+    for from in 0..places {
+      for to in 0..places {
+        if from == to or day.rng.below(8) > 0 { day.set_road(from, to) }
+      }
+    }
+
+    for name in ["mo", "abe", "zed"] { day.open_route(name) }
+    for _ in 0..60 {
+      day.step()
+      for van in day.vans { van.compare(day.root, day.roads, day.now) }
+    }
+  })
+}
