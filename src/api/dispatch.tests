@@ -1,8 +1,9 @@
+import json
 import tasks
-import server/scenarios { TestClient, kill, start, wait }
+import server/scenarios { Reply, TestClient, kill, start, wait }
 import /src/scenes {
-  add_driver, add_user, book_job, enter_job, hand_over, job_body, proposal_for, signed_in,
-  supply_street, window, with_server,
+  add_driver, add_user, book_job, enter_job, hand_over, job_body, proposal_for, route_body,
+  signed_in, supply_street, user_body, window, with_server,
 }
 
 fn proposed_route(dispatcher: TestClient, job: Str) -> Text {
@@ -63,6 +64,26 @@ test "a tie goes to the route that was opened first, whatever has happened since
     expect proposed_route(root, job) == third.route
     expect root.post("/users/{spare.id}/enable", "").status() == 204
     expect proposed_route(root, job) == first.route
+  })
+}
+
+test "500 routes can be open, and a proposal reaches the last of them" with scenarios {
+  set_time_limit(5m)
+  with_server(() => {
+    root = signed_in("root")
+    supply_street(root)
+    var replies = List<Reply>()
+    for n in 0..=500 {
+      courier = root.post("/users", user_body("cat{n}", "courier")).text_at("id")
+      capacity = if n == 499 { 2 } else { 1 }
+      _ = root.put("/vehicles/{n}", json.object().put("capacity", capacity).finish())
+      replies.push(root.post("/routes", route_body("{n}", courier)))
+    }
+
+    expect replies[500].text_at("error") == "too_many_routes"
+    expect proposed_route(root, enter_job(root, "2", "8", 1)) == replies[0].text_at("id")
+    expect proposed_route(root, enter_job(root, "2", "8", 2)) == replies[499].text_at("id")
+    expect root.get("/jobs/{enter_job(root, "2", "8", 3)}/proposal").int_at("obstacles.size") == 500
   })
 }
 
