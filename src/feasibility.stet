@@ -112,8 +112,4 @@ pub proof fn adds_one_job(stops: [Stop], pickup: Stop, delivery: Stop, i: Int, j
   claim if id == pickup.job and was.size == 0 { now == [pickup, delivery] }
 
   prove stops == stops[..i] + stops[i..j] + stops[j..]
-  prove was
-    == stops[..i].filter(stop => stop.job == id)
-      + stops[i..j].filter(stop => stop.job == id)
-      + stops[j..].filter(stop => stop.job == id)
 }

@@ -73,8 +73,10 @@ pub fn cheapest(travel: Travel, outlook: Outlook, pickup: Stop, delivery: Stop) 
       }
     }
 
-    // `best` has an earlier pickup, and wins each of its ties.
+    // `best` has an earlier pickup.
     invariant if best is some(known) { known.pickup_gap < gap }
+
+    // So far, it comes first among those that are as cheap.
     invariant every i in 0..gap {
       every j in i..=outlook.stops.size {
         if best is some(known)

@@ -125,7 +125,7 @@ proof fn drive_with_job(
   // The route is driven in five parts: up to the pickup, the pickup, up to the delivery, the
   // delivery, and the rest.
   drive_one_more(travel, capacity, start, stops[..i], pickup)
-  drive_in_two(travel, capacity, start, stops[..i] + [pickup], stops[i..j])
+  drive_in_two(travel, capacity, start, stops[..i] + [pickup], stops[i..j])  // with the load
   drive_one_more(travel, capacity, start, stops[..i] + [pickup] + stops[i..j], delivery)
   drive_in_two(
     travel,

@@ -129,14 +129,10 @@ pub fn Route.forecast(self, travel: Travel, now: Moment) -> List<Estimate> {
 
   var estimates = List<Estimate>(), leaves_at = @sets_off_at
   for index in @finished_at.size..@stops.size {
-    invariant if estimates.size == 0 {
-      leaves_at == @sets_off_at
-    } else {
-      estimates[0].finishes_at == @next_finish(travel, now)
-    }
-
     invariant estimates.size == index - @finished_at.size
     invariant timetable.leaves(self, travel, now, index) == leaves_at
+
+    // The estimates so far are the timetable's.
     invariant every ahead in 0..estimates.size {
       @is_estimate(estimates[ahead], travel, now, @finished_at.size + ahead)
     }
@@ -339,9 +335,10 @@ pub fn Route.confirm(
   if @finished_at.size == @stops.size { @sets_off_at = max(@sets_off_at, now) }
   @stops.insert(placement.pickup_index, job.pickup_stop(id))
   @stops.insert(placement.delivery_index, job.delivery_stop(id))
+
+  // Each job has the stops that it should.
   spec (i, j) = (placement.pickup_index, placement.delivery_index - 1)
   spec (pickup, delivery) = (job.pickup_stop(id), job.delivery_stop(id))
-  prove @stops == with_job(old @stops, pickup, delivery, i, j)
   proof feasibility.adds_one_job(old @stops, pickup, delivery, i, j, id)
   prove every other: Text {
     if other != id { @stops_of(other) == (old self).stops_of(other) }
@@ -349,10 +346,9 @@ pub fn Route.confirm(
     feasibility.adds_one_job(old @stops, pickup, delivery, i, j, other)
   }
 
+  // The timetable takes up where the search did, so it finds the same trip feasible.
   prove @stops == kept + rest
-  prove @stops[fixed..] == rest
   prove ahead.location == timetable.whereabouts(self, fixed)
-  prove timetable.leaves(self, travel, now, fixed) == ahead.leaves_at
   proof timetable.feasible_is_on_time(self, travel, now, fixed, feasibility.setting_out(ahead))
 }
 

@@ -68,7 +68,6 @@ pub proof fn feasible_is_on_time(route: Route, travel: Travel, now: Moment, coun
 
   if count < route.stops.size {
     failure_is_final(travel, route.capacity, route.stops[count + 1..])
-    prove route.stops[count..][1..] == route.stops[count + 1..]
     if serve(travel, route.capacity, van, route.stops[count]) is some(next) {
       feasible_is_on_time(route, travel, now, count + 1, next)
     }

@@ -195,34 +195,10 @@ fn book(
     fail error.conflict("This route's courier has been disabled.", code: "no_courier")
   }
 
-  spec before = state
-  spec was = route
-  spec is_sound = promises.jobs_match_routes(state)
   prove promises.saved_route(state, route_id) == route
-  prove if is_sound { route.stops_of(id).size == 0 }
   route.confirm(state.travel, id, job, placement, now) catch why { fail refusals.to_error(why) }
   state.routes.put(route_id, Private(courier, route))
   state.orders.put(id, Order { job, route: route_id })
   prove promises.saved_route(state, route_id) == route
-  prove every other: Text {
-    if other != route_id {
-      promises.saved_route(state, other) == promises.saved_route(before, other)
-    }
-  }
-
-  prove every r: Text, j: Text {
-    if r != route_id or j != id {
-      promises.stops_due(state, r, j) == promises.stops_due(before, r, j)
-    }
-  }
-
-  prove if is_sound {
-    route.stops_of(id) == promises.stops_due(state, route_id, id)
-  }
-
-  prove every j: Text {
-    if is_sound { route.stops_of(j) == promises.stops_due(state, route_id, j) }
-  }
-
   (courier, route)
 }

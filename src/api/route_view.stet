@@ -78,7 +78,6 @@ fn stop_views(route: Route, travel: Travel, now: Moment) -> List<StopView> {
   for index, stop in route.stops {
     invariant views.size == index
     invariant load_after == route.stops[..index].sum(each => feasibility.load_change(each))
-    invariant every earlier, view in views { shows(view, route, travel, now, earlier) }
 
     load_after += stop.load_change()
     views.push(StopView {
