@@ -81,6 +81,24 @@ pub spec fn keeps_windows(before: State, after: State, now: Moment) -> Bool {
   }
 }
 
+// A change finishes at most a route's next stop, and the next drive starts then. The only other
+// thing that starts a drive is a job for a courier who had nothing left to do.
+pub spec fn moves_one_stop_at_a_time(before: State, after: State, now: Moment) -> Bool {
+  every id: Text {
+    if saved_route(before, id) is some(was) and saved_route(after, id) is some(route) {
+      if route.finished_at != was.finished_at {
+        route.finished_at == was.finished_at + [now]
+          and route.sets_off_at == now
+          and route.stops == was.stops
+      } else if route.stops != was.stops and was.finished_at.size == was.stops.size {
+        route.sets_off_at == max(was.sets_off_at, now)
+      } else {
+        route.sets_off_at == was.sets_off_at
+      }
+    }
+  }
+}
+
 // The finished stops, and once the route is under way, the next one.
 spec fn fixed_count(route: Route, now: Moment) -> Int {
   done = route.finished_at.size

@@ -75,6 +75,7 @@ pub State is saved_state.Stored {
       proved require if promises.capacities_match(before) { promises.capacities_match(after) }
       proved require promises.keeps_fixed_stops(before, after, tx.now)
       proved require promises.keeps_windows(before, after, tx.now)
+      proved require promises.moves_one_stop_at_a_time(before, after, tx.now)
     }
 
     guard_change(before, after, edit tx)

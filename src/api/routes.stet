@@ -126,6 +126,20 @@ fn save_report(
       and route.has_stop(report.job, report.kind, 0, route.finished_at.size)
   }
 
+  // Its courier may always report the next stop, once the route has started.
+  claim if (old state).routes.row(id)?.owner == caller.id
+      and promises.saved_route(old state, id) is some(was)
+      and was.has_stop(report.job, report.kind, was.finished_at.size, was.finished_at.size + 1)
+      and now >= was.shift.starts_at {
+    succeeds
+  }
+
+  // A repeat changes nothing.
+  claim if promises.saved_route(old state, id) is some(was)
+      and was.has_stop(report.job, report.kind, 0, was.finished_at.size) {
+    promises.saved_route(state, id) == was
+  }
+
   var route = access.find_own_route(state, caller, id)
   route.finish(report.job, report.kind, now) catch why { fail refusals.to_error(why) }
   state.routes.put(id, Private(caller.id, route))

@@ -39,6 +39,16 @@ fn set_up(manager: Manager, request: Request, name: VehicleName, input: VehicleI
 fn set_capacity(edit state: State, caller: SignedIn<Text>, name: Str, capacity: Load) {
   claim if succeeds and promises.capacities_match(old state) { promises.capacities_match(state) }
 
+  // No route's stops or progress change.
+  claim every id: Text {
+    if promises.saved_route(old state, id) is some(was) {
+      promises.saved_route(state, id) is some(route)
+        and route.stops == was.stops
+        and route.finished_at == was.finished_at
+        and route.sets_off_at == was.sets_off_at
+    }
+  }
+
   found = state.routes.find(it => it.busy_vehicle, name)
   prove every id: Text {
     if promises.saved_route(state, id) is some(route)
