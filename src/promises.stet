@@ -82,7 +82,8 @@ pub spec fn keeps_windows(before: State, after: State, now: Moment) -> Bool {
 }
 
 // A change finishes at most a route's next stop, and the next drive starts then. The only other
-// thing that starts a drive is a job for a courier who had nothing left to do.
+// thing that starts a drive is a job for a courier who had nothing left to do. A new route's
+// first drive is due at the start of its shift.
 pub spec fn moves_one_stop_at_a_time(before: State, after: State, now: Moment) -> Bool {
   every id: Text {
     if saved_route(before, id) is some(was) and saved_route(after, id) is some(route) {
@@ -95,6 +96,8 @@ pub spec fn moves_one_stop_at_a_time(before: State, after: State, now: Moment) -
       } else {
         route.sets_off_at == was.sets_off_at
       }
+    } else if saved_route(after, id) is some(opened) {
+      opened.sets_off_at == opened.shift.starts_at
     }
   }
 }
