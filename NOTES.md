@@ -38,6 +38,8 @@
   before its start time. Repeating one changes nothing.
 - A courier who is overdue at a stop, and hasn't reported it, is expected to finish it right now.
 - A courier who has nothing left to do waits where they are, and sets off when a job is confirmed.
+- The machine's clock says whether a route has started. If it's set back to before the start, and no
+  stop has been reported, the first stop can move again.
 - A route whose courier is disabled takes no job until they're enabled or it's handed over.
 - A vehicle's capacity can't be lowered below the load on any leg of its open route, even a past one.
 - A job whose delivery window closes before its pickup window opens is refused.

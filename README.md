@@ -76,30 +76,61 @@ error has an `error` code and a `message`. Send an `Idempotency-Key` header to r
 
 ## What's proved, and what isn't
 
-**Proved,** against the plain definition of "feasible" in src/feasibility.stet:
+"Feasible" is defined in src/feasibility.stet, and a route's expected times in src/timetable.stet.
 
-- A route's proposal has the pickup before the delivery, stays within capacity, meets the window of
-  each stop that can still move and the route's end, counting waiting and loading, and adds the cost
-  that it says. No feasible position on that route is cheaper. An open route that isn't full proposes
-  nothing only if no position is feasible.
-- Of the routes that are compared, the cheapest proposal is chosen. Gathering the open routes, and
-  turning the answer into JSON, are only tested.
-- A route accepts a confirmation exactly when it's what the route would propose at that moment. That
-  adds just the job's two stops, and moves neither a finished stop nor the one that the courier is
-  heading for.
-- No route ever has more load on a leg than its capacity, and no edit of a route moves or undoes a
-  finished stop.
-- A handler can look inside a stored route only through one function, which gives a courier only
-  their own. That trusts sign-in.
+**Proved of everything that's saved,** by any request, including one that's added later
+(src/promises.stet):
 
-**Checked on every change,** which is refused if it fails: a route's capacity is its vehicle's; a
-confirmed job is on one route, once, and never changes; a new job makes no movable stop late; fixed
-stops stay put; only its courier finishes a route's stops; and only the right role edits vehicles,
-legs and jobs.
+- A confirmed job is on exactly one route, where it's picked up once and then delivered once. It
+  never changes, and no other job is on any route.
+- No route has more load on a leg than its capacity, and an open route's capacity is its vehicle's.
+- When a job is added, the saved route expects to meet the window of each stop that could still move,
+  and its own end, counting waiting and loading. That's by the legs of that moment, so a slower road
+  or a slow courier can still make it late.
+- Finished stops, and the one that the courier is heading for, never move. No route is removed, and
+  a closed one has no unfinished stop.
+- A change finishes at most a route's next stop, and the next drive starts then. A courier who had
+  nothing to do sets off when a job is confirmed, or at the start of their shift if that's later.
+  Nothing else restarts a drive.
 
-**Only tested:** dispatchers who confirm at the same time, crashes and full disks, who may call each
-request, recording when a courier sets off, the times shown for later stops, tie-breaking, and the
-reasons why a job doesn't fit.
+The first two are proved of a new store, and to stay true once they are. Data that an earlier version
+saved had to pass the run-time checks below.
+
+**Proved of the function that answers each request:**
+
+- A proposal is feasible, has the pickup before the delivery, and adds the cost that it says. No
+  feasible position is cheaper, on any open route that has a courier and isn't full (or on the one
+  that `?route=` names). It's null only if there's no such position. A tie goes to the lowest route
+  id, then the earliest pickup, then the earliest delivery.
+- A dispatcher's confirmation is accepted exactly when the job is waiting, and its route has a courier
+  and would propose just that at that moment. It adds only the job's two stops, and doesn't delay the
+  stop that the courier is heading for.
+- A report is accepted only from the route's courier, and only for the next stop of a route that has
+  started, or as a repeat, which changes nothing. Their report of the next stop is then always accepted.
+- A route is shown with its own stops, loads and statuses, and the timetable's times and lateness.
+- A courier who asks for a route, or reports on one, gets the same reply or refusal whatever other
+  couriers' routes hold, and whether or not they exist. A handler can look inside a stored route only
+  through one function, which gives a courier only their own.
+
+**The proofs stop** at the store and at sign-in, which they trust, and say nothing of a call that
+panics. They take the clock's word for the time. Reading the request and the clock, writing JSON, and
+deciding whether a courier's account can drive are only tested.
+
+**Checked on every change,** which is refused if it fails: only the right role edits vehicles, legs,
+jobs and routes; only its courier finishes a route's stops; jobs keep their order on a route; and a
+vehicle or a courier has one open route. The rules above on jobs, vehicles' capacities, windows and
+fixed stops are checked there again.
+
+**Only tested:**
+
+- That the route opened first has the lowest id, even across a restart.
+- That a confirmation, a report and a handover each survive crashes and full disks, and these races: a
+  confirmation with another, a report, a closing, a new capacity or a deletion, and a report with a
+  handover.
+- Who may call each request, and that a courier's list of routes gives nothing away about others'.
+  How long a reply takes isn't checked.
+- The reasons why a job doesn't fit.
+- The whole server, against a plain model of random days (src/model.tests).
 
 With 20 routes of 398 stops, a proposal took 50 ms. At the limits, 500 such routes, it took 1.2 s, or
 2.5 s to explain a job that fit nowhere, and the server peaked at 500 MB. Confirming took 5 ms.
