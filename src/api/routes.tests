@@ -1,4 +1,4 @@
-import server/scenarios { wait }
+import server/scenarios { stored_rows, wait }
 import /src/scenes {
   add_driver, add_user, book_job, enter_job, job_body, legs_body, leg_body, proposal_for, report,
   route_body, signed_in, supply_street, window, with_server,
@@ -77,6 +77,23 @@ test "a courier reports their stops in order, and nobody else can" with scenario
     _ = root.post("/routes/{cy.route}/close", "")
     later = book_job(root, "3", "4")
     expect root.get("/routes/{cat.route}").text_at("stops.2.job") == later
+  })
+}
+
+test "a repeated report stores nothing, even with a new idempotency key" with scenarios {
+  with_server(() => {
+    root = signed_in("root")
+    supply_street(root)
+    cat = add_driver(root, "cat", 10)
+    job = book_job(root, "2", "8")
+    reported = report(cat.client, cat.route, job, "pickup")
+    row_count = stored_rows().size
+    for key in ["a", "b", "b"] {
+      keyed = cat.client.with_header("idempotency-key", key)
+      expect report(keyed, cat.route, job, "pickup").body == reported.body
+    }
+
+    expect stored_rows().size == row_count
   })
 }
 
