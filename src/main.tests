@@ -1,9 +1,11 @@
-// Tests of the whole server. The first two find each HTTP route by themselves.
+// Tests of the whole server. The first three find each HTTP route by themselves.
 import json
 import tasks
 import server/access_test { Customer }
 import server/request_search
-import server/scenarios { anonymous, power_loss, start, wait }
+import server/scenarios {
+  anonymous, fill_in_path, power_loss, served_routes, start, stored_rows, wait,
+}
 import server/two_worlds
 import ./scenes {
   add_driver, add_user, book_job, enter_job, hand_over, leg_body, legs_body, moment_at,
@@ -66,6 +68,40 @@ test "each route keeps couriers apart, and refuses a role that's too low" with s
 test "no sequence of requests breaks a rule" (seed: request_search.Seed) with scenarios {
   set_time_limit(5m)
   request_search.run(with_server, seed, set_up_courier)
+}
+
+// A request that needs another body has to be given one here. Those that take a password aren't,
+// since the library limits what they store.
+test "no request that a courier can keep repeating makes the store grow" with scenarios {
+  set_time_limit(5m)
+  with_server(() => {
+    root = signed_in("root")
+    supply_street(root)
+    cat = add_driver(root, "cat", 10)
+    job = book_job(root, "2", "8")
+    bodies = [
+      "",
+      json.object().put("job", job).put("kind", "pickup").finish(),
+      json.object().put("courier", cat.id).finish(),
+    ]
+
+    var sent = 0
+    for (method, pattern) in served_routes() {
+      for path in fill_in_path(pattern, [cat.route, job, cat.id]) {
+        for body in bodies {
+          client = signed_in("cat")
+          _ = client.call(method, path, body)
+          row_count = stored_rows().size
+          sent += 1
+          _ = client.with_header("idempotency-key", "{sent}").call(method, path, body)
+          expect stored_rows().size <= row_count
+        }
+      }
+    }
+
+    // The requests got as far as saving something.
+    expect root.get("/routes/{cat.route}").text_at("stops.0.status") == "finished"
+  })
 }
 
 type Secret = opened | booked | reported | handed_over | closed
