@@ -72,6 +72,7 @@ route. The reasons are `closed`, `no_courier`, `route_full`, `vehicle_too_small`
 
 Times are RFC 3339. A list takes `limit` and `cursor`, and returns `items` and the `next` cursor. An
 error has an `error` code and a `message`. Send an `Idempotency-Key` header to retry a write safely.
+A report needs none and ignores one, since its repeat just returns the route as it is then.
 `GET /healthz` says whether the server is ready.
 
 ## What's proved, and what isn't
@@ -129,6 +130,7 @@ fixed stops are checked there again.
   handover.
 - Who may call each request, and that a courier's list of routes gives nothing away about others'.
   How long a reply takes isn't checked.
+- That a courier can't make the store grow by repeating a report.
 - The reasons why a job doesn't fit.
 - The whole server, against a plain model of random days (src/model.tests).
 

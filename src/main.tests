@@ -219,7 +219,7 @@ test "whatever fails, a route that's handed over has one courier, and keeps its 
       expect client.get("/routes").int_at("items.size") == if is_theirs { 1 } else { 0 }
     }
 
-    // Cat's stored reply is withheld in the same change.
+    // Repeating a report's idempotency key doesn't show Cat the route again.
     expect report(replaying, cat.route, job, "pickup").contains(job) == not is_handed_over
 
     expect hand_over(root, cat.route, cy.id).status() == 200

@@ -5,6 +5,7 @@ import error
 import json { Json }
 import server/http { Created, Reply, Request, Response, SignedIn }
 import server/private_rows { Private }
+import server/rules
 import server/saved_state { Tx }
 import server/verbs { Verbs }
 import /src/access { Dispatcher, Role }
@@ -100,8 +101,10 @@ fn find_view(state: State, caller: SignedIn<Text>, id: Str, now: Moment) -> Rout
 // A stop is named by its job, since its index may have changed since the courier last looked.
 data Report is Json { job: Id, kind: StopKind }
 
+// A report is safe to repeat without an idempotency key. Honoring one would store the reply, which
+// is the whole route, once for each key that a courier cares to send.
 fn finish_stop(caller: SignedIn<Text>, request: Request, id: Str, report: Report) -> Response {
-  database.write(request, caller, (state, tx) => {
+  database.write(request, rules.caller(caller).ignore_idempotency_key(), (state, tx) => {
     http.json_of(200, save_report(edit state, caller, id, report, tx.now))
   })
 }
@@ -156,9 +159,6 @@ fn hand_over(dispatcher: Dispatcher, request: Request, id: Str, handover: Handov
     if handover.courier != old_courier {
       check_free_courier(state, tx, handover.courier)
       state.routes.put(id, Private(handover.courier, route))
-
-      // Otherwise they could see the route again, by repeating a report's idempotency key.
-      tx.withhold_stored_responses(old_courier)
     }
 
     http.json_of(200, route_view.of(id, handover.courier, route, state.travel, tx.now))
