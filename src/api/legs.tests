@@ -28,3 +28,18 @@ test "a batch with a bad leg saves nothing" with scenarios {
     expect root.get("/legs").int_at("items.size") == 0
   })
 }
+
+// Python's json module, for one, writes each letter that isn't ASCII in six bytes.
+test "a full batch is accepted when its Greek addresses are escaped" with scenarios {
+  set_time_limit(5m)
+  with_server(() => {
+    street = `\u03b1`.repeat(35)
+    legs = List.filled_by(10_000, n => {
+      "\{\"from\":\"{street} {n}\",\"to\":\"{street}\",\"seconds\":60,\"cost\":5}"
+    })
+
+    root = signed_in("root")
+    expect root.post("/legs", scenes.legs_body(legs)).end is :status(204)
+    expect root.get("/legs?limit=1").text_at("items.0.to") == "α".repeat(35)
+  })
+}
