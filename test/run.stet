@@ -1,5 +1,6 @@
 // Runs the built server with the largest batch of legs and the longest route, and checks that a
-// kill loses nothing. The program's path is in PROGRAM, and its address is in URL.
+// kill loses nothing. The legs, the user, the route and the jobs are sent in JSON's longest
+// spelling. The program's path is in PROGRAM, and its address is in URL.
 import exec
 import json { Json }
 import settings
@@ -7,9 +8,11 @@ import web
 
 const stops_per_route = 400
 const legs_per_batch = 10_000
+const password_bytes = 4_096
 
 data Created is Json { id: Text }
 data Session is Json { token: Text }
+data NewUser is Json { name: Text, password: Text, role: Text }
 data Leg is Json { from: Text, to: Text, seconds: Int, cost: Int }
 data Legs is Json { legs: List<Leg> }
 data Visit is Json { location: Text, opens: Moment, closes: Moment, service_seconds: Int }
@@ -45,6 +48,18 @@ fn start() -> exec.Child {
   server
 }
 
+// The same JSON as a wordy client could write it: indented, and with each character of each string
+// in six bytes. The strings have to be ASCII, with no escapes of their own.
+fn spelled_out(body: Str) -> Text {
+  var wordy = "", is_in_string = false
+  for byte in json.pretty(body).bytes {
+    if byte == '"' { is_in_string = not is_in_string }
+    if is_in_string and byte != '"' { wordy.add("\\u{Int(byte).hex(4)}") } else { wordy.push(byte) }
+  }
+
+  wordy
+}
+
 // Each name is as long as a location's may be.
 fn location(number: Int) -> Text { "{number}".pad_start(100, '0') }
 
@@ -70,7 +85,7 @@ fn enter_job(api: web.Client, number: Int, opens: Moment) -> Text {
   }
 
   delivery = Visit { ..pickup, location: location(number * 13 % 100) }
-  api.post_json<Created>("/jobs", json.encode(Job { load: 1, pickup, delivery })).id
+  api.post_json<Created>("/jobs", spelled_out(json.encode(Job { load: 1, pickup, delivery }))).id
 }
 
 fn main() {
@@ -79,12 +94,11 @@ fn main() {
   token = api.post_json<Session>("/login", `{"name":"root","password":"a long password"}`).token
   api.auth = web.bearer_from_secret(copy token, url)
 
-  _ = api.post("/legs", :json(json.encode(largest_batch())))
+  _ = api.post("/legs", :json(spelled_out(json.encode(largest_batch()))))
   _ = api.request("/vehicles/van", web.Request { method: "PUT", body: :json(`{"capacity":20}`) })
-  cat = api.post_json<Created>(
-    "/users",
-    `{"name":"cat","password":"a long password","role":"courier"}`,
-  )
+  password = "a long password".pad_end(password_bytes, '!')
+  new_user = NewUser { name: "cat", password, role: "courier" }
+  cat = api.post_json<Created>("/users", spelled_out(json.encode(new_user)))
   now = Clock.now()
   new_route = NewRoute {
     vehicle: "van",
@@ -94,7 +108,7 @@ fn main() {
     ends_at: now + 24h,
   }
 
-  route_id = api.post_json<Created>("/routes", json.encode(new_route)).id
+  route_id = api.post_json<Created>("/routes", spelled_out(json.encode(new_route))).id
 
   var confirmed = Route { stops: [] }
   for number in 0..stops_per_route / 2 {
