@@ -46,4 +46,5 @@
 - Vehicles, legs, users, routes and confirmed jobs are never deleted.
 - The limits are 500 open routes, 400 stops on a route (finished ones too), 10,000 legs in a request,
   100 bytes in a location's or a vehicle's name, 10⁹ for a load or a capacity, 10¹² for a leg's cost,
-  30 days for a leg or for the work at a stop, and the years 1970 to 9999.
+  30 days for a leg or for the work at a stop, and the years 1970 to 9999. A request's body may take
+  64 KiB, or 16 MiB for legs, which is enough for those however their JSON is escaped.

@@ -10,7 +10,9 @@ import ./paging { Listing, Paging }
 
 pub fn add_routes(edit router: http.Router<Text>) {
   router.read("GET /legs", list)
-  router.with(http.Options { max_body: 4 << 20, cpu: 2s }, group => {
+
+  // A full batch is about 14 MB if the client escapes every character, as JSON allows.
+  router.with(http.Options { max_body: 16 << 20, cpu: 2s }, group => {
     group.write("POST /legs", supply)
   })
 }
