@@ -23,3 +23,11 @@ test "a dispatcher lists vehicles a page at a time, but can't set them up" with 
       == `{"items":[{"name":"van","capacity":10}],"next":null}`
   })
 }
+
+test "a vehicle's name may have a slash" with scenarios {
+  with_server(() => {
+    root = signed_in("root")
+    expect root.put("/vehicles/van%2012%2FA", `{"capacity":10}`).status() == 200
+    expect root.get("/vehicles").text_at("items.0.name") == "van 12/A"
+  })
+}
