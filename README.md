@@ -48,7 +48,7 @@ except report stops.
 | `POST /logout`, `POST /password` | any user | The second takes `old_password` and `password` |
 | `POST /users` | manager | Takes `name`, `password` and a `role` up to the caller's own |
 | `POST /users/:id/disable`, `/enable` | manager | For a user whose role is below the caller's |
-| `PUT /vehicles/:name` | manager | Sets its `capacity` |
+| `PUT /vehicles/:name` | manager | Sets its `capacity`. Send a slash in the name as `%2F` |
 | `POST /legs` | manager | Adds or replaces one-way legs |
 | `GET /users`, `/vehicles`, `/legs` | dispatcher | Lists them |
 | `POST /jobs` | dispatcher | Enters a job |

@@ -1,6 +1,7 @@
 // Setting up vehicles.
+import error
 import json { Json }
-import server/http { Request, Response, SignedIn }
+import server/http { Request, Response, SignedIn, WithSlashes }
 import server/private_rows { Private }
 import server/verbs { Verbs }
 import /src/access { Dispatcher, Manager }
@@ -12,7 +13,7 @@ import ./refusals
 
 pub fn add_routes(edit router: http.Router<Text>) {
   router.read("GET /vehicles", list)
-  router.write("PUT /vehicles/:name", set_up)
+  router.write("PUT /vehicles/:name*", set_up)
 }
 
 data VehicleInput is Json { capacity: Load }
@@ -28,10 +29,11 @@ fn list(_: Dispatcher, request: Request, paging: Paging) -> Listing<VehicleView>
   })
 }
 
-fn set_up(manager: Manager, request: Request, name: VehicleName, input: VehicleInput) -> Response {
+fn set_up(manager: Manager, request: Request, name: WithSlashes, input: VehicleInput) -> Response {
+  vehicle = error.check_field("name", VehicleName.of(name.text), "must have 1 to 100 bytes")
   database.write(request, manager, (state, _) => {
-    set_capacity(edit state, http.caller_of_staff(manager), name, input.capacity)
-    http.json_of(200, VehicleView { name, capacity: input.capacity })
+    set_capacity(edit state, http.caller_of_staff(manager), vehicle, input.capacity)
+    http.json_of(200, VehicleView { name: vehicle, capacity: input.capacity })
   })
 }
 

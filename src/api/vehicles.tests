@@ -31,3 +31,13 @@ test "a vehicle's name may have a slash" with scenarios {
     expect root.get("/vehicles").text_at("items.0.name") == "van 12/A"
   })
 }
+
+test "a vehicle's name has at most 100 bytes" with scenarios {
+  with_server(() => {
+    root = signed_in("root")
+    longest = "%2F".repeat(100)
+    expect root.put("/vehicles/{longest}", `{"capacity":10}`).text_at("name") == "/".repeat(100)
+    refused = root.put("/vehicles/{longest}x", `{"capacity":10}`)
+    expect refused.status() == 400 and refused.text_at("field") == "name"
+  })
+}
