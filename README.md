@@ -70,8 +70,9 @@ If a job fits nowhere, `proposal` is null, and `obstacles` has a `reason` and a 
 route. The reasons are `closed`, `no_courier`, `route_full`, `vehicle_too_small`, `no_room`,
 `route_late`, `missing_leg` (which names one) and `no_time`.
 
-Times are RFC 3339. A list takes `limit` and `cursor`, and returns `items` and the `next` cursor. An
-error has an `error` code and a `message`. Send an `Idempotency-Key` header to retry a write safely.
+Times are RFC 3339. A list takes `limit` (up to 1,000) and `cursor`, and returns `items` and the `next`
+cursor. A page of long routes has fewer than `limit`, so read on until `next` is null. An error has an
+`error` code and a `message`. Send an `Idempotency-Key` header to retry a write safely.
 A report needs none and ignores one, since its repeat just returns the route as it is then.
 `GET /healthz` says whether the server is ready.
 
@@ -114,13 +115,18 @@ saved had to pass the run-time checks below.
   through one function, which gives a courier only their own.
 
 **The proofs stop** at the store and at sign-in, which they trust, and say nothing of a call that
-panics. They take the clock's word for the time. Reading the request and the clock, writing JSON, and
-deciding whether a courier's account can drive are only tested.
+panics. They take the clock's word for the time, so setting it back can free a route's first stop
+(NOTES.md). What goes into those functions, and what comes out, is only tested:
 
-**Checked on every change,** which is refused if it fails: only the right role edits vehicles, legs,
-jobs and routes; only its courier finishes a route's stops; jobs keep their order on a route; and a
-vehicle or a courier has one open route. The rules above on jobs, vehicles' capacities, windows and
-fixed stops are checked there again.
+- Reading the request and the clock, and writing JSON.
+- That a job, a leg, a vehicle or a new route is saved as it was sent.
+- That the job which gets a proposal, or the route which is shown, is the one that was asked for.
+- Deciding whether a courier's account can drive.
+
+**Checked on every change,** which is refused if it fails: only the right role edits vehicles, legs
+and jobs; only a dispatcher or its courier edits a route, and only its courier finishes its stops;
+jobs keep their order on a route; and a vehicle or a courier has one open route. The rules above on
+jobs, vehicles' capacities, windows and fixed stops are checked there again.
 
 **Only tested:**
 
@@ -128,8 +134,8 @@ fixed stops are checked there again.
 - That a confirmation, a report and a handover each survive crashes and full disks, and these races: a
   confirmation with another, a report, a closing, a new capacity or a deletion, and a report with a
   handover.
-- Who may call each request, and that a courier's list of routes gives nothing away about others'.
-  How long a reply takes isn't checked.
+- Who may call each request, such as that a courier can't close their route or hand it over.
+- That a courier's list of routes gives nothing away about others'. How long a reply takes isn't checked.
 - That a courier can't make the store grow by repeating a report.
 - The reasons why a job doesn't fit.
 - The whole server, against a plain model of random days (src/model.tests).
