@@ -9,11 +9,27 @@
   doesn't count, as no choice of position can change it.
 - **When is a courier heading for a stop?** Here, from the route's start time on, for the first
   stop that isn't finished. Before then, a job may go in ahead of every stop. That holds even if
-  the stop's window is hours away, so a late job on an idle route ties its courier up until then.
+  the stop's window is hours away, so a late job on an idle route ties its courier up until then:
+  once a 15:00 pickup is confirmed at 09:00, a 10:00 job next door gets `no_time`. The stop could
+  instead stay movable until the courier has to leave for it, or says that they have.
+- **Should a started route stay started if the clock is set back?** Here the machine's clock decides.
+  If it's set back to before the start, and no stop has been reported, a job can go in ahead of the
+  stop that the courier is heading for. A "setting off" report, which is saved, would prevent that.
 - **Does a route return to a depot?** Here it doesn't. It ends at its last stop.
-- **Can a promise be withdrawn?** The spec gives no way, so a confirmed job stays on its route.
+- **Can a promise be withdrawn?** The spec gives no way, so a confirmed job stays on its route. If a
+  customer cancels, the route can't be closed until its courier reports both stops as finished.
 - **What if a manager's new travel time makes a promise late?** Here it's accepted, since the road
   is slower either way, and the route shows `is_late` at each stop that it affects.
+- **Should a report outside its stop's window be refused or flagged?** Here it's accepted, even hours
+  before the window opens, and can't be undone. A finished stop has its time, but no `is_late`.
+- **May a capacity go below a load that's already been delivered?** Here it can't, until that route is
+  closed. Meanwhile the route takes jobs by its old capacity.
+- **Who mends an account?** Nobody can reset a forgotten password, or disable an admin. A manager can
+  add another manager, whom only an admin can disable.
+- **How long is history kept, and may staff store without limit?** Here vehicles, legs, users, routes
+  and confirmed jobs are never deleted, and staff have no quota. All of it is in memory, and once three
+  quarters of that is used, writes that add data get 507. The reply to a confirmation or a handover
+  that has an idempotency key is kept for a day too, which is up to 170 KB for a full route.
 
 ## Rules that must always hold
 
@@ -38,12 +54,10 @@
   before its start time. Repeating one changes nothing.
 - A courier who is overdue at a stop, and hasn't reported it, is expected to finish it right now.
 - A courier who has nothing left to do waits where they are, and sets off when a job is confirmed.
-- The machine's clock says whether a route has started. If it's set back to before the start, and no
-  stop has been reported, the first stop can move again.
 - A route whose courier is disabled takes no job until they're enabled or it's handed over.
-- A vehicle's capacity can't be lowered below the load on any leg of its open route, even a past one.
+- A vehicle's capacity can't be lowered below the load on any leg of its open route.
+- A vehicle's name can't be `.` or `..`, or have a control character.
 - A job whose delivery window closes before its pickup window opens is refused.
-- Vehicles, legs, users, routes and confirmed jobs are never deleted.
 - The limits are 500 open routes, 400 stops on a route (finished ones too), 10,000 legs in a request,
   100 bytes in a location's or a vehicle's name, 10⁹ for a load or a capacity, 10¹² for a leg's cost,
   30 days for a leg or for the work at a stop, and the years 1970 to 9999. A request's body may take
