@@ -25,14 +25,16 @@ fn Stop.kind(self) -> Text {
 
 data Offer is Json { route: Text, pickup_index: Int, delivery_index: Int, added_cost: Int }
 
-// `left_at` is when it set off for the first stop that isn't `done`.
+// It can't leave for the first stop that isn't `done` before `not_before`. `left_at` is when it did
+// leave, if the roads may no longer tell.
 data Van {
   name: Text,
   driver: Driver,
   capacity: Int,
   starts: Int,
   ends: Int,
-  left_at: Int,
+  not_before: Int = 0,
+  left_at: Int? = none,
   stops: List<Stop> = [],
   done: Int = 0,
   is_disabled: Bool = false,
@@ -42,10 +44,36 @@ fn Van.loads(self) -> List<Int> {
   List.filled_by(@stops.size, index => @stops[..index + 1].sum(stop => stop.load))
 }
 
+fn Van.place(self) -> Int {
+  if @done == 0 { 0 } else { @stops[@done - 1].place }
+}
+
+// It's none if no stop is left, or the road is missing.
+fn Van.sets_off(self, roads: Roads) -> Int? {
+  next = try @stops.get(@done)
+  road = try roads.get((@place(), next.place))
+  @left_at else [@starts, @not_before, next.opens - road.minutes].max()
+}
+
+fn Van.is_heading(self, roads: Roads, now: Int) -> Bool {
+  @sets_off(roads) is some(at) and at <= now
+}
+
+fn Van.take_new_next_stop(edit self, now: Int) {
+  @not_before = now
+  @left_at = none
+}
+
+// Call this before the road from `from` to `to` changes.
+fn Van.note_road_change(edit self, roads: Roads, from: Int, to: Int, now: Int) {
+  if from != @place() or to != @stops.get(@done)?.place { return }
+  if @is_heading(roads, now) { @left_at = @sets_off(roads) } else { @not_before = now }
+}
+
 // Returns when each unfinished stop begins and what they cost, or none if a road is missing.
 fn Van.drive(self, roads: Roads, now: Int) -> (List<Int>, Int)? {
-  var place = if @done == 0 { 0 } else { @stops[@done - 1].place }
-  var clock = @left_at, cost = 0, begins = List<Int>()
+  if @done == @stops.size { return ([], 0) }
+  var place = @place(), clock = try @sets_off(roads), cost = 0, begins = List<Int>()
   for stop in @stops[@done..] {
     road = try roads.get((place, stop.place))
     clock = max(max(clock + road.minutes, stop.opens) + stop.service, now)
@@ -57,13 +85,13 @@ fn Van.drive(self, roads: Roads, now: Int) -> (List<Int>, Int)? {
   (begins, cost)
 }
 
-fn Van.fixed(self, now: Int) -> Int {
-  if now < @starts { 0 } else { min(@done + 1, @stops.size) }
+fn Van.fixed(self, roads: Roads, now: Int) -> Int {
+  if @is_heading(roads, now) { @done + 1 } else { @done }
 }
 
 fn Van.with_job(self, job: (Stop, Stop), pickup_index: Int, delivery_index: Int, now: Int) -> Van {
   var van = copy self
-  if @done == @stops.size { van.left_at = max(@left_at, now) }
+  if pickup_index == @done { van.take_new_next_stop(now) }
   van.stops.insert(pickup_index, job.0)
   van.stops.insert(delivery_index, job.1)
   van
@@ -73,12 +101,12 @@ fn Van.offer(self, roads: Roads, job: (Stop, Stop), now: Int) -> Offer? {
   if @is_disabled { return none }
   (_, old_cost) = @drive(roads, now) else panic("no road is removed")
   var offers = List<Offer>()
-  for pickup_index in @fixed(now)..=@stops.size {
+  for pickup_index in @fixed(roads, now)..=@stops.size {
     for delivery_index in pickup_index + 1..=@stops.size + 1 {
       van = @with_job(job, pickup_index, delivery_index, now)
       (begins, cost) = van.drive(roads, now) else continue
       var is_feasible = van.loads().all(load => load <= @capacity)
-      for index in @fixed(now)..van.stops.size {
+      for index in @fixed(roads, now)..van.stops.size {
         (stop, at) = (van.stops[index], begins[index - @done])
         if at > stop.closes or at + stop.service > @ends { is_feasible = false }
       }
@@ -104,7 +132,8 @@ fn Van.compare(self, root: TestClient, roads: Roads, now: Int) {
     if index < @done {
       expect shown.text_at("{at}.status") == "finished"
     } else {
-      expect shown.text_at("{at}.status") == if index < @fixed(now) { "heading" } else { "planned" }
+      status = if index < @fixed(roads, now) { "heading" } else { "planned" }
+      expect shown.text_at("{at}.status") == status
       begins_at = moment_at(shown, "{at}.expected.begins_at")
       expect (begins_at - nine_o_clock) / 1m == begins[index - @done]
       expect shown.json_at("{at}.expected.is_late") == "{begins[index - @done] > stop.closes}"
@@ -131,6 +160,7 @@ fn Day.set_road(edit self, from: Int, to: Int) {
   }
 
   road = Road { minutes: @rng.below(6), cost: @rng.below(4) }
+  for edit van in @vans { van.note_road_change(@roads, from, to, @now) }
   @roads[(from, to)] = road
   leg = leg_body("{from}", "{to}", 60 * road.minutes, road.cost)
   expect @root.post("/legs", legs_body([leg])).status() == 204
@@ -149,13 +179,13 @@ fn Day.open_route(edit self, name: Str) {
     .finish()
   route = @root.post("/routes", body).text_at("id")
   driver = Driver { id: courier.id, client: courier.client, route }
-  @vans.push(Van { name, driver, capacity, starts, ends, left_at: starts })
+  @vans.push(Van { name, driver, capacity, starts, ends })
 }
 
 // Returns the stop, whose job has no id yet, and its JSON.
-fn Day.random_stop(edit self, load: Int) -> (Stop, Text) {
-  (place, opens, service) = (@rng.below(places), @now + @rng.below(8), @rng.below(3))
-  closes = @now + 8 + @rng.below(25)
+fn Day.random_stop(edit self, load: Int, earliest: Int) -> (Stop, Text) {
+  (place, opens, service) = (@rng.below(places), earliest + @rng.below(8), @rng.below(3))
+  closes = earliest + 8 + @rng.below(25)
   body = json.object()
     .put("location", "{place}")
     .put("opens", minute(opens))
@@ -167,8 +197,10 @@ fn Day.random_stop(edit self, load: Int) -> (Stop, Text) {
 
 fn Day.propose(edit self) {
   load = 1 + @rng.below(3)
-  (pickup, pickup_body) = @random_stop(load)
-  (delivery, delivery_body) = @random_stop(-load)
+  is_booked_ahead = @rng.below(4) == 0
+  earliest = if is_booked_ahead { @now + @rng.below(25) } else { @now }
+  (pickup, pickup_body) = @random_stop(load, earliest)
+  (delivery, delivery_body) = @random_stop(-load, earliest)
   id = @root.post("/jobs", job_body(load, pickup_body, delivery_body)).text_at("id")
   job = (Stop { ..pickup, job: id }, Stop { ..delivery, job: id })
   offers = @vans.filter_map(van => van.offer(@roads, job, @now))
@@ -201,7 +233,7 @@ fn Van.report_stop(edit self, index: Int, now: Int) {
   expect status == if is_next or index < @done { 200 } else { 409 }
   if is_next {
     @done += 1
-    @left_at = now
+    @take_new_next_stop(now)
   }
 }
 
@@ -221,7 +253,7 @@ fn Van.disable_or_enable(edit self, root: TestClient) {
 
 fn Day.step(edit self) {
   van = @rng.below(@vans.size)
-  match @rng.below(25) {
+  match @rng.below(27) {
     0..=6 => {
       @propose()
       if @rng.below(3) > 0 { @confirm() }
@@ -232,8 +264,11 @@ fn Day.step(edit self) {
     17 => @vans[van].resize(@root, 2 + @rng.below(4))
     18 => @vans[van].disable_or_enable(@root)
     19 => @set_road(@rng.below(places), @rng.below(places))
+    20 | 21 => if @vans[van].stops.get(@vans[van].done)?.place is some(next) {
+      @set_road(@vans[van].place(), next)
+    }
     kind => {
-      if kind == 20 {
+      if kind == 22 {
         power_loss()
         start([])
       }

@@ -5,6 +5,7 @@ import ./job { Stop }
 import ./route { Route }
 import ./state { State }
 import ./timetable
+import ./travel { Travel }
 
 pub spec fn saved_route(state: State, id: Str) -> Route? {
   stored = try state.routes.row(id)
@@ -100,6 +101,27 @@ pub spec fn moves_one_stop_at_a_time(before: State, after: State, now: Moment) -
       opened.sets_off_at == opened.shift.starts_at
     }
   }
+}
+
+// No job, report or travel time ties a courier to a stop that they'd have to wait at.
+pub spec fn ties_up_nobody_early(before: State, after: State, now: Moment) -> Bool {
+  every id: Text {
+    if saved_route(before, id) is some(was)
+        and saved_route(after, id) is some(route)
+        and not has_same_plan(was, before.travel, route, after.travel)
+        and fixed_count(route, now) > max(fixed_count(was, now), route.finished_at.size) {
+      route.stops.get(route.finished_at.size) is some(next)
+        and timetable.next_drive(route, after.travel) is some(drive)
+        and now + drive >= next.visit.opens
+    }
+  }
+}
+
+// The same stops are still to do, and the drive to the first of them is as long.
+spec fn has_same_plan(was: Route, old_travel: Travel, route: Route, travel: Travel) -> Bool {
+  route.stops == was.stops
+    and route.finished_at == was.finished_at
+    and timetable.next_drive(route, travel) == timetable.next_drive(was, old_travel)
 }
 
 // The finished stops, and once the route is under way, the next one.

@@ -76,6 +76,7 @@ pub State is saved_state.Stored {
       proved require promises.keeps_fixed_stops(before, after, tx.now)
       proved require promises.keeps_windows(before, after, tx.now)
       proved require promises.moves_one_stop_at_a_time(before, after, tx.now)
+      proved require promises.ties_up_nobody_early(before, after, tx.now)
     }
 
     guard_change(before, after, edit tx)

@@ -13,6 +13,13 @@ pub spec fn whereabouts(route: Route, count: Int) -> Str {
   }
 }
 
+// How long the drive to the first unfinished stop takes.
+pub spec fn next_drive(route: Route, travel: Travel) -> Duration? {
+  done = route.finished_at.size
+  leg = try travel.supplied(whereabouts(route, done), (try route.stops.get(done)).visit.location)
+  Duration.from_seconds(leg.seconds)
+}
+
 // When the work at a stop begins, for a courier who sets off for it at `leaves_at`: after the drive
 // and any wait, and late enough that it isn't over before now, since it hasn't been reported. It's
 // none if the leg isn't known.
