@@ -20,9 +20,13 @@ import ./api/routes
 import ./api/vehicles
 import ./state { database }
 
-// Only these look inside a stored route. The first refuses another courier's, and the second gives
-// out nothing that it reads.
-claim never uses private_rows.read_as except [access.read_route, state.State.rules]
+// Only these look inside a stored route. The first refuses another courier's, and the others give
+// out nothing that they read.
+claim never uses private_rows.read_as except [
+  access.read_route,
+  state.State.rules,
+  state.State.review_departures,
+]
 
 fn add_routes(edit router: http.Router<Text>) {
   accounts.add_routes(edit router)

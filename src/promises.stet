@@ -82,23 +82,34 @@ pub spec fn keeps_windows(before: State, after: State, now: Moment) -> Bool {
   }
 }
 
-// A change finishes at most a route's next stop, and the next drive starts then. The only other
-// thing that starts a drive is a job for a courier who had nothing left to do. A new route's
-// first drive is due at the start of its shift.
+// A change finishes at most a route's next stop. A new route's first drive is due at the start of
+// its shift.
 pub spec fn moves_one_stop_at_a_time(before: State, after: State, now: Moment) -> Bool {
   every id: Text {
     if saved_route(before, id) is some(was) and saved_route(after, id) is some(route) {
-      if route.finished_at != was.finished_at {
-        route.finished_at == was.finished_at + [now]
-          and route.sets_off_at == now
-          and route.stops == was.stops
-      } else if route.stops != was.stops and was.finished_at.size == was.stops.size {
-        route.sets_off_at == max(was.sets_off_at, now)
-      } else {
-        route.sets_off_at == was.sets_off_at
-      }
+      route.finished_at == was.finished_at
+        or (route.finished_at == was.finished_at + [now] and route.stops == was.stops)
     } else if saved_route(after, id) is some(opened) {
       opened.sets_off_at == opened.shift.starts_at
+    }
+  }
+}
+
+// A courier who is heading for a stop stays so until they finish it, and the time that they left at
+// doesn't change. For any other, it's worked out afresh whenever their stops or their next drive
+// change.
+pub spec fn sets_off_on_time(before: State, after: State, now: Moment) -> Bool {
+  every id: Text {
+    if saved_route(before, id) is some(was) and saved_route(after, id) is some(route) {
+      if fixed_count(was, now) > route.finished_at.size {
+        route.sets_off_at == was.sets_off_at
+          and (route.is_departure_final or not was.is_departure_final)
+      } else if route.finished_at.size < route.stops.size {
+        timetable.is_planned_afresh(route, after.travel, now)
+          or (has_same_plan(was, before.travel, route, after.travel)
+            and route.sets_off_at == was.sets_off_at
+            and not route.is_departure_final)
+      }
     }
   }
 }
@@ -124,10 +135,11 @@ spec fn has_same_plan(was: Route, old_travel: Travel, route: Route, travel: Trav
     and timetable.next_drive(route, travel) == timetable.next_drive(was, old_travel)
 }
 
-// The finished stops, and once the route is under way, the next one.
+// The finished stops, and once the courier has set off, the next one.
 spec fn fixed_count(route: Route, now: Moment) -> Int {
   done = route.finished_at.size
-  if done == 0 and now < route.shift.starts_at { 0 } else { min(done + 1, route.stops.size) }
+  has_left = route.is_departure_final or route.sets_off_at <= now
+  if has_left { min(done + 1, route.stops.size) } else { done }
 }
 
 pub proof fn new_state_is_sound() {

@@ -1,4 +1,6 @@
 // One vehicle's shift: its stops in order, and how far the courier has got.
+part route_v1
+
 import server/store
 import ./feasibility { load_change, with_job }
 import ./insertion { Outlook }
@@ -12,16 +14,20 @@ pub const max_stops = 400
 
 pub data Shift { start_location: Location, starts_at: Time, ends_at: Time }
 
+// The courier waits until `sets_off_at`, and is then heading for the first stop that isn't
+// finished. Once that's saved as final, setting the clock back can't undo it.
 pub type Route {
   pub readonly vehicle: Text,
   pub readonly capacity: Load,  // the vehicle's, for as long as the route is open
   pub readonly shift: Shift,
   pub readonly stops: List<Stop> = [],
   pub readonly finished_at: List<Moment> = [],  // for each finished stop, and those come first
-  pub readonly sets_off_at: Moment,             // for the first stop that isn't finished
+  pub readonly sets_off_at: Moment,
+  pub readonly is_departure_final: Bool = false,
   pub readonly is_closed: Bool = false,
 }
   claim @finished_at.size <= @stops.size
+  claim if @is_departure_final { @finished_at.size < @stops.size }
 
   // Closing a route strands no job.
   claim if @is_closed { @finished_at.size == @stops.size }
@@ -46,7 +52,11 @@ pub type Route {
     @vehicle == old @vehicle and @shift == old @shift and (@is_closed or not old @is_closed)
   }
 
-pub Route is store.Row
+pub Route is store.Row {
+  version = 2
+  fn upgrade(take old: RouteV1) -> Route { from_v1(old) }
+}
+
 pub Route is Equal
 
 pub fn Route.new(vehicle: Str, capacity: Load, shift: Shift) -> Route {
@@ -62,23 +72,53 @@ pub type Refusal =
   | unfinished_stops
   | overloaded
 
-// A finished stop counts too, in case the clock has been set back.
+// What the courier has done counts too, in case the clock has been set back.
 pub fn Route.has_started(self, now: Moment) -> Bool {
-  now >= @shift.starts_at or not @finished_at.is_empty()
+  now >= @shift.starts_at or not @finished_at.is_empty() or @is_departure_final
+}
+
+pub fn Route.has_unfinished_stop(self) -> Bool { @finished_at.size < @stops.size }
+
+pub fn Route.is_heading(self, now: Moment) -> Bool {
+  @has_unfinished_stop() and (@is_departure_final or now >= @sets_off_at)
+}
+
+// Works out afresh when to leave for the next stop: just in time for its window, if that's still to
+// come.
+fn Route.plan_departure(edit self, travel: Travel, now: Moment) {
+  require @finished_at.size < @stops.size
+  claim timetable.is_planned_afresh(self, travel, now)
+
+  visit = @stops[@finished_at.size].visit
+  leg = travel.known_leg(@location_after(@finished_at.size), visit.location)
+  @sets_off_at = max(@earliest_departure(now), visit.opens - Duration.from_seconds(leg.seconds))
+  @is_departure_final = @sets_off_at == now
+}
+
+fn Route.earliest_departure(self, now: Moment) -> Moment { max(@shift.starts_at, now) }
+
+// Brings a wait into line with the legs. A courier who has left keeps the time that they left at.
+pub fn Route.review_departure(edit self, travel: Travel, now: Moment) {
+  claim timetable.is_review_of(self, old self, travel, now)
+
+  if @is_heading(now) {
+    @is_departure_final = true
+  } else if @has_unfinished_stop() {
+    @plan_departure(travel, now)
+  }
 }
 
 // How many stops can no longer move: the finished ones, and the one that the courier is heading
 // for.
 pub fn Route.fixed_count(self, now: Moment) -> Size {
   claim @finished_at.size <= result <= @stops.size
-  claim if now < @shift.starts_at and @finished_at.is_empty() {
-    result == 0
+  claim if now < @sets_off_at and not @is_departure_final {
+    result == @finished_at.size
   } else {
     result == min(@finished_at.size + 1, @stops.size)
   }
 
-  is_heading = @has_started(now) and @finished_at.size < @stops.size
-  @finished_at.size + if is_heading { 1 } else { 0 }
+  @finished_at.size + if @is_heading(now) { 1 } else { 0 }
 }
 
 // What's on board after the first `count` stops.
@@ -177,17 +217,16 @@ pub fn Route.outlook(self, travel: Travel, now: Moment) -> Outlook {
   claim if @fixed_count(now) > @finished_at.size {
     result.leaves_at == @next_finish(travel, now)
   } else {
-    result.leaves_at == max(@sets_off_at, now)
+    result.leaves_at == max(@shift.starts_at, now)
   }
 
   fixed = @fixed_count(now)
-  is_heading = fixed > @finished_at.size
   Outlook {
     location: @location_after(fixed),
-    leaves_at: if is_heading {
+    leaves_at: if @is_heading(now) {
       @forecast(travel, now)[0].finishes_at
     } else {
-      max(@sets_off_at, now)
+      @earliest_departure(now)
     },
     load: @load_after(fixed),
     capacity: @capacity,
@@ -303,16 +342,16 @@ pub fn Route.confirm(
     timetable.is_on_time_from(self, travel, now, (old self).fixed_count(now))
   }
 
-  // A courier who is on their way isn't held up, and one who was idle sets off as soon as they can.
+  // A courier who is on their way isn't held up, and any other sets off when they have to.
   claim if (old self).fixed_count(now) > @finished_at.size {
     timetable.begins(self, travel, now, @finished_at.size)
       == timetable.begins(old self, travel, now, @finished_at.size)
   }
 
-  claim if succeeds and @finished_at.size == (old @stops).size {
-    @sets_off_at == max(old @sets_off_at, now)
+  claim if succeeds and not (old self).is_heading(now) {
+    timetable.is_planned_afresh(self, travel, now)
   } else {
-    @sets_off_at == old @sets_off_at
+    @sets_off_at == old @sets_off_at and @is_departure_final == old @is_departure_final
   }
 
   if @is_closed { fail Refusal.closed }
@@ -331,10 +370,10 @@ pub fn Route.confirm(
   proof feasibility.never_overloaded(travel, @capacity, feasibility.setting_out(ahead), rest)
   proof feasibility.loads_join(kept, rest, @capacity)
 
-  // A courier who had nothing to do sets off now, and not back when they finished their last stop.
-  if @finished_at.size == @stops.size { @sets_off_at = max(@sets_off_at, now) }
+  was_heading = @is_heading(now)
   @stops.insert(placement.pickup_index, job.pickup_stop(id))
   @stops.insert(placement.delivery_index, job.delivery_stop(id))
+  if not was_heading { @plan_departure(travel, now) }
 
   // Each job has the stops that it should.
   spec (i, j) = (placement.pickup_index, placement.delivery_index - 1)
@@ -360,16 +399,17 @@ pub spec fn Route.has_stop(self, job: Str, kind: StopKind, start: Int, end: Int)
 }
 
 // Reporting a stop again changes nothing, so a courier who got no reply can safely retry.
-pub fn Route.finish(edit self, job: Str, kind: StopKind, now: Moment) {
+pub fn Route.finish(edit self, travel: Travel, job: Str, kind: StopKind, now: Moment) {
   spec done = (old @finished_at).size
   spec is_repeat = (old self).has_stop(job, kind, 0, done)
   spec is_next = (old self).has_stop(job, kind, done, done + 1)
-  spec is_under_way = now >= (old @shift).starts_at or done > 0
+  spec is_under_way = now >= (old @shift).starts_at or done > 0 or old @is_departure_final
   claim succeeds == (is_repeat or (is_next and is_under_way))
 
-  // It finishes that one stop, and the next drive starts then. Nothing else ever changes.
+  // It finishes that one stop, and plans the drive to the next. Nothing else ever changes.
   claim if succeeds and not is_repeat {
-    @finished_at == old @finished_at + [now] and @sets_off_at == now
+    @finished_at == old @finished_at + [now]
+      and (@finished_at.size == @stops.size or timetable.is_planned_afresh(self, travel, now))
   } else {
     identical(self, old self)
   }
@@ -382,7 +422,8 @@ pub fn Route.finish(edit self, job: Str, kind: StopKind, now: Moment) {
   if not @has_started(now) { fail Refusal.not_started }
   if index > @finished_at.size { fail Refusal.out_of_order }
   @finished_at.push(now)
-  @sets_off_at = now
+  @is_departure_final = false
+  if @has_unfinished_stop() { @plan_departure(travel, now) }
 }
 
 // Legs that have been driven count too, so that no route ever shows more load than capacity.
@@ -404,6 +445,6 @@ pub fn Route.close(edit self) {
   claim succeeds == ((old @finished_at).size == (old @stops).size)
   claim identical(self, if succeeds { Route { ..old self, is_closed: true } } else { old self })
 
-  if @finished_at.size < @stops.size { fail Refusal.unfinished_stops }
+  if @has_unfinished_stop() { fail Refusal.unfinished_stops }
   @is_closed = true
 }

@@ -30,8 +30,8 @@ test "a courier who is overdue can't leave before now" {
 test "an idle courier sets off when the job is confirmed" {
   var route = empty_route()
   add_job(edit route, "a", job_between("1", "2"), 0)
-  route.finish("a", :pickup, at(10))
-  route.finish("a", :delivery, at(20))
+  route.finish(street(), "a", :pickup, at(10))
+  route.finish(street(), "a", :delivery, at(20))
   add_job(edit route, "b", job_between("7", "9"), 500)
   expect route.forecast(street(), at(501)).map(it => it.begins_at) == [at(550), at(570)]
 }
@@ -74,15 +74,15 @@ test "a placement is refused once its room has gone, or if it's been altered" {
 test "stops are finished in order, once the route has started" {
   var route = empty_route(starts: 100)
   add_job(edit route, "a", job_between("1", "2"), 0)
-  expect route.finish("a", :pickup, at(99)) fails :not_started
-  expect route.finish("a", :delivery, at(100)) fails :out_of_order
-  expect route.finish("b", :pickup, at(100)) fails :unknown_stop
-  route.finish("a", :pickup, at(110))
-  route.finish("a", :pickup, at(115))
+  expect route.finish(street(), "a", :pickup, at(99)) fails :not_started
+  expect route.finish(street(), "a", :delivery, at(100)) fails :out_of_order
+  expect route.finish(street(), "b", :pickup, at(100)) fails :unknown_stop
+  route.finish(street(), "a", :pickup, at(110))
+  route.finish(street(), "a", :pickup, at(115))
   expect route.finished_at == [at(110)]
   expect route.close() fails :unfinished_stops
 
-  route.finish("a", :delivery, at(120))
+  route.finish(street(), "a", :delivery, at(120))
   route.close()
   expect route.propose(street(), "b", job_between("3", "4"), at(120)) is none
 }
@@ -94,13 +94,14 @@ test "a capacity can't go below a load" {
   expect route.set_capacity(6) succeeds
 }
 
-// A courier who drives just as the legs say. They pick their next stop as they set off, and know
-// nothing of the route's own forecast.
+// A courier who drives just as the legs say, and waits while they have time to spare. They pick
+// their next stop as they set off, and know nothing of the route's own forecast.
 type Courier { location: Int = 0, load: Int = 0, next: Stop? = none, done_at: Int = 0 }
 
-fn Courier.set_off(edit self, stop: Stop, now: Int) {
+fn Courier.set_off_if_due(edit self, stop: Stop, now: Int) {
   destination = stop.visit.location.to_int() else panic("it's on the street")
-  begins = max(now + 10 * (destination - @location).abs(), stop.visit.opens.seconds())
+  begins = now + 10 * (destination - @location).abs()
+  if begins < stop.visit.opens.seconds() { return }
   expect begins <= stop.visit.closes.seconds()
   @location = destination
   @load += if stop.kind is :pickup { stop.load } else { -stop.load }
@@ -128,15 +129,51 @@ test "over a day of new jobs, a punctual courier keeps every promise" (seed: u32
     while now >= starts {
       if courier.next is some(stop) {
         if courier.done_at > now { break }
-        route.finish(stop.job, stop.kind, at(now))
+        route.finish(street(), stop.job, stop.kind, at(now))
         courier.next = none
       }
 
-      courier.set_off(route.stops.get(route.finished_at.size) else break, now)
+      courier.set_off_if_due(route.stops.get(route.finished_at.size) else break, now)
+      expect route.is_heading(at(now)) == (courier.next is not none)
+      if courier.next is none { break }
       expect 0 <= courier.load <= capacity
     }
   }
 
   expect route.stops.size > 0 and route.finished_at.size == route.stops.size
   expect courier.load == 0
+}
+
+// Its courier has to leave location 0 at 950.
+fn route_booked_ahead() -> Route {
+  var route = empty_route()
+  add_job(edit route, "later", Job {
+    load: 1,
+    pickup: visit("5", 1_000, 1_000),
+    delivery: visit("6"),
+  })
+
+  route
+}
+
+test "a stop can move until the instant that its courier has to leave" {
+  (route, nearby) = (route_booked_ahead(), job_between("0", "0"))
+  expect route.propose(street(), "b", nearby, at(950) - 1ms)?.pickup_index == 0
+  expect route.propose(street(), "b", nearby, at(950))?.pickup_index == 2
+}
+
+test "a job goes ahead of a stop only if that stop's window is still met" {
+  route = route_booked_ahead()
+  for (service, pickup_index) in [(50, 0), (51, 2)] {
+    new = Job { load: 1, pickup: visit("1", service: service), delivery: visit("2") }
+    expect route.propose(street(), "b", new, at(900))?.pickup_index == pickup_index
+  }
+}
+
+test "a clock that's set back frees no stop that the courier didn't have to wait for" {
+  var route = empty_route(starts: 100)
+  add_job(edit route, "a", job_between("5", "6"), each(100, 200))
+  expect route.fixed_count(at(0)) == 1
+  route.finish(street(), "a", :pickup, at(300))
+  expect route.fixed_count(at(0)) == 2
 }

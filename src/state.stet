@@ -8,6 +8,7 @@ import ./job { Job }
 import ./promises
 import ./route { Route }
 import ./route_rules { RouteChange }
+import ./timetable
 import ./travel { Travel }
 import ./vehicle { Vehicle }
 
@@ -26,6 +27,7 @@ pub const max_open_routes = 500
 pub data RouteIndexes {
   is_closed: store.Index<Bool>,
   courier_and_is_closed: store.Index<(Text, Bool)>,
+  may_be_waiting: store.Index<Bool>,
   busy_vehicle: store.Index<Text>,
   busy_courier: store.Index<Text>,
 }
@@ -35,6 +37,7 @@ pub RouteIndexes is store.Indexes<Text, Private<Route>> {
     route = stored.read_for_index(@is_closed)
     @is_closed.add(route.is_closed)
     @courier_and_is_closed.add((stored.owner, route.is_closed))
+    @may_be_waiting.add(route.has_unfinished_stop() and not route.is_departure_final)
 
     // Each route is planned as if it had its vehicle and its courier to itself.
     if not route.is_closed {
@@ -64,6 +67,27 @@ pub fn State.unconfirmed_job(self, id: Str) -> Job {
   order.job
 }
 
+// Brings each courier's wait into line with the legs.
+pub fn State.review_departures(edit self, now: Moment) {
+  claim identical(self, State { ..old self, routes: @routes })
+  claim every id: Text {
+    if promises.saved_route(old self, id) is some(was) {
+      promises.saved_route(self, id) is some(route)
+        and timetable.is_review_of(route, was, @travel, now)
+    } else {
+      promises.saved_route(self, id) is none
+    }
+  }
+
+  for id in @routes.all_with_key(it => it.may_be_waiting, true).keys() {
+    stored = @routes.get(id) else panic("the index has just listed it")
+    was = stored.read(private_rows.read_as(stored.owner)) else panic("its owner can read it")
+    var route = copy was
+    route.review_departure(@travel, now)
+    @routes.put(id, Private(stored.owner, route))
+  }
+}
+
 pub State is saved_state.Stored {
   keeps_members = true
 
@@ -76,6 +100,7 @@ pub State is saved_state.Stored {
       proved require promises.keeps_fixed_stops(before, after, tx.now)
       proved require promises.keeps_windows(before, after, tx.now)
       proved require promises.moves_one_stop_at_a_time(before, after, tx.now)
+      proved require promises.sets_off_on_time(before, after, tx.now)
       proved require promises.ties_up_nobody_early(before, after, tx.now)
     }
 

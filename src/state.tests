@@ -148,7 +148,7 @@ test "a new job breaks no window" {
 test "only its courier finishes a route's stops" {
   var route = samples.empty_route(5, starts)
   samples.add_job(edit route, far.0, far.1)
-  route.finish("far", :pickup, samples.at(starts))
+  route.finish(samples.street(), "far", :pickup, samples.at(starts))
   finished = Private("cat", route)
   expect broken_for("cat", state_with_job(), :courier, state => state.routes.put("r", finished))
     is none

@@ -20,6 +20,34 @@ pub spec fn next_drive(route: Route, travel: Travel) -> Duration? {
   Duration.from_seconds(leg.seconds)
 }
 
+// Whether the courier sets off at the latest of the route's start, now, and the next window's
+// opening less the drive. That's final if they don't have to wait.
+pub spec fn is_planned_afresh(route: Route, travel: Travel, now: Moment) -> Bool {
+  route.stops.get(route.finished_at.size) is some(next)
+    and next_drive(route, travel) is some(drive)
+    and route.sets_off_at == max(max(route.shift.starts_at, now), next.visit.opens - drive)
+    and route.is_departure_final == (route.sets_off_at == now)
+}
+
+// Whether `route` is `was`, with a wait worked out afresh or a departure that's past made final.
+pub spec fn is_review_of(route: Route, was: Route, travel: Travel, now: Moment) -> Bool {
+  is_otherwise_same = route.stops == was.stops
+    and route.finished_at == was.finished_at
+    and route.vehicle == was.vehicle
+    and route.capacity == was.capacity
+    and route.shift == was.shift
+    and route.is_closed == was.is_closed
+
+  is_otherwise_same
+    and if was.finished_at.size == was.stops.size {
+      route.sets_off_at == was.sets_off_at
+    } else if was.is_departure_final or was.sets_off_at <= now {
+      route.sets_off_at == was.sets_off_at and route.is_departure_final
+    } else {
+      is_planned_afresh(route, travel, now)
+    }
+}
+
 // When the work at a stop begins, for a courier who sets off for it at `leaves_at`: after the drive
 // and any wait, and late enough that it isn't over before now, since it hasn't been reported. It's
 // none if the leg isn't known.
@@ -62,12 +90,18 @@ pub spec fn is_on_time_from(route: Route, travel: Travel, now: Moment, first: In
     }
 }
 
-// If `van` leaves when and where the route expects, and the rest of its trip is feasible, then the
-// route expects to be on time.
+// If `van` leaves from where the route expects, begins its next stop when the route expects, and
+// has a feasible trip, then the route expects to be on time.
 pub proof fn feasible_is_on_time(route: Route, travel: Travel, now: Moment, count: Int, van: Van) {
   require route.finished_at.size <= count <= route.stops.size
   require van.location == whereabouts(route, count)
-  require leaves(route, travel, now, count) == van.time and van.time >= now
+  require van.time >= now
+  require if count < route.stops.size {
+    begins(route, travel, now, count) == begins_after(route, travel, now, count, van.time)
+  } else {
+    leaves(route, travel, now, count) == van.time
+  }
+
   require drive(travel, route.capacity, van, route.stops[count..]) is some(done)
     and done.time <= route.shift.ends_at
   claim is_on_time_from(route, travel, now, count)

@@ -46,11 +46,12 @@ fn supply(manager: Manager, request: Request, input: LegsInput) -> Response {
     seen.add((entry.from, entry.to))
   }
 
-  database.write(request, manager, (state, _) => {
+  database.write(request, manager, (state, tx) => {
     for LegEntry { from, to, seconds, cost } in input.legs {
       state.travel.set_leg(from, to, Leg { seconds, cost })
     }
 
+    state.review_departures(tx.now)
     http.empty(204)
   })
 }

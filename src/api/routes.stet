@@ -144,7 +144,7 @@ fn save_report(
   }
 
   var route = access.find_own_route(state, caller, id)
-  route.finish(report.job, report.kind, now) catch why { fail refusals.to_error(why) }
+  route.finish(state.travel, report.job, report.kind, now) catch why { fail refusals.to_error(why) }
   state.routes.put(id, Private(caller.id, route))
   route_view.of(id, caller.id, route, state.travel, now)
 }

@@ -48,6 +48,8 @@ fn set_capacity(edit state: State, caller: SignedIn<Text>, name: Str, capacity: 
         and route.stops == was.stops
         and route.finished_at == was.finished_at
         and route.sets_off_at == was.sets_off_at
+        and route.is_departure_final == was.is_departure_final
+        and route.shift == was.shift
     }
   }
 
