@@ -2,18 +2,20 @@
 // one route runs from D, 08:00 to 18:00.
 import json
 import time
-import server/scenarios { Reply, TestClient, move_clock }
+import server/scenarios { Reply, TestClient, move_clock, power_loss, start, wait }
 import ./scenes {
-  add_user, job_body, leg_body, legs_body, proposal_for, signed_in, today, window, with_server,
+  add_user, hand_over, job_body, leg_body, legs_body, moment_at, proposal_for, report, signed_in,
+  today, window, with_server,
 }
 
 // The job `later` goes from A to B at 15:00, and is confirmed. `sooner` goes from X to Y at 09:00,
 // and isn't.
 data Day { root: TestClient, courier: TestClient, route: Text, later: Text, sooner: Text }
 
-fn set_clock(clock: Str) {
-  move_clock((time.parse(today(clock)) else panic("it's a time")) - Clock.now())
-}
+fn on_the_day(clock: Str) -> Moment { time.parse(today(clock)) else panic("it's a time") }
+
+// A scene's clock moves by whole milliseconds, and mustn't fall short.
+fn set_clock(clock: Str) { move_clock(on_the_day(clock) - Clock.now().round_down(1ms)) }
 
 fn book_ahead(confirmed_at: Str = "09:00") -> Day {
   root = signed_in("root")
@@ -61,9 +63,125 @@ fn Day.offer(self, job: Str) -> Text {
   "{pickup} and {delivery}, adding {reply.int_at("proposal.added_cost")}"
 }
 
+// When the courier sets off, and then each stop's location, status and expected time.
+fn Day.plan(self) -> Text {
+  shown = @root.get("/routes/{@route}")
+  var plan = "sets off {clock_at(shown, "sets_off_at")}"
+  for index in 0..shown.int_at("stops.size") {
+    (at, status) = ("stops.{index}", shown.text_at("stops.{index}.status"))
+    plan += ", {shown.text_at("{at}.location")} {status}"
+    if status != "finished" { plan += " {clock_at(shown, "{at}.expected.begins_at")}" }
+  }
+
+  plan
+}
+
+// A request takes a moment, so this allows for less than a second after the minute.
+fn clock_at(reply: Reply, path: Str) -> Text {
+  clock = reply.text_at(path)[11..16]
+  expect moment_at(reply, path).round_down(1s) == on_the_day(clock)
+  clock
+}
+
+fn Day.set_leg(self, from: Str, to: Str, minutes: Int) {
+  expect @root.post("/legs", legs_body([leg_body(from, to, 60 * minutes, 100)])).status() == 204
+}
+
+fn Day.finish(self, job: Str, kind: Str) {
+  expect report(@courier, @route, job, kind).status() == 200
+}
+
+fn crash_and_restart_at(clock: Str) {
+  power_loss()
+  set_clock(clock)
+  start([])
+}
+
 test "a job goes ahead of a stop that its courier needn't leave for yet" with scenarios {
   with_server(() => {
     day = book_ahead()
+    expect day.plan() == "sets off 14:50, A planned 15:00, B planned 15:10"
     expect day.offer(day.sooner) == "0 and 1, adding 200"
+    expect day.confirm(day.sooner).status() == 200
+    expect day.plan()
+      == "sets off 09:00, X heading 09:10, Y planned 09:20, A planned 15:00, B planned 15:10"
+  })
+}
+
+test "a proposal to go ahead of a stop goes stale when its courier has to leave" with scenarios {
+  with_server(() => {
+    day = book_ahead()
+    _ = day.confirm(day.sooner)
+    for (clock, kind) in [("09:10", "pickup"), ("09:20", "delivery")] {
+      set_clock(clock)
+      day.finish(day.sooner, kind)
+    }
+
+    expect day.plan() == "sets off 14:50, X finished, Y finished, A planned 15:00, B planned 15:10"
+    quick = enter(day.root, 1, window("Y", "14:00", "15:00"), window("Y", "14:00", "15:00"))
+    set_clock("14:49")
+    wait(59s)
+    expect day.offer(quick) == "2 and 3, adding 0"
+    offer = proposal_for(day.root, quick)
+
+    set_clock("14:50")
+    expect day.plan() == "sets off 14:50, X finished, Y finished, A heading 15:00, B planned 15:10"
+    refusal = day.root.post("/jobs/{quick}/confirm", offer)
+    expect (refusal.status(), refusal.text_at("error")) == (409, "stale_proposal")
+    expect day.offer(quick) == "no_time"
+  })
+}
+
+test "a new travel time moves a wait, but never into the past" with scenarios {
+  with_server(() => {
+    day = book_ahead()
+    set_clock("12:00")
+    day.set_leg("D", "A", 40)
+    expect day.plan() == "sets off 14:20, A planned 15:00, B planned 15:10"
+
+    set_clock("14:00")
+    day.set_leg("D", "A", 90)
+    expect day.plan() == "sets off 14:00, A heading 15:30, B planned 15:40"
+    expect day.root.get("/routes/{day.route}").json_at("stops.0.expected.is_late") == "false"
+
+    set_clock("14:05")
+    day.set_leg("D", "A", 10)
+    expect day.plan() == "sets off 14:00, A heading 15:00, B planned 15:10"
+  })
+}
+
+test "a quicker road doesn't call back a courier whose wait has run out" with scenarios {
+  with_server(() => {
+    day = book_ahead()
+    set_clock("14:51")
+    day.set_leg("D", "A", 1)
+    expect day.plan() == "sets off 14:50, A heading 15:00, B planned 15:10"
+  })
+}
+
+test "a courier who is waiting may report the next stop as finished" with scenarios {
+  with_server(() => {
+    day = book_ahead()
+    set_clock("09:30")
+    day.finish(day.later, "pickup")
+    expect day.plan() == "sets off 14:50, A finished, B planned 15:00"
+    day.finish(day.later, "delivery")
+    for path in ["/routes", "/routes/{day.route}"] {
+      reply = day.root.get(path)
+      expect reply.contains(day.later) and not reply.contains("sets_off_at")
+    }
+  })
+}
+
+test "a handover or a restart changes neither the wait nor the heading" with scenarios {
+  (clock, status) = each(("12:00", "planned"), ("14:55", "heading"))
+  with_server(() => {
+    day = book_ahead()
+    plan = "sets off 14:50, A {status} 15:00, B planned 15:10"
+    set_clock(clock)
+    expect hand_over(day.root, day.route, add_user(day.root, "cy", "courier").id).status() == 200
+    expect day.plan() == plan
+    crash_and_restart_at(clock)
+    expect day.plan() == plan
   })
 }

@@ -124,6 +124,12 @@ fn Van.offer(self, roads: Roads, job: (Stop, Stop), now: Int) -> Offer? {
 fn Van.compare(self, root: TestClient, roads: Roads, now: Int) {
   shown = root.get("/routes/{@driver.route}")
   expect shown.int_at("capacity") == @capacity and shown.int_at("stops.size") == @stops.size
+  if @sets_off(roads) is some(sets_off) {
+    expect (moment_at(shown, "sets_off_at") - nine_o_clock) / 1m == sets_off
+  } else {
+    expect not shown.contains("sets_off_at")
+  }
+
   (begins, _) = @drive(roads, now) else panic("no road is removed")
   for index, stop in @stops {
     at = "stops.{index}"

@@ -29,10 +29,13 @@ pub data RouteView is Json {
   starts_at: Moment,
   ends_at: Moment,
   is_closed: Bool,
+  sets_off_at: Moment?,  // for the first stop that isn't finished, if there is one
   stops: List<StopView>,
 }
 
 pub fn of(id: Str, courier: Str, route: Route, travel: Travel, now: Moment) -> RouteView {
+  claim result.sets_off_at
+    == if route.finished_at.size < route.stops.size { some(route.sets_off_at) } else { none }
   claim result.stops.size == route.stops.size
   claim every index, view in result.stops { shows(view, route, travel, now, index) }
 
@@ -45,6 +48,7 @@ pub fn of(id: Str, courier: Str, route: Route, travel: Travel, now: Moment) -> R
     starts_at: route.shift.starts_at,
     ends_at: route.shift.ends_at,
     is_closed: route.is_closed,
+    sets_off_at: if route.has_unfinished_stop() { route.sets_off_at } else { none },
     stops: stop_views(route, travel, now),
   }
 }
