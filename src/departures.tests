@@ -1,11 +1,12 @@
 // When a courier sets off, on the whole server. Every leg takes 10 minutes and costs 100, and the
 // one route runs from D, 08:00 to 18:00.
 import json
+import tasks
 import time
-import server/scenarios { Reply, TestClient, move_clock, power_loss, start, wait }
+import server/scenarios { Reply, TestClient, move_clock, power_loss, start, stored_rows, wait }
 import ./scenes {
-  add_user, hand_over, job_body, leg_body, legs_body, moment_at, proposal_for, report, signed_in,
-  today, window, with_server,
+  add_user, hand_over, job_body, leg_body, legs_body, moment_at, proposal_for, report, set_off,
+  signed_in, today, window, with_server,
 }
 
 // The job `later` goes from A to B at 15:00, and is confirmed. `sooner` goes from X to Y at 09:00,
@@ -91,6 +92,13 @@ fn Day.finish(self, job: Str, kind: Str) {
   expect report(@courier, @route, job, kind).status() == 200
 }
 
+fn Day.leave_for(self, job: Str, kind: Str) -> Reply { set_off(@courier, @route, job, kind) }
+
+fn conflict(reply: Reply) -> Text {
+  expect reply.status() == 409
+  reply.text_at("error")
+}
+
 fn crash_and_restart_at(clock: Str) {
   power_loss()
   set_clock(clock)
@@ -105,6 +113,7 @@ test "a job goes ahead of a stop that its courier needn't leave for yet" with sc
     expect day.confirm(day.sooner).status() == 200
     expect day.plan()
       == "sets off 09:00, X heading 09:10, Y planned 09:20, A planned 15:00, B planned 15:10"
+    expect conflict(day.leave_for(day.later, "pickup")) == "out_of_order"
   })
 }
 
@@ -126,8 +135,7 @@ test "a proposal to go ahead of a stop goes stale when its courier has to leave"
 
     set_clock("14:50")
     expect day.plan() == "sets off 14:50, X finished, Y finished, A heading 15:00, B planned 15:10"
-    refusal = day.root.post("/jobs/{quick}/confirm", offer)
-    expect (refusal.status(), refusal.text_at("error")) == (409, "stale_proposal")
+    expect conflict(day.root.post("/jobs/{quick}/confirm", offer)) == "stale_proposal"
     expect day.offer(quick) == "no_time"
   })
 }
@@ -183,5 +191,94 @@ test "a handover or a restart changes neither the wait nor the heading" with sce
     expect day.plan() == plan
     crash_and_restart_at(clock)
     expect day.plan() == plan
+  })
+}
+
+test "a courier who sets off early stays heading, even if the clock is set back" with scenarios {
+  with_server(() => {
+    day = book_ahead()
+    heading = "sets off 09:00, A heading 15:00, B planned 15:10"
+    left = day.leave_for(day.later, "pickup")
+    expect left.body == day.root.get("/routes/{day.route}").body
+    expect day.plan() == heading
+    expect day.offer(day.sooner) == "no_time"
+
+    set_clock("09:05")
+    (rows, keyed) = (stored_rows(), day.courier.with_header("idempotency-key", "k"))
+    expect set_off(keyed, day.route, day.later, "pickup").body == left.body
+    expect stored_rows() == rows
+
+    crash_and_restart_at("07:00")
+    expect day.plan() == heading
+    expect day.leave_for(day.later, "pickup").body == left.body
+    day.finish(day.later, "pickup")
+  })
+}
+
+test "setting off changes nothing for a stop that's already fixed" with scenarios {
+  with_server(() => {
+    day = book_ahead()
+    set_clock("14:55")
+    expect day.leave_for(day.later, "pickup").status() == 200
+    expect day.plan() == "sets off 14:50, A heading 15:00, B planned 15:10"
+  })
+}
+
+test "setting off for a finished stop doesn't end the wait for the next" with scenarios {
+  with_server(() => {
+    day = book_ahead()
+    day.finish(day.later, "pickup")
+    expect day.leave_for(day.later, "pickup").status() == 200
+    expect day.plan() == "sets off 14:50, A finished, B planned 15:00"
+  })
+}
+
+test "setting off is refused as a report of a finished stop is" with scenarios {
+  with_server(() => {
+    day = book_ahead(confirmed_at: "07:00")
+    waiting = "sets off 14:50, A planned 15:00, B planned 15:10"
+    expect day.plan() == waiting
+    expect conflict(day.leave_for(day.later, "pickup")) == "not_started"
+
+    set_clock("09:00")
+    (dan, cy) = (add_user(day.root, "dan", "dispatcher"), add_user(day.root, "cy", "courier"))
+    expect set_off(dan.client, day.route, day.later, "pickup").status() == 403
+    expect set_off(cy.client, day.route, day.later, "pickup").status() == 404
+    expect conflict(day.leave_for(day.later, "delivery")) == "out_of_order"
+    expect conflict(day.leave_for(day.sooner, "pickup")) == "unknown_stop"
+    expect day.plan() == waiting
+  })
+}
+
+test "of setting off and a job that would go ahead, just one succeeds" with scenarios {
+  with_server(() => {
+    day = book_ahead()
+    offer = proposal_for(day.root, day.sooner)
+    statuses = simulate(only: [], () => tasks.map_index(2, i => {
+      if i == 0 {
+        day.root.post("/jobs/{day.sooner}/confirm", offer).status()
+      } else {
+        day.leave_for(day.later, "pickup").status()
+      }
+    }))
+
+    shown = day.root.get("/routes/{day.route}")
+    expect shown.text_at("stops.0.status") == "heading"
+    expect statuses
+      == if shown.text_at("stops.0.job") == day.sooner { [200, 409] } else { [409, 200] }
+  })
+}
+
+test "whatever fails, a courier who was told that they've set off has" with scenarios {
+  set_time_limit(5m)
+  with_server(() => {
+    day = book_ahead()
+    reply = simulate(() => day.leave_for(day.later, "pickup"))
+    saved = day.root.get("/routes/{day.route}")
+    if reply.end is :status(200) { expect saved.body == reply.body }
+
+    retried = day.leave_for(day.later, "pickup")
+    expect retried.text_at("stops.0.status") == "heading"
+    if saved.text_at("stops.0.status") == "heading" { expect retried.body == saved.body }
   })
 }

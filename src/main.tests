@@ -9,7 +9,7 @@ import server/scenarios {
 import server/two_worlds
 import ./scenes {
   add_driver, add_user, book_job, enter_job, hand_over, leg_body, legs_body, moment_at,
-  proposal_for, report, route_body, signed_in, supply_street, with_server,
+  proposal_for, report, route_body, set_off, signed_in, supply_street, with_server,
 }
 
 // Those whom the server keeps apart are its couriers, so each "customer" is one of them.
@@ -29,7 +29,10 @@ fn set_up_courier(name: Str) -> Customer {
     job = enter_job(dispatcher, "1", "2", load)
     offer = dispatcher.get("/jobs/{job}/proposal?route={courier.route}").json_at("proposal")
     if load < 3 { _ = dispatcher.post("/jobs/{job}/confirm", offer) }
-    if load == 1 { _ = report(courier.client, courier.route, job, "pickup") }
+    if load == 1 {
+      _ = set_off(courier.client, courier.route, job, "pickup")
+      _ = report(courier.client, courier.route, job, "pickup")
+    }
   }
 
   _ = dispatcher.put(
@@ -134,7 +137,10 @@ test "a courier can't tell what happens on another's route, or that it exists" w
     })
 
     for kind in ["pickup", "delivery"] {
-      for job in [booked, waiting] { _ = report(cy.client, cat.route, job, kind) }
+      for job in [booked, waiting] {
+        _ = set_off(cy.client, cat.route, job, kind)
+        _ = report(cy.client, cat.route, job, kind)
+      }
     }
 
     _ = hand_over(cy.client, cat.route, cy.id)

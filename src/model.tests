@@ -7,7 +7,8 @@ import json { Json }
 import random
 import server/scenarios { TestClient, power_loss, start, wait }
 import ./scenes {
-  Driver, add_user, job_body, leg_body, legs_body, moment_at, report, signed_in, with_server,
+  Driver, add_user, job_body, leg_body, legs_body, moment_at, report, set_off, signed_in,
+  with_server,
 }
 
 const places = 4
@@ -26,7 +27,7 @@ fn Stop.kind(self) -> Text {
 data Offer is Json { route: Text, pickup_index: Int, delivery_index: Int, added_cost: Int }
 
 // It can't leave for the first stop that isn't `done` before `not_before`. `left_at` is when it did
-// leave, if the roads may no longer tell.
+// leave, if that was early or the road has changed since.
 data Van {
   name: Text,
   driver: Driver,
@@ -243,6 +244,16 @@ fn Van.report_stop(edit self, index: Int, now: Int) {
   }
 }
 
+// Sets off for the stop at `index`, which may be a repeat or out of order.
+fn Van.leave_for(edit self, roads: Roads, index: Int, now: Int) {
+  stop = @stops.get(index) else return
+  if @is_disabled { return }
+  is_next = index == @done and now >= @starts
+  status = set_off(@driver.client, @driver.route, stop.job, stop.kind()).status()
+  expect status == if is_next or index < @done { 200 } else { 409 }
+  if is_next and not @is_heading(roads, now) { @left_at = now }
+}
+
 fn Van.resize(edit self, root: TestClient, capacity: Int) {
   fits = @loads().all(load => load <= capacity)
   status = root.put("/vehicles/{@name}", json.object().put("capacity", capacity).finish()).status()
@@ -259,7 +270,7 @@ fn Van.disable_or_enable(edit self, root: TestClient) {
 
 fn Day.step(edit self) {
   van = @rng.below(@vans.size)
-  match @rng.below(27) {
+  match @rng.below(29) {
     0..=6 => {
       @propose()
       if @rng.below(3) > 0 { @confirm() }
@@ -273,8 +284,10 @@ fn Day.step(edit self) {
     20 | 21 => if @vans[van].stops.get(@vans[van].done)?.place is some(next) {
       @set_road(@vans[van].place(), next)
     }
+    22 => @vans[van].leave_for(@roads, @vans[van].done, @now)
+    23 => @vans[van].leave_for(@roads, @rng.below(4), @now)
     kind => {
-      if kind == 22 {
+      if kind == 24 {
         power_loss()
         start([])
       }

@@ -97,7 +97,7 @@ pub spec fn moves_one_stop_at_a_time(before: State, after: State, now: Moment) -
 
 // A courier who is heading for a stop stays so until they finish it, and the time that they left at
 // doesn't change. For any other, it's worked out afresh whenever their stops or their next drive
-// change.
+// change. Otherwise it stays as it is, unless they leave early, which is final.
 pub spec fn sets_off_on_time(before: State, after: State, now: Moment) -> Bool {
   every id: Text {
     if saved_route(before, id) is some(was) and saved_route(after, id) is some(route) {
@@ -107,8 +107,7 @@ pub spec fn sets_off_on_time(before: State, after: State, now: Moment) -> Bool {
       } else if route.finished_at.size < route.stops.size {
         timetable.is_planned_afresh(route, after.travel, now)
           or (has_same_plan(was, before.travel, route, after.travel)
-            and route.sets_off_at == was.sets_off_at
-            and not route.is_departure_final)
+            and route.sets_off_at == if route.is_departure_final { now } else { was.sets_off_at })
       }
     }
   }

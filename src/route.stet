@@ -416,14 +416,39 @@ pub fn Route.finish(edit self, travel: Travel, job: Str, kind: StopKind, now: Mo
 
   claim @stops == old @stops and @is_closed == old @is_closed and @capacity == old @capacity
 
-  index =
-    @stops.find_where(stop => stop.job == job and stop.kind == kind) else fail Refusal.unknown_stop
-  if index < @finished_at.size { return }
-  if not @has_started(now) { fail Refusal.not_started }
-  if index > @finished_at.size { fail Refusal.out_of_order }
+  if @reported_index(job, kind, now) < @finished_at.size { return }
   @finished_at.push(now)
   @is_departure_final = false
   if @has_unfinished_stop() { @plan_departure(travel, now) }
+}
+
+// A courier who is waiting to leave for this stop is heading for it from now.
+pub fn Route.set_off(edit self, job: Str, kind: StopKind, now: Moment) {
+  spec done = (old @finished_at).size
+  spec is_finished = (old self).has_stop(job, kind, 0, done)
+  spec is_next = (old self).has_stop(job, kind, done, done + 1)
+  spec is_under_way = now >= (old @shift).starts_at or done > 0 or old @is_departure_final
+  claim succeeds == (is_finished or (is_next and is_under_way))
+
+  claim if succeeds and not is_finished and (old self).fixed_count(now) == done {
+    identical(self, Route { ..old self, sets_off_at: now, is_departure_final: true })
+  } else {
+    identical(self, old self)
+  }
+
+  if @reported_index(job, kind, now) < @fixed_count(now) { return }
+  @sets_off_at = now
+  @is_departure_final = true
+}
+
+// A report has to name a finished stop, or the next one of a route that has started.
+fn Route.reported_index(self, job: Str, kind: StopKind, now: Moment) -> Size {
+  index =
+    @stops.find_where(stop => stop.job == job and stop.kind == kind) else fail Refusal.unknown_stop
+  if index < @finished_at.size { return index }
+  if not @has_started(now) { fail Refusal.not_started }
+  if index > @finished_at.size { fail Refusal.out_of_order }
+  index
 }
 
 // Legs that have been driven count too, so that no route ever shows more load than capacity.

@@ -36,6 +36,15 @@ pub fn guard(change: RouteChange, after: State, edit tx: Tx) {
   )
 
   tx.guard_rule(
+    "only its courier chooses when to set off",
+    change.old_courier == tx.user_id
+      or route.stops != was.stops
+      or (route.sets_off_at == was.sets_off_at
+        and route.is_departure_final == was.is_departure_final)
+      or is_review(was, route, after.travel, tx.now),
+  )
+
+  tx.guard_rule(
     "a new job breaks no window",
     route.stops == was.stops or keeps_windows(was, route, after.travel, tx.now),
   )
@@ -59,7 +68,13 @@ fn keeps_jobs(was: Route, route: Route) -> Bool {
 fn keeps_fixed_stops(was: Route, route: Route, now: Moment) -> Bool {
   fixed = was.fixed_count(now)
   route.stops.first_items(fixed) == was.stops[..fixed]
+    and route.fixed_count(now) >= fixed
     and route.finished_at.first_items(was.finished_at.size) == was.finished_at
+}
+
+fn is_review(take was: Route, route: Route, travel: Travel, now: Moment) -> Bool {
+  was.review_departure(travel, now)
+  route == was
 }
 
 // The forecast drives the whole route stop by stop, so this doesn't rely on the search.

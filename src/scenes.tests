@@ -106,6 +106,10 @@ pub fn report(courier: TestClient, route: Str, job: Str, kind: Str) -> Reply {
   courier.post("/routes/{route}/finish", json.object().put("job", job).put("kind", kind).finish())
 }
 
+pub fn set_off(courier: TestClient, route: Str, job: Str, kind: Str) -> Reply {
+  courier.post("/routes/{route}/set-off", json.object().put("job", job).put("kind", kind).finish())
+}
+
 pub fn hand_over(dispatcher: TestClient, route: Str, courier: Str) -> Reply {
   dispatcher.put("/routes/{route}/courier", json.object().put("courier", courier).finish())
 }

@@ -155,3 +155,36 @@ test "only its courier finishes a route's stops" {
   expect broken_for("dan", state_with_job(), :admin, state => state.routes.put("r", finished))
     == "only its courier finishes a route's stops"
 }
+
+// Cat is waiting to leave for the job "later".
+fn waiting_state() -> State {
+  var state = state_with_route()
+  pickup = samples.visit("5", starts + 500)
+  save_jobs(edit state, [("later", Job { load: 1, pickup, delivery: samples.visit("8") })])
+  state
+}
+
+fn set_off(edit state: State) {
+  stored = state.routes.get("r") else panic("it was saved")
+  var route = copy (stored.read(private_rows.read_as("cat")) else panic("it's Cat's"))
+  expect route.set_off("later", :pickup, samples.at(starts)) succeeds
+  state.routes.put("r", Private("cat", route))
+}
+
+test "only its courier chooses when to set off" {
+  expect broken_for("cat", waiting_state(), :courier, set_off) is none
+  expect broken_for("dan", waiting_state(), :admin, set_off)
+    == "only its courier chooses when to set off"
+  expect broken_for("max", waiting_state(), :manager, state => {
+    state.travel.set_leg("0", "5", travel.Leg { seconds: 600, cost: 1 })
+    state.review_departures(samples.at(starts))
+  }) is none
+}
+
+test "a courier who has set off never goes back to waiting" {
+  var heading = waiting_state()
+  set_off(edit heading)
+  waiting = waiting_state().routes.get("r") else panic("it was saved")
+  expect broken_rule(heading, :courier, state => state.routes.put("r", waiting))
+    == "fixed stops never move"
+}

@@ -23,6 +23,7 @@ pub fn add_routes(edit router: http.Router<Text>) {
   router.write("POST /routes", open)
   router.read("GET /routes", list)
   router.read("GET /routes/:id", show)
+  router.write("POST /routes/:id/set-off", set_off)
   router.write("POST /routes/:id/finish", finish_stop)
   router.write("PUT /routes/:id/courier", hand_over)
   router.write("POST /routes/:id/close", close)
@@ -101,11 +102,33 @@ fn find_view(state: State, caller: SignedIn<Text>, id: Str, now: Moment) -> Rout
 // A stop is named by its job, since its index may have changed since the courier last looked.
 data Report is Json { job: Id, kind: StopKind }
 
+// What the courier reports of that stop.
+type Progress = set_off | finished
+
+// How many of the route's stops have got this far.
+spec fn Progress.stops_reached(self, route: Route, now: Moment) -> Int {
+  if self is :finished { route.finished_at.size } else { route.fixed_count(now) }
+}
+
+fn set_off(caller: SignedIn<Text>, request: Request, id: Str, report: Report) -> Response {
+  take_report(caller, request, id, report, :set_off)
+}
+
+fn finish_stop(caller: SignedIn<Text>, request: Request, id: Str, report: Report) -> Response {
+  take_report(caller, request, id, report, :finished)
+}
+
 // A report is safe to repeat without an idempotency key. Honoring one would store the reply, which
 // is the whole route, once for each key that a courier cares to send.
-fn finish_stop(caller: SignedIn<Text>, request: Request, id: Str, report: Report) -> Response {
+fn take_report(
+  caller: SignedIn<Text>,
+  request: Request,
+  id: Str,
+  report: Report,
+  progress: Progress,
+) -> Response {
   database.write(request, rules.caller(caller).ignore_idempotency_key(), (state, tx) => {
-    http.json_of(200, save_report(edit state, caller, id, report, tx.now))
+    http.json_of(200, save_report(edit state, caller, id, report, progress, tx.now))
   })
 }
 
@@ -114,6 +137,7 @@ fn save_report(
   caller: SignedIn<Text>,
   id: Str,
   report: Report,
+  progress: Progress,
   now: Moment,
 ) -> RouteView {
   // Only its courier reports on a route. It stays theirs, and no other route changes.
@@ -123,10 +147,15 @@ fn save_report(
 
   claim state.routes.differs_only_at((old state).routes, id)
 
-  // What's saved has the reported stop among its finished ones.
+  // What's saved has the reported stop among its finished ones, or at least its fixed ones.
   claim if succeeds {
     promises.saved_route(state, id) is some(route)
-      and route.has_stop(report.job, report.kind, 0, route.finished_at.size)
+      and route.has_stop(report.job, report.kind, 0, progress.stops_reached(route, now))
+  }
+
+  // Setting off finishes no stop.
+  claim if progress is :set_off and promises.saved_route(old state, id) is some(was) {
+    promises.saved_route(state, id)?.finished_at == was.finished_at
   }
 
   // Its courier may always report the next stop, once the route has started.
@@ -139,12 +168,20 @@ fn save_report(
 
   // A repeat changes nothing.
   claim if promises.saved_route(old state, id) is some(was)
-      and was.has_stop(report.job, report.kind, 0, was.finished_at.size) {
+      and was.has_stop(report.job, report.kind, 0, progress.stops_reached(was, now)) {
     promises.saved_route(state, id) == was
   }
 
   var route = access.find_own_route(state, caller, id)
-  route.finish(state.travel, report.job, report.kind, now) catch why { fail refusals.to_error(why) }
+  {
+    match progress {
+      :set_off => route.set_off(report.job, report.kind, now)
+      :finished => route.finish(state.travel, report.job, report.kind, now)
+    }
+  } catch why {
+    fail refusals.to_error(why)
+  }
+
   state.routes.put(id, Private(caller.id, route))
   route_view.of(id, caller.id, route, state.travel, now)
 }

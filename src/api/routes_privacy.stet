@@ -9,12 +9,14 @@ fn outcome_of(
   take state: State,
   caller: SignedIn<Text>,
   id: Str,
-  report: Report?,
+  report: (Report, Progress)?,
   now: Moment,
 ) -> Outcome {
-  if report is some(stop) {
+  if report is some((stop, progress)) {
     // allow(lost-edit): only the reply is compared.
-    :replied(save_report(edit state, caller, id, stop, now) catch why { return :refused(why) })
+    :replied(save_report(edit state, caller, id, stop, progress, now) catch why {
+      return :refused(why)
+    })
   } else {
     :replied(find_view(state, caller, id, now) catch why { return :refused(why) })
   }
@@ -25,7 +27,7 @@ pub fn other_routes_change_no_reply(
   edit state: State,
   caller: SignedIn<Text>,
   asked_id: Str,
-  report: Report?,
+  report: (Report, Progress)?,
   now: Moment,
   other_id: Str,
   take other: Private<Route>?,
