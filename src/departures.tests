@@ -3,7 +3,10 @@
 import json
 import tasks
 import time
-import server/scenarios { Reply, TestClient, move_clock, power_loss, start, stored_rows, wait }
+import server/scenarios {
+  Reply, TestClient, move_clock, power_loss, set_disk_fault, start, stored_rows, wait,
+}
+import ./main
 import ./scenes {
   add_user, hand_over, job_body, leg_body, legs_body, moment_at, proposal_for, report, set_off,
   signed_in, today, window, with_server,
@@ -280,5 +283,59 @@ test "whatever fails, a courier who was told that they've set off has" with scen
     retried = day.leave_for(day.later, "pickup")
     expect retried.text_at("stops.0.status") == "heading"
     if saved.text_at("stops.0.status") == "heading" { expect retried.body == saved.body }
+  })
+}
+
+// A data folder that a scene wrote at 09:00, before couriers could wait. It has the job `sooner`,
+// and four routes that each have a job like `later`. They start at 08:00, 09:02, 10:00 and 09:00,
+// and the last has had its pickup reported.
+const old_files = embed "saved_by_v1/"
+
+fn with_old_data(scene: fn()) {
+  scenarios.run(main.main, autostart: false, () => {
+    for (name, bytes) in old_files { scenarios.write_file("data/{name}", bytes) }
+    scene()
+  })
+}
+
+fn old_days() -> List<Day> {
+  root = signed_in("root")
+  routes = root.get("/routes")
+  sooner = root.get("/jobs?is_confirmed=false").text_at("items.0.id")
+  List.filled_by(4, n => {
+    (route, later) = (routes.text_at("items.{n}.id"), routes.text_at("items.{n}.stops.0.job"))
+    Day { root, courier: signed_in(["cat", "cy", "di", "ed"][n]), route, later, sooner }
+  })
+}
+
+test "in old data, a fixed stop stays fixed, and any other gets its wait" with scenarios {
+  with_old_data(() => {
+    set_clock("09:05")
+    start([])
+    days = old_days()
+    plans: List<Text> = [
+      "sets off 09:00, A heading 15:00, B planned 15:10",
+      "sets off 09:02, A heading 15:00, B planned 15:10",
+      "sets off 14:50, A planned 15:00, B planned 15:10",
+      "sets off 09:00, A finished, B heading 15:00",
+    ]
+
+    expect days.map(day => day.plan()) == plans
+    expect days.all(day => day.offer(day.sooner) == "no_time")
+    for clock in ["07:00", "11:00"] {
+      crash_and_restart_at(clock)
+      expect days.map(day => day.plan()) == plans
+    }
+  })
+}
+
+test "the server still starts on a full disk, when a wait has run out" with scenarios {
+  with_server(() => {
+    day = book_ahead()
+    set_disk_fault(:full)
+    since = scenarios.checkpoint()
+    crash_and_restart_at("14:55")
+    expect day.plan() == "sets off 14:50, A heading 15:00, B planned 15:10"
+    expect since.was_logged("couldn't review when couriers set off")
   })
 }

@@ -10,6 +10,7 @@ import server/config
 import server/http
 import server/members
 import server/private_rows
+import server/rules
 import server/saved_state
 import ./access { Role }
 import ./api/accounts
@@ -42,6 +43,14 @@ fn sign_in(request: http.SignInRequest) -> auth.SignIn<Text> {
   members.identify_caller(request, database.members())
 }
 
+// A route from before couriers could wait has its first drive at the start of its shift, until this
+// works out the wait. If that can't be saved, as on a full disk, it's still safe to serve.
+fn review_saved_departures() {
+  database.change(rules.no_caller(), (state, tx) => state.review_departures(tx.now)) catch why {
+    Log.line("couldn't review when couriers set off: {why}")
+  }
+}
+
 pub fn main() {
   system.private_file_modes()  // so that this machine's other users can't read what it saves
   host = settings.host("HOST") else "127.0.0.1"
@@ -56,6 +65,7 @@ pub fn main() {
   http_config.validate(host)
   with saved_state.Store = database.open() {
     members.add_admin_from_env("ADMIN_NAME", "ADMIN_PASSWORD", database, Role.admin.rank)
+    review_saved_departures()
     cores.each(config.core_count(port), _ => {
       http.serve(
         host,

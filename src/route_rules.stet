@@ -7,13 +7,28 @@ import ./state { State }
 import ./travel { Travel }
 
 // The old values are none for a new route.
-pub data RouteChange { id: Text, old_courier: Text?, old_route: Route?, route: Route }
+pub data RouteChange {
+  id: Text,
+  old_courier: Text?,
+  courier: Text,
+  old_route: Route?,
+  route: Route,
+}
 
 pub fn guard(change: RouteChange, after: State, edit tx: Tx) {
   route = change.route
+
+  // A new route is compared with an empty one.
+  was = change.old_route else Route(route.vehicle, route.capacity, route.shift)
+
+  // The server reviews departures as it starts, on nobody's behalf.
+  is_startup_review = tx.user_id == ""
+    and change.old_courier == change.courier
+    and is_review(was, route, after.travel, tx.now)
+
   tx.guard_rule(
     "only a dispatcher, or its courier, changes a route",
-    tx.role >= Role.dispatcher.rank or change.old_courier == tx.user_id,
+    tx.role >= Role.dispatcher.rank or change.old_courier == tx.user_id or is_startup_review,
   )
 
   tx.guard_rule(
@@ -26,8 +41,6 @@ pub fn guard(change: RouteChange, after: State, edit tx: Tx) {
     has_whole_jobs(change, after),
   )
 
-  // A new route is compared with an empty one.
-  was = change.old_route else Route(route.vehicle, route.capacity, route.shift)
   tx.guard_rule("a confirmed job keeps its stops, in order", keeps_jobs(was, route))
   tx.guard_rule("fixed stops never move", keeps_fixed_stops(was, route, tx.now))
   tx.guard_rule(

@@ -159,6 +159,7 @@ fn guard_change(before: State, after: State, edit tx: Tx) {
     changes.push(RouteChange {
       id,
       old_courier: was?.owner,
+      courier: stored.owner,
       old_route: if was is some(row) { row.read(private_rows.read_as(row.owner)) } else { none },
       route: stored.read(private_rows.read_as(stored.owner)) else panic("its owner can read it"),
     })

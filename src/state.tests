@@ -164,9 +164,13 @@ fn waiting_state() -> State {
   state
 }
 
-fn set_off(edit state: State) {
+fn cats_route(state: State) -> Route {
   stored = state.routes.get("r") else panic("it was saved")
-  var route = copy (stored.read(private_rows.read_as("cat")) else panic("it's Cat's"))
+  stored.read(private_rows.read_as("cat")) else panic("it's Cat's")
+}
+
+fn set_off(edit state: State) {
+  var route = cats_route(state)
   expect route.set_off("later", :pickup, samples.at(starts)) succeeds
   state.routes.put("r", Private("cat", route))
 }
@@ -184,7 +188,20 @@ test "only its courier chooses when to set off" {
 test "a courier who has set off never goes back to waiting" {
   var heading = waiting_state()
   set_off(edit heading)
-  waiting = waiting_state().routes.get("r") else panic("it was saved")
+  waiting = Private("cat", cats_route(waiting_state()))
   expect broken_rule(heading, :courier, state => state.routes.put("r", waiting))
     == "fixed stops never move"
+}
+
+test "a change that's made for nobody may only review departures" {
+  var stale = waiting_state()
+  stale.travel.set_leg("0", "5", travel.Leg { seconds: 60, cost: 1 })
+  (now, rule) = (samples.at(starts), "only a dispatcher, or its courier, changes a route")
+  expect broken_for("", stale, :courier, state => state.review_departures(now)) is none
+  expect broken_for("cy", stale, :courier, state => state.review_departures(now)) == rule
+  expect broken_for("", stale, :courier, set_off) == rule
+  expect broken_for("", stale, :courier, state => {
+    state.review_departures(now)
+    state.routes.put("r", Private("cy", cats_route(state)))
+  }) == rule
 }

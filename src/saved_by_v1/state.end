@@ -1,0 +1,2 @@
+
+2358418631 11615 34 2 4035
