@@ -79,23 +79,37 @@ pub fn Route.has_started(self, now: Moment) -> Bool {
 
 pub fn Route.has_unfinished_stop(self) -> Bool { @finished_at.size < @stops.size }
 
+pub fn Route.may_be_waiting(self) -> Bool { @has_unfinished_stop() and not @is_departure_final }
+
 pub fn Route.is_heading(self, now: Moment) -> Bool {
   @has_unfinished_stop() and (@is_departure_final or now >= @sets_off_at)
 }
 
-// Works out afresh when to leave for the next stop: just in time for its window, if that's still to
-// come.
+// When to leave for the next stop: just in time for its window, if that's still to come.
+fn Route.time_to_leave(self, travel: Travel, now: Moment) -> Moment {
+  require @finished_at.size < @stops.size
+
+  visit = @stops[@finished_at.size].visit
+  leg = travel.known_leg(@location_after(@finished_at.size), visit.location)
+  max(@earliest_departure(now), visit.opens - Duration.from_seconds(leg.seconds))
+}
+
+fn Route.earliest_departure(self, now: Moment) -> Moment { max(@shift.starts_at, now) }
+
 fn Route.plan_departure(edit self, travel: Travel, now: Moment) {
   require @finished_at.size < @stops.size
   claim timetable.is_planned_afresh(self, travel, now)
 
-  visit = @stops[@finished_at.size].visit
-  leg = travel.known_leg(@location_after(@finished_at.size), visit.location)
-  @sets_off_at = max(@earliest_departure(now), visit.opens - Duration.from_seconds(leg.seconds))
+  @sets_off_at = @time_to_leave(travel, now)
   @is_departure_final = @sets_off_at == now
 }
 
-fn Route.earliest_departure(self, now: Moment) -> Moment { max(@shift.starts_at, now) }
+// Whether `review_departure` has anything to change.
+pub fn Route.needs_review(self, travel: Travel, now: Moment) -> Bool {
+  claim result or timetable.is_review_of(self, self, travel, now)
+
+  @may_be_waiting() and (now >= @sets_off_at or @time_to_leave(travel, now) != @sets_off_at)
+}
 
 // Brings a wait into line with the legs. A courier who has left keeps the time that they left at.
 pub fn Route.review_departure(edit self, travel: Travel, now: Moment) {

@@ -37,7 +37,7 @@ pub RouteIndexes is store.Indexes<Text, Private<Route>> {
     route = stored.read_for_index(@is_closed)
     @is_closed.add(route.is_closed)
     @courier_and_is_closed.add((stored.owner, route.is_closed))
-    @may_be_waiting.add(route.has_unfinished_stop() and not route.is_departure_final)
+    @may_be_waiting.add(route.may_be_waiting())
 
     // Each route is planned as if it had its vehicle and its courier to itself.
     if not route.is_closed {
@@ -80,11 +80,16 @@ pub fn State.review_departures(edit self, now: Moment) {
   }
 
   for id in @routes.all_with_key(it => it.may_be_waiting, true).keys() {
-    stored = @routes.get(id) else panic("the index has just listed it")
-    was = stored.read(private_rows.read_as(stored.owner)) else panic("its owner can read it")
-    var route = copy was
-    route.review_departure(@travel, now)
-    @routes.put(id, Private(stored.owner, route))
+    // Most need no change, and a long route is slow to copy.
+    reviewed = @routes.read(id, stored => {
+      was = stored.read(private_rows.read_as(stored.owner)) else panic("its owner can read it")
+      if not was.needs_review(@travel, now) { return none }
+      var route = copy was
+      route.review_departure(@travel, now)
+      some(Private(stored.owner, route))
+    })
+
+    if reviewed is some(some(row)) { @routes.put(id, row) }
   }
 }
 

@@ -21,7 +21,7 @@ data Proposal is Json { route: Text, pickup_index: Int, delivery_index: Int, add
 data Obstacle is Json { reason: Text }
 data Answer is Json { proposal: Proposal?, obstacles: List<Obstacle> }
 data Stop is Json { job: Text, kind: Text }
-data Route is Json { stops: List<Stop> }
+data Route is Json { stops: List<Stop>, sets_off_at: Moment? = none }
 
 data NewRoute is Json {
   vehicle: Text,
@@ -63,13 +63,13 @@ fn spelled_out(body: Str) -> Text {
 // Each name is as long as a location's may be.
 fn location(number: Int) -> Text { "{number}".pad_start(100, '0') }
 
-// The first 100 locations are all joined to each other.
-fn largest_batch() -> Legs {
+// The first 100 locations are all joined to each other, and location 100 leads to each of them.
+fn largest_batch(seconds: Int) -> Legs {
   var legs = List<Leg>()
   for index in 0..legs_per_batch {
-    (from, step) = (index % 100, index / 100 + 1)
-    to = if step < 100 { (from + step) % 100 } else { 100 }
-    legs.push(Leg { from: location(from), to: location(to), seconds: 60, cost: (from - to).abs() })
+    (to, step) = (index % 100, index / 100 + 1)
+    from = if step < 100 { (to + step) % 100 } else { 100 }
+    legs.push(Leg { from: location(from), to: location(to), seconds, cost: (from - to).abs() })
   }
 
   Legs { legs }
@@ -94,7 +94,7 @@ fn main() {
   token = api.post_json<Session>("/login", `{"name":"root","password":"a long password"}`).token
   api.auth = web.bearer_from_secret(copy token, url)
 
-  _ = api.post("/legs", :json(spelled_out(json.encode(largest_batch()))))
+  _ = api.post("/legs", :json(spelled_out(json.encode(largest_batch(60)))))
   _ = api.request("/vehicles/van", web.Request { method: "PUT", body: :json(`{"capacity":20}`) })
   password = "a long password".pad_end(password_bytes, '!')
   new_user = NewUser { name: "cat", password, role: "courier" }
@@ -103,16 +103,18 @@ fn main() {
   new_route = NewRoute {
     vehicle: "van",
     courier: cat.id,
-    start_location: location(0),
+    start_location: location(100),
     starts_at: now,
     ends_at: now + 24h,
   }
 
   route_id = api.post_json<Created>("/routes", spelled_out(json.encode(new_route))).id
 
+  // The jobs are booked ahead, so the courier waits.
+  opens = now.round_down(1s) + 1h
   var confirmed = Route { stops: [] }
   for number in 0..stops_per_route / 2 {
-    job = enter_job(api, number, now)
+    job = enter_job(api, number, opens)
     proposal = api.get_json<Answer>("/jobs/{job}/proposal").proposal else panic("a job didn't fit")
     confirmed = api.post_json<Route>("/jobs/{job}/confirm", json.encode(proposal))
   }
@@ -121,8 +123,22 @@ fn main() {
   refused = api.get_json<Answer>("/jobs/{enter_job(api, 0, now)}/proposal")
   if refused.obstacles != [Obstacle { reason: "route_full" }] { panic("the route should be full") }
 
+  _ = api.post("/legs", :json(spelled_out(json.encode(largest_batch(120)))))
+  slower = api.get_json<Route>("/routes/{route_id}")
+  if slower.sets_off_at != opens - 120s { panic("the wait should have moved") }
+
+  var courier = web.Client { site: web.site(url) }
+  login = json.object().put("name", "cat").put("password", password).finish()
+  courier.auth = web.bearer_from_secret(courier.post_json<Session>("/login", login).token, url)
+  heading = courier.post_json<Route>("/routes/{route_id}/set-off", json.encode(slower.stops[0]))
+  if not (heading.sets_off_at is some(at) and at <= Clock.now()) {
+    panic("the wait should be over")
+  }
+
+  if heading.stops != confirmed.stops { panic("a stop has moved") }
+
   _ = exec.stop(server, :kill, 0s)
   server = start()
-  if api.get_json<Route>("/routes/{route_id}") != confirmed { panic("the route has changed") }
+  if api.get_json<Route>("/routes/{route_id}") != heading { panic("the route has changed") }
   if exec.stop(server, :term, 10s) is not :exited(0) { panic("the server didn't stop cleanly") }
 }
