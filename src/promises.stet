@@ -113,9 +113,10 @@ pub spec fn sets_off_on_time(before: State, after: State, now: Moment) -> Bool {
   }
 }
 
-// No job, report or travel time ties a courier to a stop that they'd have to wait at.
-pub spec fn ties_up_nobody_early(before: State, after: State, now: Moment) -> Bool {
-  every id: Text {
+// So no job, report or travel time ties a courier to a stop that they'd have to wait at.
+pub proof fn ties_up_nobody_early(before: State, after: State, now: Moment) {
+  require sets_off_on_time(before, after, now)
+  claim every id: Text {
     if saved_route(before, id) is some(was)
         and saved_route(after, id) is some(route)
         and not has_same_plan(was, before.travel, route, after.travel)

@@ -450,6 +450,8 @@ pub fn Route.set_off(edit self, job: Str, kind: StopKind, now: Moment) {
     identical(self, old self)
   }
 
+  claim @stops == old @stops and @finished_at == old @finished_at
+
   if @reported_index(job, kind, now) < @fixed_count(now) { return }
   @sets_off_at = now
   @is_departure_final = true

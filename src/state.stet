@@ -79,7 +79,18 @@ pub fn State.review_departures(edit self, now: Moment) {
     }
   }
 
-  for id in @routes.all_with_key(it => it.may_be_waiting, true).keys() {
+  ids = @routes.all_with_key(it => it.may_be_waiting, true).keys()
+  for done, id in ids {
+    // The routes that are still to come are as they were, and the others are up to date.
+    invariant every other: Text {
+      if not ids[done..].has(other) and promises.saved_route(old self, other) is some(was) {
+        promises.saved_route(self, other) is some(route)
+          and timetable.is_review_of(route, was, @travel, now)
+      } else {
+        promises.saved_route(self, other) == promises.saved_route(old self, other)
+      }
+    }
+
     // Most need no change, and a long route is slow to copy.
     reviewed = @routes.read(id, stored => {
       was = stored.read(private_rows.read_as(stored.owner)) else panic("its owner can read it")
@@ -106,7 +117,6 @@ pub State is saved_state.Stored {
       proved require promises.keeps_windows(before, after, tx.now)
       proved require promises.moves_one_stop_at_a_time(before, after, tx.now)
       proved require promises.sets_off_on_time(before, after, tx.now)
-      proved require promises.ties_up_nobody_early(before, after, tx.now)
     }
 
     guard_change(before, after, edit tx)

@@ -190,7 +190,6 @@ fn book(
   claim promises.keeps_windows(old state, state, now)
   claim promises.moves_one_stop_at_a_time(old state, state, now)
   claim promises.sets_off_on_time(old state, state, now)
-  claim promises.ties_up_nobody_early(old state, state, now)
 
   job = state.unconfirmed_job(id)
   var (courier, route) = access.find_route(state, caller, route_id)

@@ -172,7 +172,11 @@ fn save_report(
     promises.saved_route(state, id) == was
   }
 
+  claim promises.keeps_fixed_stops(old state, state, now)
+  claim promises.sets_off_on_time(old state, state, now)
+
   var route = access.find_own_route(state, caller, id)
+  prove promises.saved_route(state, id) == route
   {
     match progress {
       :set_off => route.set_off(report.job, report.kind, now)
@@ -183,6 +187,7 @@ fn save_report(
   }
 
   state.routes.put(id, Private(caller.id, route))
+  prove promises.saved_route(state, id) == route
   route_view.of(id, caller.id, route, state.travel, now)
 }
 
