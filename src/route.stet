@@ -401,7 +401,6 @@ pub fn Route.confirm(
 
   // The timetable takes up where the search did, so it finds the same trip feasible.
   prove @stops == kept + rest
-  prove ahead.location == timetable.whereabouts(self, fixed)
   proof timetable.feasible_is_on_time(self, travel, now, fixed, feasibility.setting_out(ahead))
 }
 

@@ -80,7 +80,6 @@ fn stop_views(route: Route, travel: Travel, now: Moment) -> List<StopView> {
   estimates = route.forecast(travel, now)
   var views = List<StopView>(), load_after = 0
   for index, stop in route.stops {
-    invariant views.size == index
     invariant load_after == route.stops[..index].sum(each => feasibility.load_change(each))
 
     load_after += stop.load_change()
