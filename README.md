@@ -40,7 +40,7 @@ call POST /routes/$route/finish '{"job": "'$job'", "kind": "pickup"}' | jq '.sto
 ## The API
 
 The roles are `courier`, `dispatcher`, `manager` and `admin`. Each may do what those before it may,
-except report stops.
+except set off or report stops.
 
 | Request | Who | What it does |
 |-|-|-|
@@ -60,7 +60,8 @@ except report stops.
 | `PUT /routes/:id/courier` | dispatcher | Hands it to another `courier` |
 | `POST /routes/:id/close` | dispatcher | Once every stop is finished |
 | `GET /routes`, `GET /routes/:id` | courier (their own) | The list has open routes, or with `?is_closed=true`, closed ones |
-| `POST /routes/:id/finish` | its courier | Takes `job`, and `kind` (`pickup` or `delivery`) |
+| `POST /routes/:id/finish` | its courier | Takes `job`, and `kind` (`pickup` or `delivery`), and returns the route |
+| `POST /routes/:id/set-off` | its courier | The same, to report leaving early for that stop |
 
 A proposal has the `route`, the `pickup_index` and `delivery_index` that the two stops would have
 among its stops (from 0), and the `added_cost`. It holds no room. Confirming gets 409
@@ -75,6 +76,23 @@ cursor. A page of long routes has fewer than `limit`, so read on until `next` is
 `error` code and a `message`. Send an `Idempotency-Key` header to retry a write safely.
 A report needs none and ignores one, since its repeat just returns the route as it is then.
 `GET /healthz` says whether the server is ready.
+
+## When a courier sets off
+
+A courier waits at their last finished stop, or at the route's start, until it's time to leave for the
+next stop. That's the latest of the route's start, the moment when that stop became the next one, and
+its window's opening less the drive. A route shows it as `sets_off_at`, unless no stop is unfinished.
+
+- Until then the stop is `planned`, and a job may go ahead of it. A new travel time for that leg works
+  the time out afresh, but never to before the change.
+- From then on the stop is `heading`. It's fixed, and the time never changes.
+- A courier who reports setting off while they wait is heading from that moment. For a stop that's
+  `heading` or `finished`, it changes nothing. They may also finish the next stop without setting off.
+- **Setting the machine's clock back can free a stop,** but only if its courier had to wait for it, and
+  didn't set off early.
+
+In data from before couriers could wait, a stop that's fixed when this version first starts stays
+fixed, and a route that hasn't started gets its wait then. Going back to that version takes a backup.
 
 ## What's proved, and what isn't
 
@@ -91,9 +109,12 @@ A report needs none and ignores one, since its repeat just returns the route as 
   or a slow courier can still make it late.
 - Finished stops, and the one that the courier is heading for, never move. No route is removed, and
   a closed one has no unfinished stop.
-- A change finishes at most a route's next stop, and the next drive starts then. A courier who had
-  nothing to do sets off when a job is confirmed, or at the start of their shift if that's later.
-  Nothing else restarts a drive.
+- A change finishes at most a route's next stop.
+- No change frees the stop that a courier is heading for, or alters the time that they set off. For any
+  other courier, that time is worked out as above whenever their stops or their next drive change. So
+  no job, report of a finished stop or travel time ties a courier to a stop that they'd have to wait at.
+- A departure that needed no wait, or was early, is saved as final, and then holds whatever the clock
+  says.
 
 The first two are proved of a new store, and to stay true once they are. Data that an earlier version
 saved had to pass the run-time checks below.
@@ -107,16 +128,19 @@ saved had to pass the run-time checks below.
 - A dispatcher's confirmation is accepted exactly when the job is waiting, and its route has a courier
   and would propose just that at that moment. It adds only the job's two stops, and doesn't delay the
   stop that the courier is heading for.
-- A report is accepted only from the route's courier, and only for the next stop of a route that has
-  started, or as a repeat, which changes nothing. Their report of the next stop is then always accepted.
-- A route is shown with its own stops, loads and statuses, and the timetable's times and lateness.
+- A report, of setting off or of finishing, is accepted only from the route's courier, and only for the
+  next stop of a route that has started, or for a finished one. A repeat changes nothing. Their report
+  of the next stop is then always accepted, and leaves it fixed. Setting off finishes no stop.
+- A route is shown with its own stops, loads, statuses and `sets_off_at`, and the timetable's times
+  and lateness.
 - A courier who asks for a route, or reports on one, gets the same reply or refusal whatever other
   couriers' routes hold, and whether or not they exist. A handler can look inside a stored route only
   through one function, which gives a courier only their own.
 
 **The proofs stop** at the store and at sign-in, which they trust, and say nothing of a call that
-panics. They take the clock's word for the time, so setting it back can free a route's first stop
-(NOTES.md). What goes into those functions, and what comes out, is only tested:
+panics. They take the clock's word for the time, with the limit given above, and a change has one time
+however long it takes to save (NOTES.md). What goes into those functions, and what comes out, is only
+tested:
 
 - Reading the request and the clock, and writing JSON.
 - That a job, a leg, a vehicle or a new route is saved as it was sent.
@@ -124,15 +148,18 @@ panics. They take the clock's word for the time, so setting it back can free a r
 - Deciding whether a courier's account can drive.
 
 **Checked on every change,** which is refused if it fails: only the right role edits vehicles, legs
-and jobs; only a dispatcher or its courier edits a route, and only its courier finishes its stops;
+and jobs; only a dispatcher or its courier edits a route, apart from the server's review of departures
+as it starts; only its courier finishes its stops or sets off early;
 jobs keep their order on a route; and a vehicle or a courier has one open route. The rules above on
 jobs, vehicles' capacities, windows and fixed stops are checked there again.
 
 **Only tested:**
 
 - That the route opened first has the lowest id, even across a restart.
-- That a confirmation, a report and a handover each survive crashes and full disks, and these races: a
-  confirmation with another, a report, a closing, a new capacity or a deletion, and a report with a
+- That old data opens with its fixed stops fixed and its other routes waiting, and that a restart
+  changes no wait.
+- That a confirmation, either report and a handover each survive crashes and full disks, and these races:
+  a confirmation with another, either report, a closing, a new capacity or a deletion, and a report with a
   handover.
 - Who may call each request, such as that a courier can't close their route or hand it over.
 - That a courier's list of routes gives nothing away about others'. How long a reply takes isn't checked.
@@ -142,3 +169,4 @@ jobs, vehicles' capacities, windows and fixed stops are checked there again.
 
 With 20 routes of 398 stops, a proposal took 50 ms. At the limits, 500 such routes, it took 1.2 s, or
 2.5 s to explain a job that fit nowhere, and the server peaked at 500 MB. Confirming took 5 ms.
+A batch of legs that moved all 500 couriers' waits took 0.5 s, of the second or so that a change may take.
