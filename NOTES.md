@@ -2,10 +2,7 @@
 
 ## Open questions about the spec
 
-- **May a confirmation that's being saved as a wait runs out still go ahead of that stop?** Here it may,
-  since it counts from when it was checked. So for as long as that one write takes, usually a few
-  milliseconds, a route can show `heading` for a stop that the job then goes ahead of. To rule that
-  out, reading a route would have to wait for writes.
+None.
 
 ## Rules that must always hold
 
@@ -14,11 +11,14 @@
 2. No vehicle is ever overloaded, on any leg, even when two dispatchers confirm at once.
 3. A new job never makes us break a promised window, counting waiting and loading time. That
    includes the window of the stop that it goes ahead of.
-4. A confirmed job is on exactly one route, where it's picked up once and then delivered once.
-5. The stops I've finished never move. Once I'm heading for a stop, no job, changed travel time,
-   handover or restart moves it or frees it.
+4. A confirmed job is on exactly one route, where it's picked up once and then delivered once. A job
+   that I move is on exactly one route at every moment, even through a refusal, a race or a crash.
+5. The stops I've finished never move or disappear. Once I'm heading for a stop, no job, withdrawal,
+   move, changed travel time, handover or restart moves it, removes it or frees it.
 6. A courier sees and reports only their own routes.
 7. What the service has confirmed is still there after a crash.
+8. Withdrawing or moving a job never makes another stop late, or a late one later, and never overloads
+   a vehicle.
 
 ## Other rules
 
@@ -27,8 +27,13 @@
 - A route ends at its last stop, and not at a depot. That stop has to be finished by its `ends_at`.
 - A route that's late takes a job only if every stop that can still move is then in time. Lateness at
   a finished stop, or at the one that the courier is heading for, doesn't count.
-- A confirmed job can't be withdrawn, for now. Its route can't be closed until its courier reports
-  both stops as finished.
+- A confirmed job can be withdrawn or moved until its pickup is `heading`, unless the rest of its route
+  would then lack a leg or break a promise. Otherwise its route can't be closed until its courier
+  reports both stops as finished.
+- A confirmation, a withdrawal and a move each count from when they were checked. So while that one
+  write is being saved, a route can show `heading` for a stop that's then displaced or taken off.
+- A move to an unknown route gets its 404 after a withdrawal's refusals. An unknown `from_route` is just
+  one that the job isn't on.
 - A travel time that makes a promise late is accepted. The route shows `is_late` at each such stop.
 - A vehicle and a courier each have at most one open route, even if the shifts don't overlap.
 - A leg that no manager has supplied can't be driven, and isn't pieced together from others. Staying
@@ -50,7 +55,7 @@
   only an admin can disable.
 - Vehicles, legs, users, routes and confirmed jobs are never deleted, and staff have no quota. All of it
   is in memory, and once three quarters of that is used, writes that add data get 507. The reply to a
-  confirmation or a handover that has an idempotency key is kept for a day too.
+  confirmation, a withdrawal, a move or a handover that has an idempotency key is kept for a day too.
 - A vehicle's name can't be `.` or `..`, or have a control character.
 - A job whose delivery window closes before its pickup window opens is refused.
 - The limits are 500 open routes, 400 stops on a route (finished ones too), 10,000 legs in a request,
