@@ -3,7 +3,7 @@ import json { Json }
 import ./insertion { Outlook }
 import ./job { Job }
 import ./planner { Candidate }
-import ./travel { Travel }
+import ./travel { MissingLeg, Travel }
 
 // The first of these that applies is the one that's given.
 pub table Reason    | message: Str {
@@ -19,7 +19,6 @@ pub table Reason    | message: Str {
 
 pub Reason is Json
 
-pub data MissingLeg { from: Text, to: Text }
 pub data Obstacle { reason: Reason, missing_leg: MissingLeg? = none }
 
 // Call this only for a route that has no placement for the job.

@@ -1,12 +1,12 @@
 // One vehicle's shift: its stops in order, and how far the courier has got.
-part route_v1
+part route_v1, route_withdrawal
 
 import server/store
 import ./feasibility { load_change, with_job }
 import ./insertion { Outlook }
 import ./job { Job, Stop, StopKind, Time }
 import ./timetable
-import ./travel { Location, Travel }
+import ./travel { Location, MissingLeg, Travel }
 import ./vehicle { Load }
 
 // A proposal's work grows with the square of this. Finished stops count too.
@@ -71,6 +71,8 @@ pub type Refusal =
   | out_of_order
   | unfinished_stops
   | overloaded
+  | under_way
+  | breaks_promise
 
 // What the courier has done counts too, in case the clock has been set back.
 pub fn Route.has_started(self, now: Moment) -> Bool {

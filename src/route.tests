@@ -177,3 +177,65 @@ test "a clock that's set back frees no stop that the courier didn't have to wait
   route.finish(street(), "a", :pickup, at(300))
   expect route.fixed_count(at(0)) == 2
 }
+
+const detour = job_between("1", "2")
+
+// The job `detour`, and then one from 5 to 6. The route starts at 100, and is done at 165.
+fn route_with_detour(closes: Int = 10_000, ends: Int = 10_000) -> Route {
+  var route = empty_route(starts: 100, ends: ends)
+  add_job(edit route, "detour", detour)
+  add_job(edit route, "kept", Job {
+    load: 1,
+    pickup: visit("5"),
+    delivery: visit("6", 0, closes, 5),
+  })
+
+  route
+}
+
+// The street, with these times for the drives from 0 to the detour, and straight to 5.
+fn slow_street(to_detour: Int, direct: Int) -> Travel {
+  var roads = street()
+  roads.set_leg("0", "1", travel.Leg { seconds: to_detour, cost: 1 })
+  roads.set_leg("0", "5", travel.Leg { seconds: direct, cost: 5 })
+  roads
+}
+
+test "a job can be withdrawn until the instant that its courier leaves for it" {
+  var route = route_with_detour()
+  expect route.withdraw(street(), "detour", detour, at(100)) fails Refusal.under_way
+  route.withdraw(street(), "detour", detour, at(100) - 1ms)
+  expect route.locations() == "56"
+}
+
+test "a withdrawal makes neither a stop nor the route's end late, or later, to the second" {
+  var route = each(route_with_detour(closes: 170), route_with_detour(ends: 175))
+
+  // The route has 10 seconds to spare, or is 80 late.
+  (to_detour, slowest) = each((10, 60), (100, 140))
+  expect route.withdraw(
+    slow_street(to_detour, slowest + 1),
+    "detour",
+    detour,
+    at(0),
+  ) fails Refusal.breaks_promise
+  expect route.locations() == "1256"
+  route.withdraw(slow_street(to_detour, slowest), "detour", detour, at(0))
+  expect route.locations() == "56"
+}
+
+test "a withdrawal names the first leg that it lacks" {
+  var route = empty_route(starts: 100), roads = Travel()
+  around = job_between("1", "3")
+  add_job(edit route, "around", around)
+  add_job(edit route, "kept", job_between("2", "4"))
+  leg = travel.Leg { seconds: 10, cost: 1 }
+  for from in 0..4 { roads.set_leg("{from}", "{from + 1}", leg) }
+
+  expect route.withdraw(roads, "around", around, at(0)) fails MissingLeg { from: "0", to: "2" }
+  roads.set_leg("0", "2", leg)
+  expect route.withdraw(roads, "around", around, at(0)) fails MissingLeg { from: "2", to: "4" }
+  roads.set_leg("2", "4", leg)
+  route.withdraw(roads, "around", around, at(0))
+  expect route.locations() == "24"
+}

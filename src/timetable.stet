@@ -90,6 +90,34 @@ pub spec fn is_on_time_from(route: Route, travel: Travel, now: Moment, first: In
     }
 }
 
+// Whether the stop at `index` begins by the time that its window closes, or else no later than it
+// does on `was`.
+pub spec fn begins_no_later(
+  route: Route,
+  was: Route,
+  travel: Travel,
+  now: Moment,
+  index: Int,
+) -> Bool {
+  stop = route.stops.get(index) else return false
+  begins_at = begins(route, travel, now, index) else return false
+  if begins_at <= stop.visit.closes { return true }
+  ahead = was.stops[was.finished_at.size..].find(stop) else return false
+  begins(was, travel, now, was.finished_at.size + ahead) is some(was_due) and begins_at <= was_due
+}
+
+// Nothing is late on `route` that's in time on `was`, and nothing that's late is later. That goes
+// for each unfinished stop, and for the route's end.
+pub spec fn is_no_later(route: Route, was: Route, travel: Travel, now: Moment) -> Bool {
+  if route.finished_at.size == route.stops.size { return true }
+  leaves(route, travel, now, route.stops.size) is some(done_at)
+    and leaves(was, travel, now, was.stops.size) is some(was_done_at)
+    and (done_at <= route.shift.ends_at or done_at <= was_done_at)
+    and every index in route.finished_at.size..route.stops.size {
+      begins_no_later(route, was, travel, now, index)
+    }
+}
+
 // If `van` leaves from where the route expects, begins its next stop when the route expects, and
 // has a feasible trip, then the route expects to be on time.
 pub proof fn feasible_is_on_time(route: Route, travel: Travel, now: Moment, count: Int, van: Van) {

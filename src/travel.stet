@@ -13,6 +13,8 @@ pub type Cost = Int where 0 <= it <= 1_000_000_000_000
 // may be quicker or cheaper than the direct leg.
 pub data Leg { seconds: Seconds, cost: Cost }
 
+pub data MissingLeg { from: Text, to: Text }
+
 // A leg can be replaced but never removed, so every leg of a stored route stays known.
 pub type Travel { pub readonly legs: store.Table<(Text, Text), Leg> = store.Table() }
 pub Travel is store.Tables

@@ -7,11 +7,12 @@ import server/private_rows { Private }
 import server/verbs { Verbs }
 import /src/access { Dispatcher, Role }
 import /src/job { Job }
-import /src/obstacle { MissingLeg, Obstacle, Reason }
+import /src/obstacle { Obstacle, Reason }
 import /src/planner { Candidate }
 import /src/promises
 import /src/route { Placement, Route }
 import /src/state { database, Order, State }
+import /src/travel { MissingLeg }
 import ./refusals
 import ./route_view
 
