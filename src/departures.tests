@@ -1,57 +1,28 @@
 // When a courier sets off, on the whole server. Every leg takes 10 minutes and costs 100, and the
 // one route runs from D, 08:00 to 18:00.
-import json
 import tasks
-import time
-import server/scenarios {
-  Reply, TestClient, move_clock, power_loss, set_disk_fault, start, stored_rows, wait,
-}
+import server/scenarios { Reply, TestClient, power_loss, set_disk_fault, start, stored_rows, wait }
 import ./main
 import ./scenes {
-  add_user, hand_over, job_body, leg_body, legs_body, moment_at, proposal_for, report, set_off,
-  signed_in, today, window, with_server,
+  add_day_driver, add_user, conflict, enter, hand_over, leg_body, legs_body, plan_of, proposal_for,
+  report, set_clock, set_off, signed_in, supply_even_legs, window, with_server,
 }
 
 // The job `later` goes from A to B at 15:00, and is confirmed. `sooner` goes from X to Y at 09:00,
 // and isn't.
 data Day { root: TestClient, courier: TestClient, route: Text, later: Text, sooner: Text }
 
-fn on_the_day(clock: Str) -> Moment { time.parse(today(clock)) else panic("it's a time") }
-
-// A scene's clock moves by whole milliseconds, and mustn't fall short.
-fn set_clock(clock: Str) { move_clock(on_the_day(clock) - Clock.now().round_down(1ms)) }
-
 fn book_ahead(confirmed_at: Str = "09:00") -> Day {
   root = signed_in("root")
-  var legs = List<Text>()
-  for from in "DABXY".chars {
-    for to in "DABXY".chars {
-      if from != to { legs.push(leg_body("{from}", "{to}", 600, 100)) }
-    }
-  }
-
-  expect root.post("/legs", legs_body(legs)).status() == 204
-  cat = add_user(root, "cat", "courier")
-  _ = root.put("/vehicles/van", `{"capacity":10}`)
-  shift = json.object()
-    .put("vehicle", "van")
-    .put("courier", cat.id)
-    .put("start_location", "D")
-    .put("starts_at", today("08:00"))
-    .put("ends_at", today("18:00"))
-    .finish()
-  route = root.post("/routes", shift).text_at("id")
+  supply_even_legs(root, "DABXY")
+  cat = add_day_driver(root, "cat", "D")
   later = enter(root, 4, window("A", "15:00", "16:00"), window("B", "15:00", "17:00"))
   sooner = enter(root, 4, window("X", "09:00", "10:00"), window("Y", "09:00", "11:00"))
 
   set_clock(confirmed_at)
-  day = Day { root, courier: cat.client, route, later, sooner }
+  day = Day { root, courier: cat.client, route: cat.route, later, sooner }
   expect day.confirm(later).status() == 200
   day
-}
-
-fn enter(dispatcher: TestClient, load: Int, pickup: Str, delivery: Str) -> Text {
-  dispatcher.post("/jobs", job_body(load, pickup, delivery)).text_at("id")
 }
 
 fn Day.confirm(self, job: Str) -> Reply {
@@ -67,25 +38,7 @@ fn Day.offer(self, job: Str) -> Text {
   "{pickup} and {delivery}, adding {reply.int_at("proposal.added_cost")}"
 }
 
-// When the courier sets off, and then each stop's location, status and expected time.
-fn Day.plan(self) -> Text {
-  shown = @root.get("/routes/{@route}")
-  var plan = "sets off {clock_at(shown, "sets_off_at")}"
-  for index in 0..shown.int_at("stops.size") {
-    (at, status) = ("stops.{index}", shown.text_at("stops.{index}.status"))
-    plan += ", {shown.text_at("{at}.location")} {status}"
-    if status != "finished" { plan += " {clock_at(shown, "{at}.expected.begins_at")}" }
-  }
-
-  plan
-}
-
-// A request takes a moment, so this allows for less than a second after the minute.
-fn clock_at(reply: Reply, path: Str) -> Text {
-  clock = reply.text_at(path)[11..16]
-  expect moment_at(reply, path).round_down(1s) == on_the_day(clock)
-  clock
-}
+fn Day.plan(self) -> Text { plan_of(@root.get("/routes/{@route}")) }
 
 fn Day.set_leg(self, from: Str, to: Str, minutes: Int) {
   expect @root.post("/legs", legs_body([leg_body(from, to, 60 * minutes, 100)])).status() == 204
@@ -96,11 +49,6 @@ fn Day.finish(self, job: Str, kind: Str) {
 }
 
 fn Day.leave_for(self, job: Str, kind: Str) -> Reply { set_off(@courier, @route, job, kind) }
-
-fn conflict(reply: Reply) -> Text {
-  expect reply.status() == 409
-  reply.text_at("error")
-}
 
 fn crash_and_restart_at(clock: Str) {
   power_loss()

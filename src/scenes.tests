@@ -1,7 +1,7 @@
 // Helpers for the tests that run the real server, on a simulated network, disk and clock.
 import json
 import time
-import server/scenarios { Reply, TestClient, anonymous, as_user }
+import server/scenarios { Reply, TestClient, anonymous, as_user, move_clock }
 import ./main
 
 pub fn with_server(scene: fn()) {
@@ -112,4 +112,63 @@ pub fn set_off(courier: TestClient, route: Str, job: Str, kind: Str) -> Reply {
 
 pub fn hand_over(dispatcher: TestClient, route: Str, courier: Str) -> Reply {
   dispatcher.put("/routes/{route}/courier", json.object().put("courier", courier).finish())
+}
+
+fn on_the_day(clock: Str) -> Moment { time.parse(today(clock)) else panic("it's a time") }
+
+// A scene's clock moves by whole milliseconds, and mustn't fall short.
+pub fn set_clock(clock: Str) { move_clock(on_the_day(clock) - Clock.now().round_down(1ms)) }
+
+pub fn enter(dispatcher: TestClient, load: Int, pickup: Str, delivery: Str) -> Text {
+  dispatcher.post("/jobs", job_body(load, pickup, delivery)).text_at("id")
+}
+
+// When the courier sets off, and then each stop's location, status and expected time.
+pub fn plan_of(shown: Reply) -> Text {
+  var plan = "sets off {clock_at(shown, "sets_off_at")}"
+  for index in 0..shown.int_at("stops.size") {
+    (at, status) = ("stops.{index}", shown.text_at("stops.{index}.status"))
+    plan += ", {shown.text_at("{at}.location")} {status}"
+    if status != "finished" { plan += " {clock_at(shown, "{at}.expected.begins_at")}" }
+  }
+
+  plan
+}
+
+// A request takes a moment, so this allows for less than a second after the minute.
+fn clock_at(reply: Reply, path: Str) -> Text {
+  clock = reply.text_at(path)[11..16]
+  expect moment_at(reply, path).round_down(1s) == on_the_day(clock)
+  clock
+}
+
+pub fn conflict(reply: Reply) -> Text {
+  expect reply.status() == 409
+  reply.text_at("error")
+}
+
+// Each letter is a location. Every leg between them takes 10 minutes and costs 100.
+pub fn supply_even_legs(manager: TestClient, letters: Str) {
+  var legs = List<Text>()
+  for from in letters.chars {
+    for to in letters.chars {
+      if from != to { legs.push(leg_body("{from}", "{to}", 600, 100)) }
+    }
+  }
+
+  expect manager.post("/legs", legs_body(legs)).status() == 204
+}
+
+// Like `add_driver`, but the route runs from 08:00 to 18:00, with a capacity of 10.
+pub fn add_day_driver(manager: TestClient, name: Str, start_location: Str) -> Driver {
+  User { id, client } = add_user(manager, name, "courier")
+  _ = manager.put("/vehicles/{name}", `{"capacity":10}`)
+  shift = json.object()
+    .put("vehicle", name)
+    .put("courier", id)
+    .put("start_location", start_location)
+    .put("starts_at", today("08:00"))
+    .put("ends_at", today("18:00"))
+    .finish()
+  Driver { id, client, route: manager.post("/routes", shift).text_at("id") }
 }
