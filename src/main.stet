@@ -17,8 +17,10 @@ import ./api/accounts
 import ./api/dispatch
 import ./api/jobs
 import ./api/legs
+import ./api/refusals
 import ./api/routes
 import ./api/vehicles
+import ./api/withdrawals
 import ./state { database }
 
 // Only these look inside a stored route. The first refuses another courier's, and the others give
@@ -36,6 +38,7 @@ fn add_routes(edit router: http.Router<Text>) {
   jobs.add_routes(edit router)
   routes.add_routes(edit router)
   dispatch.add_routes(edit router)
+  withdrawals.add_routes(edit router)
   router.health("/healthz", () => true)
 }
 
@@ -72,7 +75,7 @@ pub fn main() {
         port,
         http_config,
         sign_in,
-        http.coded_errors,
+        refusals.respond,
         add_routes,
         store: database.upkeep(),
       )

@@ -35,6 +35,13 @@ fn set_up_courier(name: Str) -> Customer {
     }
   }
 
+  // Another job is withdrawn, and then confirmed afresh.
+  returned = enter_job(dispatcher, "1", "2")
+  placement = dispatcher.get("/jobs/{returned}/proposal?route={courier.route}").json_at("proposal")
+  _ = dispatcher.post("/jobs/{returned}/confirm", placement)
+  _ = dispatcher.post("/jobs/{returned}/withdraw", "")
+  _ = dispatcher.post("/jobs/{returned}/confirm", placement)
+
   _ = dispatcher.put(
     "/routes/{courier.route}/courier",
     json.object().put("courier", courier.id).finish(),
@@ -107,7 +114,7 @@ test "no request that a courier can keep repeating makes the store grow" with sc
   })
 }
 
-type Secret = opened | booked | reported | handed_over | closed
+type Secret = opened | booked | withdrawn | reported | handed_over | closed
 
 // Cy has a route on either side of Cat's, to show up a leak through a page's cursor.
 test "a courier can't tell what happens on another's route, or that it exists" with scenarios {
@@ -123,6 +130,7 @@ test "a courier can't tell what happens on another's route, or that it exists" w
     _ = root.put("/vehicles/spare", `{"capacity":10}`)
     (booked, waiting) = (book_job(root, "1", "2"), enter_job(root, "1", "2"))
     offer = proposal_for(root, waiting)
+    if secret is :withdrawn { _ = root.post("/jobs/{waiting}/confirm", offer) }
     if secret is :closed {
       for kind in ["pickup", "delivery"] { _ = report(cat.client, cat.route, booked, kind) }
     }
@@ -131,6 +139,7 @@ test "a courier can't tell what happens on another's route, or that it exists" w
     _ = worlds.secretly(owner: root, outsiders: [cy.client, anonymous()], () => match secret {
       :opened => root.post("/routes", route_body("spare", spare.id))
       :booked => root.post("/jobs/{waiting}/confirm", offer)
+      :withdrawn => root.post("/jobs/{waiting}/withdraw", "")
       :reported => report(cat.client, cat.route, booked, "pickup")
       :handed_over => hand_over(root, cat.route, spare.id)
       :closed => root.post("/routes/{cat.route}/close", "")
@@ -144,6 +153,7 @@ test "a courier can't tell what happens on another's route, or that it exists" w
     }
 
     _ = hand_over(cy.client, cat.route, cy.id)
+    _ = cy.client.post("/jobs/{waiting}/withdraw", "")
     _ = cy.client.delete("/jobs/{waiting}")
     worlds.also_get(["/routes?limit=1", "/routes?is_closed=true&limit=1"])
   })

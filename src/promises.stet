@@ -37,11 +37,11 @@ pub spec fn jobs_match_routes(state: State) -> Bool {
   }
 }
 
-// A confirmed job is never changed, moved or withdrawn.
+// A confirmed job keeps its load and its windows, and isn't deleted.
 pub spec fn keeps_confirmed_jobs(before: State, after: State) -> Bool {
   every id: Text {
     if before.orders.row(id) is some(order) and order.route is not none {
-      after.orders.row(id) == order
+      after.orders.row(id)?.job == order.job
     }
   }
 }
@@ -67,19 +67,25 @@ pub spec fn keeps_fixed_stops(before: State, after: State, now: Moment) -> Bool 
   }
 }
 
-// A route starts out empty. Whenever its stops change, it expects to keep the window of each stop
-// that could move, and to be done by its end.
+// A route starts out empty. Whenever it gains a stop, it expects to keep the window of each stop
+// that could move, and to be done by its end. Losing a job makes nothing late, or later.
 pub spec fn keeps_windows(before: State, after: State, now: Moment) -> Bool {
   every id: Text {
     if saved_route(after, id) is some(route) {
       if saved_route(before, id) is some(was) {
         route.stops == was.stops
           or timetable.is_on_time_from(route, after.travel, now, fixed_count(was, now))
+          or (has_lost_a_job(was, route) and timetable.is_no_later(route, was, after.travel, now))
       } else {
         route.stops.size == 0
       }
     }
   }
+}
+
+// The other stops are all still there, in order, and none is new.
+spec fn has_lost_a_job(was: Route, route: Route) -> Bool {
+  any id: Text { route.stops == was.stops_without(id) }
 }
 
 // A change finishes at most a route's next stop. A new route's first drive is due at the start of

@@ -41,7 +41,7 @@ pub fn guard(change: RouteChange, after: State, edit tx: Tx) {
     has_whole_jobs(change, after),
   )
 
-  tx.guard_rule("a confirmed job keeps its stops, in order", keeps_jobs(was, route))
+  tx.guard_rule("a confirmed job keeps its stops, in order", keeps_jobs(was, change, after))
   tx.guard_rule("fixed stops never move", keeps_fixed_stops(was, route, tx.now))
   tx.guard_rule(
     "only its courier finishes a route's stops",
@@ -57,11 +57,18 @@ pub fn guard(change: RouteChange, after: State, edit tx: Tx) {
       or is_review(was, route, after.travel, tx.now),
   )
 
-  tx.guard_rule(
-    "a new job breaks no window",
-    route.stops == was.stops or keeps_windows(was, route, after.travel, tx.now),
-  )
+  if route.stops == was.stops { return }
+  if jobs_of(was).has_all(jobs_of(route)) {
+    tx.guard_rule(
+      "a withdrawal makes nothing late, or later",
+      route.is_no_later_than(was, after.travel, tx.now),
+    )
+  } else {
+    tx.guard_rule("a new job breaks no window", keeps_windows(was, route, after.travel, tx.now))
+  }
 }
+
+fn jobs_of(route: Route) -> Set<Text> { Set.of(route.stops.map(stop => stop.job)) }
 
 fn has_whole_jobs(change: RouteChange, state: State) -> Bool {
   var by_job = Map<Text, List<Stop>>()
@@ -73,9 +80,11 @@ fn has_whole_jobs(change: RouteChange, state: State) -> Bool {
   })
 }
 
-fn keeps_jobs(was: Route, route: Route) -> Bool {
-  old_jobs = Set.of(was.stops.map(stop => stop.job))
-  route.stops.filter(stop => old_jobs.has(stop.job)) == was.stops
+// Only a job that has been withdrawn or moved loses its stops.
+fn keeps_jobs(was: Route, change: RouteChange, state: State) -> Bool {
+  old_jobs = jobs_of(was)
+  change.route.stops.filter(stop => old_jobs.has(stop.job))
+    == was.stops.filter(stop => state.orders.get(stop.job)?.route == change.id)
 }
 
 fn keeps_fixed_stops(was: Route, route: Route, now: Moment) -> Bool {

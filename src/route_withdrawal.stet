@@ -1,11 +1,13 @@
 // Taking a confirmed job off its route.
 part of route
 
+pub spec fn Route.stops_without(self, job: Str) -> [Stop] { @stops.filter(stop => stop.job != job) }
+
 // Whether this route is `was` without the job's stops, none of which was fixed. A courier who is on
 // their way carries on, and any other sets off when they have to.
 pub spec fn Route.is_without(self, was: Route, id: Str, travel: Travel, now: Moment) -> Bool {
   (every stop in was.stops[..was.fixed_count(now)] { stop.job != id })
-    and @stops == was.stops.filter(stop => stop.job != id)
+    and @stops == was.stops_without(id)
     and @finished_at == was.finished_at
     and @vehicle == was.vehicle
     and @capacity == was.capacity
@@ -56,7 +58,7 @@ fn Route.find_missing_leg(self, travel: Travel) -> MissingLeg? {
 }
 
 // A direct leg can be slower than a detour, so a route with fewer stops may be the later one.
-fn Route.is_no_later_than(self, was: Route, travel: Travel, now: Moment) -> Bool {
+pub fn Route.is_no_later_than(self, was: Route, travel: Travel, now: Moment) -> Bool {
   require @finished_at == was.finished_at and @stops.size <= was.stops.size
   claim result == timetable.is_no_later(self, was, travel, now)
 

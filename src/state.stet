@@ -146,19 +146,25 @@ fn guard_change(before: State, after: State, edit tx: Tx) {
     orders.all_changes(before.orders, (_, _, _) => is_dispatcher),
   )
 
-  tx.guard_rule(
-    "a confirmed job never changes",
-    orders.all_old_rows(before.orders, order => order.route is none),
-  )
+  confirmed_are_kept = orders.all_changes(before.orders, (_, was, order) => {
+    was?.route is none or order?.job == was?.job
+  })
+
+  tx.guard_rule("a confirmed job keeps its load and its windows", confirmed_are_kept)
 
   confirmed_are_routed = orders.all_changes(before.orders, (id, _, order) => {
     route_id = order?.route else return true
-    stored = routes.get(route_id) else return false
-    stored.read(private_rows.read_as(stored.owner)) is some(route)
-      and route.stops.any(stop => stop.job == id)
+    has_stop_on(after, route_id, id)
   })
 
   tx.guard_rule("a confirmed job is on its route", confirmed_are_routed)
+
+  nothing_is_left = orders.all_changes(before.orders, (id, was, order) => {
+    old_route_id = was?.route else return true
+    order?.route == old_route_id or not has_stop_on(after, old_route_id, id)
+  })
+
+  tx.guard_rule("a job leaves no stop on its old route", nothing_is_left)
 
   // A vehicle's row and its open route both have its capacity, and either could be edited.
   vehicles_match = vehicles.all_changes(before.vehicles, (name, _, vehicle) => {
@@ -184,4 +190,10 @@ fn guard_change(before: State, after: State, edit tx: Tx) {
 
   tx.guard_rule("a route is never removed", none_removed)
   for change in changes { route_rules.guard(change, after, edit tx) }
+}
+
+fn has_stop_on(state: State, route_id: Str, job_id: Str) -> Bool {
+  stored = state.routes.get(route_id) else return false
+  stored.read(private_rows.read_as(stored.owner)) is some(route)
+    and route.stops.any(stop => stop.job == job_id)
 }

@@ -102,7 +102,7 @@ fn state_with_job() -> State {
 test "a job and its route agree" {
   expect broken_rule(state_with_route(), :dispatcher, state => save_jobs(edit state, [far])) is none
   expect broken_rule(state_with_job(), :dispatcher, state => state.orders.remove("far"))
-    == "a confirmed job never changes"
+    == "a confirmed job keeps its load and its windows"
   expect broken_rule(state_with_job(), :dispatcher, state => save_jobs(edit state, []))
     == "a confirmed job keeps its stops, in order"
 
@@ -204,4 +204,41 @@ test "a change that's made for nobody may only review departures" {
     state.review_departures(now)
     state.routes.put("r", Private("cy", cats_route(state)))
   }) == rule
+}
+
+// Withdraws the route's only job, with no checks.
+fn withdraw(edit state: State, id: Str, job: Job) {
+  save_jobs(edit state, [])
+  state.orders.put(id, Order { job })
+}
+
+test "a withdrawal changes the job and its route together, and only a dispatcher makes one" {
+  job = (waiting_state().orders.get("later") else panic("it was saved")).job
+  heavier = Job { ..job, load: 2 }
+  expect broken_rule(waiting_state(), :dispatcher, state => withdraw(edit state, "later", job))
+    is none
+  expect broken_rule(waiting_state(), :courier, state => withdraw(edit state, "later", job))
+    == "only a dispatcher changes jobs"
+  expect broken_rule(waiting_state(), :dispatcher, state => withdraw(edit state, "later", heavier))
+    == "a confirmed job keeps its load and its windows"
+  expect broken_rule(waiting_state(), :dispatcher, state => state.orders.put("later", Order {
+    job,
+  })) == "a job leaves no stop on its old route"
+}
+
+test "a job that's under way is never withdrawn" {
+  expect broken_rule(state_with_job(), :dispatcher, state => withdraw(edit state, far.0, far.1))
+    == "fixed stops never move"
+}
+
+test "a withdrawal makes nothing late, or later" {
+  seconds = each(30, 31)
+  var before = state_with_route()
+  detour = samples.job_between("6", "7")
+  save_jobs(edit before, [far, ("detour", detour)])
+  before.travel.set_leg("5", "8", travel.Leg { seconds, cost: 3 })
+  expect broken_rule(before, :dispatcher, state => {
+    save_jobs(edit state, [far])
+    state.orders.put("detour", Order { job: detour })
+  }) == if seconds > 30 { some("a withdrawal makes nothing late, or later") } else { none }
 }
