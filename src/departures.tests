@@ -277,6 +277,21 @@ test "in old data, a fixed stop stays fixed, and any other gets its wait" with s
   })
 }
 
+test "in old data, a job that isn't under way can be moved and withdrawn" with scenarios {
+  with_old_data(() => {
+    set_clock("09:05")
+    start([])
+    days = old_days()
+    (root, job) = (days[2].root, days[2].later)
+    expect conflict(root.post("/jobs/{days[0].later}/withdraw", "")) == "under_way"
+
+    moved = root.post("/jobs/{job}/move", root.get("/jobs/{job}/move").json_at("proposal"))
+    expect moved.text_at("id") == days[0].route and moved.int_at("stops.size") == 4
+    expect plan_of(root.post("/jobs/{job}/withdraw", ""))
+      == "sets off 09:00, A heading 15:00, B planned 15:10"
+  })
+}
+
 test "the server still starts on a full disk, when a wait has run out" with scenarios {
   with_server(() => {
     day = book_ahead()

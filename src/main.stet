@@ -17,6 +17,7 @@ import ./api/accounts
 import ./api/dispatch
 import ./api/jobs
 import ./api/legs
+import ./api/moves
 import ./api/refusals
 import ./api/routes
 import ./api/vehicles
@@ -39,6 +40,7 @@ fn add_routes(edit router: http.Router<Text>) {
   routes.add_routes(edit router)
   dispatch.add_routes(edit router)
   withdrawals.add_routes(edit router)
+  moves.add_routes(edit router)
   router.health("/healthz", () => true)
 }
 

@@ -35,12 +35,14 @@ fn set_up_courier(name: Str) -> Customer {
     }
   }
 
-  // Another job is withdrawn, and then confirmed afresh.
-  returned = enter_job(dispatcher, "1", "2")
-  placement = dispatcher.get("/jobs/{returned}/proposal?route={courier.route}").json_at("proposal")
-  _ = dispatcher.post("/jobs/{returned}/confirm", placement)
-  _ = dispatcher.post("/jobs/{returned}/withdraw", "")
-  _ = dispatcher.post("/jobs/{returned}/confirm", placement)
+  // Another job is moved to a relief van, and then withdrawn.
+  (relief, moved) =
+    (add_driver(manager, "relief-{name}", 3, "12:00"), enter_job(dispatcher, "1", "2"))
+  placement = dispatcher.get("/jobs/{moved}/proposal?route={courier.route}").json_at("proposal")
+  _ = dispatcher.post("/jobs/{moved}/confirm", placement)
+  move = dispatcher.get("/jobs/{moved}/move?route={relief.route}").json_at("proposal")
+  _ = dispatcher.post("/jobs/{moved}/move", move)
+  _ = dispatcher.post("/jobs/{moved}/withdraw", "")
 
   _ = dispatcher.put(
     "/routes/{courier.route}/courier",
@@ -154,6 +156,7 @@ test "a courier can't tell what happens on another's route, or that it exists" w
 
     _ = hand_over(cy.client, cat.route, cy.id)
     _ = cy.client.post("/jobs/{waiting}/withdraw", "")
+    _ = cy.client.post("/jobs/{waiting}/move", offer)
     _ = cy.client.delete("/jobs/{waiting}")
     worlds.also_get(["/routes?limit=1", "/routes?is_closed=true&limit=1"])
   })

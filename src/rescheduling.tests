@@ -1,5 +1,6 @@
 // Withdrawing and moving jobs, on the whole server. Every leg takes 10 minutes and costs 100. The
 // clock stands still, so that times are exact.
+import json
 import tasks
 import server/scenarios { Reply, TestClient, main_host, move_clock, power_loss, start, stored_rows }
 import ./scenes {
@@ -55,6 +56,36 @@ fn Day.set_leg(self, from: Str, to: Str, drive: Duration, cost: Int = 100) {
 
 fn Day.withdraw(self, job: Str) -> Reply { @dispatcher.post("/jobs/{job}/withdraw", "") }
 
+fn Day.ask_to_move(self, job: Str, to_route: Str = "") -> Reply {
+  @dispatcher.get(
+    if to_route == "" { "/jobs/{job}/move" } else { "/jobs/{job}/move?route={to_route}" }
+  )
+}
+
+fn Day.offer(self, job: Str, to_route: Str = "") -> Text {
+  @ask_to_move(job, to_route).json_at("proposal")
+}
+
+fn Day.move(self, job: Str, offer: Str) -> Reply { @dispatcher.post("/jobs/{job}/move", offer) }
+
+// A move that puts the job's two stops side by side, and adds 200.
+fn move_body(from_route: Str, to_route: Str, pickup_index: Int = 0, saved_cost: Int = 200) -> Text {
+  json.object()
+    .put("route", to_route)
+    .put("pickup_index", pickup_index)
+    .put("delivery_index", pickup_index + 1)
+    .put("added_cost", 200)
+    .put("from_route", from_route)
+    .put("saved_cost", saved_cost)
+    .finish()
+}
+
+// The route and the reason.
+fn only_obstacle(reply: Reply) -> (Text, Text) {
+  expect reply.json_at("proposal") == "null" and reply.int_at("obstacles.size") == 1
+  (reply.text_at("obstacles.0.route"), reply.text_at("obstacles.0.reason"))
+}
+
 test "a job that's withdrawn is waiting again, and leaves no trace on its route" with scenarios {
   with_server(() => {
     day = book_day()
@@ -95,6 +126,7 @@ test "a job that's under way can't be withdrawn, though a later one can" with sc
     day = book_day()
     set_clock("11:50")
     expect conflict(day.withdraw(day.noon)) == "under_way"
+    expect conflict(day.ask_to_move(day.noon)) == "under_way"
     expect plan_of(day.withdraw(day.later)) == "sets off 11:50, X heading 12:00, Y planned 12:10"
 
     for kind in ["pickup", "delivery"] {
@@ -113,6 +145,9 @@ test "a withdrawal is refused if the direct leg is too slow for a promise" with 
     day.set_leg("D", "A", 7h + 1s)
     rows = stored_rows()
     expect conflict(day.withdraw(day.noon)) == "breaks_promise"
+    expect conflict(day.ask_to_move(day.noon)) == "breaks_promise"
+    expect conflict(day.move(day.noon, move_body(day.first.route, day.second.route)))
+      == "breaks_promise"
     expect stored_rows() == rows
 
     day.set_leg("D", "A", 7h)
@@ -126,16 +161,130 @@ test "a withdrawal's refusal names the leg that's missing" with scenarios {
   with_server(() => {
     day = book_day()
     third = add_day_driver(day.root, "di", "F")
-    day.set_leg("F", "X", 10m, 1)
-    for job in [day.noon, day.later] { _ = day.withdraw(job) }
-    for job in [day.noon, day.later] {
-      offer = day.root.get("/jobs/{job}/proposal?route={third.route}").json_at("proposal")
-      _ = day.root.post("/jobs/{job}/confirm", offer)
+    day.set_leg("F", "X", 10m)
+    for (job, pickup_index) in [(day.noon, 0), (day.later, 2)] {
+      offer = day.offer(job, third.route)
+      expect offer == move_body(day.first.route, third.route, pickup_index)
+      expect day.move(job, offer).status() == 200
     }
 
-    refused = day.withdraw(day.noon)
-    expect conflict(refused) == "missing_leg"
-    expect refused.json_at("missing_leg") == `{"from":"F","to":"A"}`
+    back = move_body(third.route, day.first.route)
+    for refused in [day.withdraw(day.noon), day.ask_to_move(day.noon), day.move(day.noon, back)] {
+      expect conflict(refused) == "missing_leg"
+      expect refused.json_at("missing_leg") == `{"from":"F","to":"A"}`
+    }
+
     expect day.plan(third) == both_jobs
+  })
+}
+
+test "a job is moved once, and only for the saving that was offered" with scenarios {
+  with_server(() => {
+    day = book_day()
+    (from, to) = (day.first.route, day.second.route)
+    expect conflict(day.ask_to_move(day.noon, from)) == "same_route"
+    stale = day.offer(day.noon)
+    expect stale == move_body(from, to)
+
+    day.set_leg("Y", "A", 10m, 150)
+    (rows, job) = (stored_rows(), day.root.get("/jobs/{day.noon}").body)
+    expect conflict(day.move(day.noon, stale)) == "stale_proposal"
+    offer = day.offer(day.noon)
+    expect offer == move_body(from, to, saved_cost: 250)
+    expect stored_rows() == rows
+
+    keyed = day.dispatcher.with_header("idempotency-key", "k")
+    moved = keyed.post("/jobs/{day.noon}/move", offer)
+    power_loss()
+    start([])
+    expect day.route(day.second).body == moved.body
+    expect day.plan(day.first) == only_later and day.plan(day.second) == only_noon
+    expect day.root.get("/jobs/{day.noon}").body == job.replace(from, to)
+    expect conflict(day.move(day.noon, offer)) == "stale_proposal"
+    expect keyed.post("/jobs/{day.noon}/move", offer).body == moved.body
+
+    expect not day.first.client.get("/routes").contains(day.noon)
+    expect conflict(set_off(day.first.client, from, day.noon, "pickup")) == "unknown_stop"
+    expect conflict(day.root.get("/jobs/{day.noon}/proposal")) == "already_confirmed"
+    expect conflict(day.root.delete("/jobs/{day.noon}")) == "already_confirmed"
+  })
+}
+
+test "a move is offered even if the old route would cost more" with scenarios {
+  with_server(() => {
+    day = book_day()
+    day.set_leg("D", "A", 10m, 1_000)
+    offer = day.offer(day.noon)
+    expect offer == move_body(day.first.route, day.second.route, saved_cost: -700)
+    expect plan_of(day.move(day.noon, offer)) == only_noon
+  })
+}
+
+test "a van that's held up gives a job to one that's in time for it" with scenarios {
+  with_server(() => {
+    day = book_day()
+    set_clock("12:00")
+    day.set_leg("D", "X", 5h)
+    held_up = "sets off 11:50, X heading 16:50, Y planned 17:00"
+    expect day.plan(day.first) == "{held_up}, A planned 17:10, B planned 17:20"
+    expect not day.route(day.first).body.contains(`"is_late":false`)
+
+    offer = day.offer(day.later)
+    expect offer == move_body(day.first.route, day.second.route)
+    moved = day.move(day.later, offer)
+    expect plan_of(moved) == only_later and moved.json_at("stops.0.expected.is_late") == "false"
+    expect day.plan(day.first) == held_up
+  })
+}
+
+test "setting off ties a job to its courier, and being disabled doesn't" with scenarios {
+  with_server(() => {
+    day = book_day()
+    offer = day.offer(day.noon)
+    expect set_off(day.first.client, day.first.route, day.noon, "pickup").status() == 200
+    expect conflict(day.move(day.noon, offer)) == "under_way"
+
+    expect day.root.post("/users/{day.first.id}/disable", "").status() == 204
+    expect plan_of(day.move(day.later, day.offer(day.later))) == only_later
+    expect only_obstacle(day.ask_to_move(day.later)) == (day.first.route, "no_courier")
+  })
+}
+
+test "a move's refusals come in order, and leave the job where it was" with scenarios {
+  with_server(() => {
+    day = book_day()
+    (from, to) = (day.first.route, day.second.route)
+    waiting = enter(day.root, 1, window("A"), window("B"))
+    expect day.ask_to_move("unknown").status() == 404
+    expect day.move("unknown", move_body(from, to)).status() == 404
+    expect conflict(day.ask_to_move(waiting)) == "not_confirmed"
+    expect conflict(day.move(waiting, move_body(from, to))) == "stale_proposal"
+
+    set_clock("11:50")
+    before = day.route(day.first).body
+    for wrong in [to, "unknown"] {
+      expect conflict(day.move(day.noon, move_body(wrong, from))) == "stale_proposal"
+    }
+
+    for wrong in [from, "unknown"] {
+      expect conflict(day.ask_to_move(day.noon, wrong)) == "under_way"
+      expect conflict(day.move(day.noon, move_body(from, wrong))) == "under_way"
+    }
+
+    expect day.ask_to_move(day.later, "unknown").status() == 404
+    expect conflict(day.move(day.later, move_body(from, to, pickup_index: 1))) == "stale_proposal"
+
+    // Each of these has the wrong saving too.
+    expect conflict(day.move(day.later, move_body(from, from, saved_cost: 0))) == "same_route"
+    expect day.move(day.later, move_body(from, "unknown", saved_cost: 0)).status() == 404
+    _ = day.root.post("/routes/{to}/close", "")
+    expect conflict(day.move(day.later, move_body(from, to, saved_cost: 0))) == "closed"
+    _ = day.root.post("/users/{day.second.id}/disable", "")
+    expect conflict(day.move(day.later, move_body(from, to, saved_cost: 0))) == "no_courier"
+
+    expect only_obstacle(day.ask_to_move(day.later, to)) == (to, "closed")
+    expect day.ask_to_move(day.later).body == `{"proposal":null,"obstacles":[]}`
+    expect day.route(day.first).body == before
+    expect day.root.get("/jobs/{day.later}").text_at("route") == from
   })
 }

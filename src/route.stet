@@ -148,6 +148,20 @@ fn Route.location_after(self, count: Size) -> Location {
   if count == 0 { @shift.start_location } else { @stops[count - 1].visit.location }
 }
 
+// What all of the route's legs cost, at today's prices.
+pub fn Route.driving_cost(self, travel: Travel) -> Int {
+  claim result == timetable.driving_cost(self, travel, @stops.size)
+
+  var cost = 0
+  for index, stop in @stops {
+    invariant cost == timetable.driving_cost(self, travel, index)
+
+    cost += travel.known_leg(@location_after(index), stop.visit.location).cost
+  }
+
+  cost
+}
+
 pub data Estimate { begins_at: Moment, finishes_at: Moment, is_late: Bool }
 
 // When the first unfinished stop will be done: after the drive, any wait and the work, and no

@@ -13,6 +13,13 @@ pub spec fn whereabouts(route: Route, count: Int) -> Str {
   }
 }
 
+// What the legs to the first `count` stops cost. They're all known.
+pub spec fn driving_cost(route: Route, travel: Travel, count: Int) -> Int {
+  if count <= 0 { return 0 }
+  leg = travel.supplied(whereabouts(route, count - 1), whereabouts(route, count))
+  driving_cost(route, travel, count - 1) + (leg?.cost else 0)
+}
+
 // How long the drive to the first unfinished stop takes.
 pub spec fn next_drive(route: Route, travel: Travel) -> Duration? {
   done = route.finished_at.size

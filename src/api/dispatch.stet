@@ -22,20 +22,31 @@ pub fn add_routes(edit router: http.Router<Text>) {
 }
 
 // A proposal isn't stored and holds no room. The dispatcher sends it back to confirm it.
-data Proposal is Json { route: Text, pickup_index: Int, delivery_index: Int, added_cost: Int }
+pub data Proposal is Json { route: Text, pickup_index: Int, delivery_index: Int, added_cost: Int }
 
-data ObstacleView { route: Text, reason: Reason, message: Text, missing_leg: MissingLeg? }
+pub fn Proposal.placement(self) -> Placement {
+  Placement {
+    pickup_index: @pickup_index,
+    delivery_index: @delivery_index,
+    added_cost: @added_cost,
+  }
+}
+
+pub data ObstacleView { route: Text, reason: Reason, message: Text, missing_leg: MissingLeg? }
 
 // If the job fits nowhere, there's an obstacle for each route that was tried.
-data ProposalReply { proposal: Proposal?, obstacles: List<ObstacleView> = [] }
+pub data ProposalReply { proposal: Proposal?, obstacles: List<ObstacleView> = [] }
 ProposalReply is Json { writes_null = true }
 
 // With `route`, only that route is tried.
-data Scope is http.Query { route: Text? = none }
+pub data RouteChoice is http.Query { route: Text? = none }
+
+// The routes to try: just `route`, or else every open one but `left_out`.
+pub data Scope { route: Text?, left_out: Text? = none }
 
 // What a saved route proposes for a job. It has no offer if it's closed, or its courier can't
 // drive.
-spec fn offer_of(
+pub spec fn offer_of(
   state: State,
   accounts: Members,
   route_id: Str,
@@ -47,16 +58,24 @@ spec fn offer_of(
   (try promises.saved_route(state, route_id)).propose(state.travel, id, job, now)
 }
 
-fn propose(dispatcher: Dispatcher, request: Request, id: Str, scope: Scope) -> ProposalReply {
+fn propose(
+  dispatcher: Dispatcher,
+  request: Request,
+  id: Str,
+  choice: RouteChoice,
+) -> ProposalReply {
   (now, accounts) = (Clock.now(), database.members())
+  scope = Scope { route: choice.route }
   database.read(request, state => {
     answer(state, accounts, dispatcher.caller, id, state.unconfirmed_job(id), scope, now)
   })
 }
 
-spec fn Scope.covers(self, route_id: Str) -> Bool { @route is none or @route == route_id }
+spec fn Scope.covers(self, route_id: Str) -> Bool {
+  if @route is none { @left_out != route_id } else { @route == route_id }
+}
 
-fn answer(
+pub fn answer(
   state: State,
   accounts: Members,
   caller: SignedIn<Text>,
@@ -142,7 +161,7 @@ fn find_candidates(
   ids: List<Text> = if scope.route is some(only) {
     [only]
   } else {
-    state.routes.all_with_key(it => it.is_closed, false).keys()
+    state.routes.all_with_key(it => it.is_closed, false).keys().filter(id => scope.left_out != id)
   }
 
   ids.map(id => {
@@ -154,8 +173,7 @@ fn find_candidates(
 // The route is checked again in the change that saves it, and changes take turns. So of two
 // dispatchers who want the same room, the second finds it gone.
 fn confirm(dispatcher: Dispatcher, request: Request, id: Str, proposal: Proposal) -> Response {
-  Proposal { route: route_id, pickup_index, delivery_index, added_cost } = proposal
-  placement = Placement { pickup_index, delivery_index, added_cost }
+  (route_id, placement) = (proposal.route, proposal.placement())
   database.write(request, dispatcher.caller, (state, tx) => {
     (courier, route) =
       book(edit state, tx.members, dispatcher.caller, id, route_id, placement, tx.now)
@@ -164,7 +182,7 @@ fn confirm(dispatcher: Dispatcher, request: Request, id: Str, proposal: Proposal
 }
 
 // Puts the job on the route. Returns its courier, and the route as it's saved.
-fn book(
+pub fn book(
   edit state: State,
   accounts: Members,
   caller: SignedIn<Text>,

@@ -16,7 +16,7 @@ pub fn add_routes(edit router: http.Router<Text>) {
 }
 
 // `route` is the job's route, as it is without the job.
-pub data Withdrawal { job: Job, route_id: Text, courier: Text, route: Route }
+pub data Withdrawal { job: Job, route_id: Text, courier: Text, route: Route, saved_cost: Int }
 
 fn withdraw(dispatcher: Dispatcher, request: Request, id: Str) -> Response {
   database.write(request, dispatcher.caller, (state, tx) => {
@@ -31,6 +31,7 @@ pub fn plan(state: State, caller: SignedIn<Text>, id: Str, now: Moment) -> Withd
   order = error.found(state.orders.get(id))
   route_id = order.route else fail error.conflict("This job is on no route.", code: "not_confirmed")
   var (courier, route) = access.find_route(state, caller, route_id)
+  old_cost = route.driving_cost(state.travel)
   route.withdraw(state.travel, id, order.job, now) catch why {
     fail match why {
       Refusal(refusal) => refusals.to_error(refusal)
@@ -38,7 +39,8 @@ pub fn plan(state: State, caller: SignedIn<Text>, id: Str, now: Moment) -> Withd
     }
   }
 
-  Withdrawal { job: order.job, route_id, courier, route }
+  saved_cost = old_cost - route.driving_cost(state.travel)
+  Withdrawal { job: order.job, route_id, courier, route, saved_cost }
 }
 
 pub fn take_off(edit state: State, caller: SignedIn<Text>, id: Str, now: Moment) -> Withdrawal {
