@@ -288,3 +288,109 @@ test "a move's refusals come in order, and leave the job where it was" with scen
     expect day.root.get("/jobs/{day.later}").text_at("route") == from
   })
 }
+
+test "a confirmation and a move can't both take the same spare room" with scenarios {
+  with_server(() => {
+    day = book_day()
+    heavy = enter(day.root, 7, window("A", "15:00", "15:00"), window("B", "17:00", "17:00"))
+    (proposal, offer) = (proposal_for(day.root, heavy), day.offer(day.later))
+    replies = simulate(only: [], () => tasks.map_index(2, i => {
+      if i == 0 {
+        day.root.post("/jobs/{heavy}/confirm", proposal)
+      } else {
+        day.move(day.later, offer)
+      }
+    }))
+
+    if replies[0].status() == 200 {
+      expect conflict(replies[1]) == "stale_proposal" and day.plan(day.first) == both_jobs
+      expect only_obstacle(day.ask_to_move(day.later)) == (day.second.route, "no_room")
+    } else {
+      expect conflict(replies[0]) == "stale_proposal" and plan_of(replies[1]) == only_later
+      expect day.plan(day.first) == only_noon
+    }
+  })
+}
+
+// Returns the job's route, having checked that it's the only one with the job's stops.
+fn Day.holder_of(self, job: Str) -> Text? {
+  (shown, routes) = (@root.get("/jobs/{job}"), @root.get("/routes"))
+  holder = if shown.json_at("route") == "null" { none } else { some(shown.text_at("route")) }
+  for index in 0..routes.int_at("items.size") {
+    is_holder = holder == routes.text_at("items.{index}.id")
+    expect routes.json_at("items.{index}.stops").count(job) == if is_holder { 2 } else { 0 }
+  }
+
+  holder
+}
+
+// A request that takes the job `noon` off the first route, and the route that it leaves it on.
+data Removal { path: Text, body: Text, holder: Text? }
+
+fn Day.removals(self) -> List<Removal> {
+  [
+    Removal { path: "/jobs/{@noon}/withdraw", body: "", holder: none },
+    Removal { path: "/jobs/{@noon}/move", body: @offer(@noon), holder: @second.route },
+  ]
+}
+
+test "of a report of a pickup and its withdrawal or move, just one succeeds" with scenarios {
+  set_time_limit(5m)
+  with_server(() => {
+    day = book_day()
+    removal = day.removals()[each(0..2)]
+    path = "/routes/{day.first.route}/{each("set-off", "finish")}"
+    pickup = json.object().put("job", day.noon).put("kind", "pickup").finish()
+    replies = simulate(only: [], () => tasks.map_index(2, i => {
+      if i == 0 {
+        day.first.client.post(path, pickup)
+      } else {
+        day.dispatcher.post(removal.path, removal.body)
+      }
+    }))
+
+    if replies[0].status() == 200 {
+      expect conflict(replies[1]) == "under_way" and day.holder_of(day.noon) == day.first.route
+    } else {
+      expect conflict(replies[0]) == "unknown_stop" and replies[1].status() == 200
+      expect day.holder_of(day.noon) == removal.holder
+    }
+  })
+}
+
+test "of two dispatchers who move one job, one succeeds, and a reader sees it on one route"
+    with scenarios {
+  with_server(() => {
+    day = book_day()
+    routes = [day.second.route, add_day_driver(day.root, "di", "E").route]
+    offers = routes.map(route => day.offer(day.noon, route))
+    replies = simulate(only: [], () => tasks.map_index(3, i => {
+      if i < 2 { day.move(day.noon, offers[i]) } else { day.root.get("/routes") }
+    }))
+
+    winner = if replies[0].status() == 200 { 0 } else { 1 }
+    expect day.holder_of(day.noon) == routes[winner] and plan_of(replies[winner]) == only_noon
+    expect conflict(replies[1 - winner]) == "stale_proposal"
+    expect replies[2].body.count(day.noon) == 2
+  })
+}
+
+test "whatever fails, a withdrawal or a move is whole, and a retry doesn't repeat it"
+    with scenarios {
+  set_time_limit(5m)
+  with_server(() => {
+    day = book_day()
+    main_host().set_clock_speed(100)
+    removal = day.removals()[each(0..2)]
+    retrying = day.dispatcher.with_header("idempotency-key", "k")
+    reply = simulate(() => retrying.post(removal.path, removal.body))
+
+    holder = day.holder_of(day.noon)
+    expect holder == removal.holder or (holder == day.first.route and reply.end is not :status(200))
+
+    retried = retrying.post(removal.path, removal.body)
+    expect retried.status() == 200 and day.holder_of(day.noon) == removal.holder
+    if reply.end is :status(200) { expect retried.body == reply.body }
+    expect day.plan(day.first) == only_later
+  })
+}
