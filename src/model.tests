@@ -7,7 +7,7 @@ import json { Json }
 import random
 import server/scenarios { TestClient, power_loss, start, wait }
 import ./scenes {
-  Driver, add_user, job_body, leg_body, legs_body, moment_at, report, set_off, signed_in,
+  Driver, add_user, conflict, job_body, leg_body, legs_body, moment_at, report, set_off, signed_in,
   with_server,
 }
 
@@ -25,6 +25,17 @@ fn Stop.kind(self) -> Text {
 }
 
 data Offer is Json { route: Text, pickup_index: Int, delivery_index: Int, added_cost: Int }
+
+data Move is Json {
+  route: Text,
+  pickup_index: Int,
+  delivery_index: Int,
+  added_cost: Int,
+  from_route: Text,
+  saved_cost: Int,
+}
+
+data Refused { code: Text }
 
 // It can't leave for the first stop that isn't `done` before `not_before`. `left_at` is when it did
 // leave, if that was early or the road has changed since.
@@ -122,6 +133,29 @@ fn Van.offer(self, roads: Roads, job: (Stop, Stop), now: Int) -> Offer? {
   offers.min_by(offer => offer.added_cost)
 }
 
+// Returns the van without the job, and how much less its driving costs.
+fn Van.without(self, roads: Roads, job: Str, now: Int) -> (Van, Int) {
+  pickup_index = @stops.find_where(stop => stop.job == job) else panic("it has the job")
+  if pickup_index < @fixed(roads, now) { fail Refused { code: "under_way" } }
+  var van = copy self
+  if pickup_index == @done { van.take_new_next_stop(now) }
+  van.stops.retain(stop => stop.job != job)
+
+  (old_begins, old_cost) = @drive(roads, now) else panic("no road is removed")
+  (begins, cost) = van.drive(roads, now) else fail Refused { code: "missing_leg" }
+  old_end = old_begins[old_begins.size - 1] + @stops[@stops.size - 1].service
+  for ahead, stop in van.stops[@done..] {
+    was_due = old_begins[(@stops.find(stop) else panic("no stop is new")) - @done]
+    (due, end) = (begins[ahead], begins[ahead] + stop.service)
+    ends_later = ahead == begins.size - 1 and end > @ends and end > old_end
+    if (due > stop.closes and due > was_due) or ends_later {
+      fail Refused { code: "breaks_promise" }
+    }
+  }
+
+  (van, old_cost - cost)
+}
+
 fn Van.compare(self, root: TestClient, roads: Roads, now: Int) {
   shown = root.get("/routes/{@driver.route}")
   expect shown.int_at("capacity") == @capacity and shown.int_at("stops.size") == @stops.size
@@ -150,7 +184,8 @@ fn Van.compare(self, root: TestClient, roads: Roads, now: Int) {
 
 fn minute(count: Int) -> Moment { nine_o_clock + count * 1m }
 
-// `proposed` has the jobs that got a proposal, which may have gone stale since.
+// `proposed` and `moves` have the jobs that got a proposal, which may have gone stale since. A job
+// stays in `booked` once it's withdrawn.
 type Day {
   root: TestClient,
   rng: random.Rng,
@@ -158,15 +193,17 @@ type Day {
   roads: Roads = Map(),
   vans: List<Van> = [],
   proposed: List<((Stop, Stop), Offer)> = [],
+  moves: List<((Stop, Stop), Move)> = [],
+  booked: List<(Stop, Stop)> = [],
 }
 
-fn Day.set_road(edit self, from: Int, to: Int) {
+fn Day.set_road(edit self, from: Int, to: Int, slowest: Int = 5) {
   if from == to {
     @roads[(from, to)] = Road { minutes: 0, cost: 0 }
     return
   }
 
-  road = Road { minutes: @rng.below(6), cost: @rng.below(4) }
+  road = Road { minutes: @rng.below(slowest + 1), cost: @rng.below(4) }
   for edit van in @vans { van.note_road_change(@roads, from, to, @now) }
   @roads[(from, to)] = road
   leg = leg_body("{from}", "{to}", 60 * road.minutes, road.cost)
@@ -209,9 +246,12 @@ fn Day.propose(edit self) {
   (pickup, pickup_body) = @random_stop(load, earliest)
   (delivery, delivery_body) = @random_stop(-load, earliest)
   id = @root.post("/jobs", job_body(load, pickup_body, delivery_body)).text_at("id")
-  job = (Stop { ..pickup, job: id }, Stop { ..delivery, job: id })
+  @ask_for_proposal((Stop { ..pickup, job: id }, Stop { ..delivery, job: id }))
+}
+
+fn Day.ask_for_proposal(edit self, job: (Stop, Stop)) {
   offers = @vans.filter_map(van => van.offer(@roads, job, @now))
-  reply = @root.get("/jobs/{id}/proposal")
+  reply = @root.get("/jobs/{job.0.job}/proposal")
   if offers.min_by(offer => offer.added_cost) is some(best) {
     expect reply.json_at("proposal") == json.encode(best)
     @proposed.push((job, best))
@@ -228,6 +268,82 @@ fn Day.confirm(edit self) {
   expect status == if is_fresh { 200 } else { 409 }
   if is_fresh {
     @vans[index] = @vans[index].with_job(job, offer.pickup_index, offer.delivery_index, @now)
+    @booked.push(job)
+  }
+}
+
+fn Day.find_holder(self, job: Str) -> Size {
+  @vans.find_where(van => van.stops.any(stop => stop.job == job))
+    else fail Refused { code: "not_confirmed" }
+}
+
+// One of the last few jobs to be confirmed. The road that skips its pickup may first be jammed.
+fn Day.pick_booked_job(edit self) -> (Stop, Stop)? {
+  job = copy try @rng.choice(@booked.last_items(3))
+  van = copy @vans[@find_holder(job.0.job) catch _ { return job }]
+  index = van.stops.find(job.0) else panic("it has the job")
+  if van.stops[index..].first_where(stop => stop.job != job.0.job) is some(next)
+      and @rng.below(3) == 0 {
+    @set_road(if index == 0 { 0 } else { van.stops[index - 1].place }, next.place, slowest: 40)
+  }
+
+  job
+}
+
+fn Day.withdraw(edit self) {
+  job = @pick_booked_job() else return
+  reply = @root.post("/jobs/{job.0.job}/withdraw", "")
+  {
+    holder = @find_holder(job.0.job)
+    @vans[holder] = @vans[holder].without(@roads, job.0.job, @now).0
+    expect reply.text_at("id") == @vans[holder].driver.route
+    @ask_for_proposal(job)
+  } catch why {
+    expect conflict(reply) == why.code
+  }
+}
+
+fn Day.best_move(self, job: (Stop, Stop), targets: [Van]) -> Move? {
+  holder = @vans[@find_holder(job.0.job)]
+  (from_route, saved_cost) = (holder.driver.route, holder.without(@roads, job.0.job, @now).1)
+  offers =
+    targets.filter_map(van => van.offer(@roads, job, @now)).filter(it => it.route != from_route)
+  Offer { route, pickup_index, delivery_index, added_cost } = try offers.min_by(it => it.added_cost)
+  Move { route, pickup_index, delivery_index, added_cost, from_route, saved_cost }
+}
+
+fn Day.propose_move(edit self) {
+  job = @pick_booked_job() else return
+  reply = @root.get("/jobs/{job.0.job}/move")
+  best = @best_move(job, @vans) catch why {
+    expect conflict(reply) == why.code
+    return
+  }
+
+  if best is some(move) {
+    expect reply.json_at("proposal") == json.encode(move)
+    @moves.push((job, move))
+  } else {
+    expect reply.json_at("proposal") == "null" and reply.int_at("obstacles.size") == @vans.size - 1
+  }
+}
+
+fn Day.confirm_move(edit self) {
+  (job, move) = @moves.pop() else return
+  reply = @root.post("/jobs/{job.0.job}/move", json.encode(move))
+  from = @vans.find_where(van => van.driver.route == move.from_route) else panic("a van had it")
+  to = @vans.find_where(van => van.driver.route == move.route) else panic("a van offered it")
+  {
+    if not @vans[from].stops.has(job.0) { fail Refused { code: "stale_proposal" } }
+    if @best_move(job, @vans[to..to + 1]) != move {
+      fail Refused { code: if @vans[to].is_disabled { "no_courier" } else { "stale_proposal" } }
+    }
+
+    @vans[from] = @vans[from].without(@roads, job.0.job, @now).0
+    @vans[to] = @vans[to].with_job(job, move.pickup_index, move.delivery_index, @now)
+    expect reply.text_at("id") == move.route
+  } catch why {
+    expect conflict(reply) == why.code
   }
 }
 
@@ -270,7 +386,7 @@ fn Van.disable_or_enable(edit self, root: TestClient) {
 
 fn Day.step(edit self) {
   van = @rng.below(@vans.size)
-  match @rng.below(29) {
+  match @rng.below(39) {
     0..=6 => {
       @propose()
       if @rng.below(3) > 0 { @confirm() }
@@ -286,8 +402,14 @@ fn Day.step(edit self) {
     }
     22 => @vans[van].leave_for(@roads, @vans[van].done, @now)
     23 => @vans[van].leave_for(@roads, @rng.below(4), @now)
+    24..=27 => @withdraw()
+    28..=32 => {
+      @propose_move()
+      if @rng.below(3) > 0 { @confirm_move() }
+    }
+    33 => @confirm_move()
     kind => {
-      if kind == 24 {
+      if kind == 34 {
         power_loss()
         start([])
       }
@@ -309,7 +431,7 @@ test "over a random day, the server agrees with a plain model" (seed: u32) with 
     }
 
     for name in ["mo", "abe", "zed"] { day.open_route(name) }
-    for _ in 0..60 {
+    for _ in 0..80 {
       day.step()
       for van in day.vans { van.compare(day.root, day.roads, day.now) }
     }
