@@ -1,7 +1,7 @@
 // What "feasible" and "added cost" mean, for claims. It drives a route one stop at a time, and
 // shares no arithmetic with the search in insertion.stet.
 import ./insertion { Outlook }
-import ./job { Stop }
+import ./job { Job, Stop }
 import ./travel { Travel }
 
 // A vehicle as it leaves a location, with what its trip has cost so far.
@@ -112,4 +112,48 @@ pub proof fn adds_one_job(stops: [Stop], pickup: Stop, delivery: Stop, i: Int, j
   claim if id == pickup.job and was.size == 0 { now == [pickup, delivery] }
 
   prove stops == stops[..i] + stops[i..j] + stops[j..]
+}
+
+// Taking a job's stops out leaves every other job's, and those that come before its first.
+pub proof fn removes_one_job(stops: [Stop], id: Str, count: Int) {
+  require 0 <= count <= stops.size
+  require every stop in stops[..count] { stop.job != id }
+
+  spec rest = stops.filter(stop => stop.job != id)
+  claim stops[..count].is_prefix_of(rest)
+  claim rest.filter(stop => stop.job == id).size == 0
+  claim every other: Text {
+    if other != id {
+      rest.filter(stop => stop.job == other) == stops.filter(stop => stop.job == other)
+    }
+  }
+
+  prove stops == stops[..count] + stops[count..]
+}
+
+// A job is loaded before it's unloaded, so taking it out overloads no leg.
+pub proof fn lighter_without_job(stops: [Stop], id: Str, job: Job, capacity: Int) {
+  spec own = stops.filter(stop => stop.job == id)
+  spec rest = stops.filter(stop => stop.job != id)
+
+  require own.is_prefix_of([job.pickup_stop(id), job.delivery_stop(id)])
+  require every count in 0..=stops.size {
+    stops[..count].sum(stop => load_change(stop)) <= capacity
+  }
+
+  claim every count in 0..=rest.size { rest[..count].sum(stop => load_change(stop)) <= capacity }
+  claim stops.sum(stop => load_change(stop))
+    == own.sum(stop => load_change(stop)) + rest.sum(stop => load_change(stop))
+
+  if stops.size > 0 {
+    spec (earlier, last) = (stops[..stops.size - 1], stops[stops.size - 1])
+    spec earlier_rest = earlier.filter(stop => stop.job != id)
+    prove stops == earlier + [last]
+    lighter_without_job(earlier, id, job, capacity)
+    prove rest == if last.job == id { earlier_rest } else { earlier_rest + [last] }
+    prove stops[..earlier.size + 1].sum(stop => load_change(stop)) <= capacity
+    prove own.sum(stop => load_change(stop)) >= 0
+    prove rest.sum(stop => load_change(stop)) <= capacity
+    prove every count in 0..rest.size { rest[..count] == earlier_rest[..count] }
+  }
 }

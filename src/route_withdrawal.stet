@@ -28,6 +28,14 @@ pub fn Route.withdraw(edit self, travel: Travel, id: Str, job: Job, now: Moment)
     @is_without(old self, id, travel, now) and timetable.is_no_later(self, old self, travel, now)
   }
 
+  // Every other job keeps its stops, and no fixed stop moves.
+  claim every other: Text {
+    if other != id { @stops_of(other) == (old self).stops_of(other) }
+  }
+
+  claim if succeeds { @stops_of(id).size == 0 }
+  claim (old @stops)[..(old self).fixed_count(now)].is_prefix_of(@stops)
+
   // It's never refused if the route can do without the job.
   claim every rest: Route {
     if rest.is_without(old self, id, travel, now)
@@ -38,6 +46,8 @@ pub fn Route.withdraw(edit self, travel: Travel, id: Str, job: Job, now: Moment)
 
   if @stops[..@fixed_count(now)].any(stop => stop.job == id) { fail Refusal.under_way }
 
+  proof feasibility.lighter_without_job(@stops, id, job, @capacity)
+  proof feasibility.removes_one_job(@stops, id, @fixed_count(now))
   var remaining = Route { ..self, stops: @stops.filter(stop => stop.job != id) }
   if remaining.find_missing_leg(travel) is some(leg) { fail leg }
   if remaining.has_unfinished_stop() and not @is_heading(now) {

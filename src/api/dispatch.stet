@@ -164,6 +164,10 @@ fn find_candidates(
     state.routes.all_with_key(it => it.is_closed, false).keys().filter(id => scope.left_out != id)
   }
 
+  prove every id: Text {
+    if scope.covers(id) and promises.saved_route(state, id)?.is_closed == false { ids.has(id) }
+  }
+
   ids.map(id => {
     (courier, route) = access.find_route(state, caller, id)
     Candidate { id, route, has_courier: access.can_drive(accounts, courier) }
@@ -202,6 +206,10 @@ pub fn book(
   claim if succeeds {
     promises.saved_route(state, route_id) == result.1 and state.orders.row(id)?.route == route_id
   }
+
+  // The job is otherwise as it was, and so is every other route.
+  claim state.orders.row(id)?.job == (old state).orders.row(id)?.job
+  claim state.routes.differs_only_at((old state).routes, route_id)
 
   claim if promises.jobs_match_routes(old state) { promises.jobs_match_routes(state) }
   claim if promises.capacities_match(old state) { promises.capacities_match(state) }

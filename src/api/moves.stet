@@ -5,12 +5,13 @@ import json { Json }
 import server/http { Request, Response, SignedIn }
 import server/members { Members }
 import server/verbs { Verbs }
-import /src/access { Dispatcher }
+import /src/access { Dispatcher, Role }
+import /src/promises
 import /src/route { Route }
-import /src/state { database, State }
+import /src/state { database, Order, State }
 import ./dispatch { ObstacleView, Proposal, RouteChoice, Scope }
 import ./route_view
-import ./withdrawals
+import ./withdrawals { Withdrawal }
 
 pub fn add_routes(edit router: http.Router<Text>) {
   router.read("GET /jobs/:id/move", propose)
@@ -36,6 +37,38 @@ fn find_move(
   choice: RouteChoice,
   now: Moment,
 ) -> MoveReply {
+  spec order = state.orders.row(id)
+
+  // The move is from the job's route to another, and is what that one would propose.
+  claim if succeeds and result.proposal is some(move) {
+    order is some(Order { job, route })
+      and route == move.from_route
+      and move.to.value.route != move.from_route
+      and (choice.route is none or choice.route == move.to.value.route)
+      and dispatch.offer_of(state, accounts, move.to.value.route, id, job, now)
+        == move.to.value.placement()
+  }
+
+  // The job could be withdrawn, and that would save what the move says.
+  claim if succeeds and result.proposal is some(move) {
+    any withdrawal: Withdrawal {
+      withdrawal.is_right(state, id, now) and withdrawal.saved_cost == move.saved_cost
+    }
+  }
+
+  // No other route has a cheaper offer. A tie goes to the lowest id.
+  claim every route_id: Text {
+    if succeeds
+        and order is some(Order { job, route })
+        and route != route_id
+        and (choice.route is none or choice.route == route_id)
+        and dispatch.offer_of(state, accounts, route_id, id, job, now) is some(offer) {
+      result.proposal is some(move)
+        and (move.to.value.added_cost < offer.added_cost
+          or (move.to.value.added_cost == offer.added_cost and move.to.value.route <= route_id))
+    }
+  }
+
   withdrawal = withdrawals.plan(state, caller, id, now)
   if choice.route == withdrawal.route_id { fail same_route() }
 
@@ -68,6 +101,32 @@ fn make_move(
   move: Move,
   now: Moment,
 ) -> (Text, Route) {
+  // The job is on the route that was asked for, which would still have proposed just that.
+  claim if succeeds and caller.role >= Role.dispatcher.rank {
+    (old state).orders.row(id) is some(order)
+      and order.route == move.from_route
+      and state.orders.row(id) == Order { job: order.job, route: move.to.value.route }
+      and promises.saved_route(state, move.to.value.route) == result.1
+      and dispatch.offer_of(old state, accounts, move.to.value.route, id, order.job, now)
+        == move.to.value.placement()
+  }
+
+  // The old route changes as for a withdrawal, which saves what was agreed.
+  claim if succeeds {
+    any withdrawal: Withdrawal {
+      withdrawal.is_right(old state, id, now)
+        and promises.saved_route(state, move.from_route) == withdrawal.route
+        and withdrawal.saved_cost == move.saved_cost
+    }
+  }
+
+  claim if succeeds and promises.jobs_match_routes(old state) { promises.jobs_match_routes(state) }
+  claim if succeeds and promises.capacities_match(old state) { promises.capacities_match(state) }
+  claim if succeeds { promises.keeps_fixed_stops(old state, state, now) }
+  claim if succeeds { promises.keeps_windows(old state, state, now) }
+  claim if succeeds { promises.moves_one_stop_at_a_time(old state, state, now) }
+  claim if succeeds { promises.sets_off_on_time(old state, state, now) }
+
   if error.found(state.orders.get(id)).route != move.from_route {
     fail error.conflict("This job isn't on that route now. Ask again.", code: "stale_proposal")
   }
@@ -76,11 +135,15 @@ fn make_move(
   to = move.to.value
   if to.route == move.from_route { fail same_route() }
 
+  spec between = state
+  prove state.routes.row(to.route) == (old state).routes.row(to.route)
+  prove promises.saved_route(state, to.route) == promises.saved_route(old state, to.route)
   booked = dispatch.book(edit state, accounts, caller, id, to.route, to.placement(), now)
   if withdrawal.saved_cost != move.saved_cost {
     fail error.conflict("This isn't what the move saves now. Ask again.", code: "stale_proposal")
   }
 
+  proof promises.kept_in_turn(old state, between, state, now, move.from_route, to.route)
   booked
 }
 

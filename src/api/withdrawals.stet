@@ -5,8 +5,10 @@ import server/private_rows { Private }
 import server/verbs { Verbs }
 import /src/access { Dispatcher }
 import /src/job { Job }
+import /src/promises
 import /src/route { Refusal, Route }
 import /src/state { database, Order, State }
+import /src/timetable
 import /src/travel { MissingLeg }
 import ./refusals
 import ./route_view
@@ -26,11 +28,27 @@ fn withdraw(dispatcher: Dispatcher, request: Request, id: Str) -> Response {
   })
 }
 
+// Whether this takes just the job's stops off its saved route, delays nothing, and saves what it
+// says.
+pub spec fn Withdrawal.is_right(self, state: State, id: Str, now: Moment) -> Bool {
+  state.orders.row(id) == Order { job: @job, route: @route_id }
+    and state.routes.row(@route_id)?.owner == @courier
+    and promises.saved_route(state, @route_id) is some(was)
+    and @route.is_without(was, id, state.travel, now)
+    and timetable.is_no_later(@route, was, state.travel, now)
+    and @saved_cost
+      == timetable.driving_cost(was, state.travel, was.stops.size)
+        - timetable.driving_cost(@route, state.travel, @route.stops.size)
+}
+
 // Works out a withdrawal, or fails with its refusal. It saves nothing.
 pub fn plan(state: State, caller: SignedIn<Text>, id: Str, now: Moment) -> Withdrawal {
+  claim if succeeds { result.is_right(state, id, now) }
+
   order = error.found(state.orders.get(id))
   route_id = order.route else fail error.conflict("This job is on no route.", code: "not_confirmed")
   var (courier, route) = access.find_route(state, caller, route_id)
+  prove promises.saved_route(state, route_id) == route
   old_cost = route.driving_cost(state.travel)
   route.withdraw(state.travel, id, order.job, now) catch why {
     fail match why {
@@ -44,8 +62,23 @@ pub fn plan(state: State, caller: SignedIn<Text>, id: Str, now: Moment) -> Withd
 }
 
 pub fn take_off(edit state: State, caller: SignedIn<Text>, id: Str, now: Moment) -> Withdrawal {
+  claim if succeeds {
+    result.is_right(old state, id, now)
+      and promises.saved_route(state, result.route_id) == result.route
+      and state.routes.differs_only_at((old state).routes, result.route_id)
+      and state.orders.row(id) == Order { job: result.job }
+  }
+
+  claim if promises.jobs_match_routes(old state) { promises.jobs_match_routes(state) }
+  claim if promises.capacities_match(old state) { promises.capacities_match(state) }
+  claim promises.keeps_fixed_stops(old state, state, now)
+  claim promises.keeps_windows(old state, state, now)
+  claim promises.moves_one_stop_at_a_time(old state, state, now)
+  claim promises.sets_off_on_time(old state, state, now)
+
   withdrawal = plan(state, caller, id, now)
   state.routes.put(withdrawal.route_id, Private(withdrawal.courier, withdrawal.route))
   state.orders.put(id, Order { job: withdrawal.job })
+  prove promises.saved_route(state, withdrawal.route_id) == withdrawal.route
   withdrawal
 }
