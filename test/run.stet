@@ -20,6 +20,7 @@ data Job is Json { load: Int, pickup: Visit, delivery: Visit }
 data Proposal is Json { route: Text, pickup_index: Int, delivery_index: Int, added_cost: Int }
 data Obstacle is Json { reason: Text }
 data Answer is Json { proposal: Proposal?, obstacles: List<Obstacle> }
+data MoveAnswer is Json { proposal: json.RawJson }
 data Stop is Json { job: Text, kind: Text }
 data Route is Json { stops: List<Stop>, sets_off_at: Moment? = none }
 
@@ -88,6 +89,27 @@ fn enter_job(api: web.Client, number: Int, opens: Moment) -> Text {
   api.post_json<Created>("/jobs", spelled_out(json.encode(Job { load: 1, pickup, delivery }))).id
 }
 
+// Adds a courier and a vehicle of this name too. Returns the route's id.
+fn open_route(api: web.Client, name: Str, password: Str, now: Moment) -> Text {
+  _ = api.request("/vehicles/{name}", web.Request { method: "PUT", body: :json(`{"capacity":20}`) })
+  new_user = NewUser { name, password, role: "courier" }
+  new_route = NewRoute {
+    vehicle: name,
+    courier: api.post_json<Created>("/users", spelled_out(json.encode(new_user))).id,
+    start_location: location(100),
+    starts_at: now,
+    ends_at: now + 24h,
+  }
+
+  api.post_json<Created>("/routes", spelled_out(json.encode(new_route))).id
+}
+
+// Makes the move that's proposed, and returns the job's new route.
+fn move_job(api: web.Client, job: Str) -> Route {
+  proposal = api.get_json<MoveAnswer>("/jobs/{job}/move").proposal
+  api.post_json<Route>("/jobs/{job}/move", json.encode(proposal))
+}
+
 fn main() {
   url = settings.url("URL") else panic("URL isn't set")
   var api = web.Client { site: web.site(url) }, server = start()
@@ -95,20 +117,8 @@ fn main() {
   api.auth = web.bearer_from_secret(copy token, url)
 
   _ = api.post("/legs", :json(spelled_out(json.encode(largest_batch(60)))))
-  _ = api.request("/vehicles/van", web.Request { method: "PUT", body: :json(`{"capacity":20}`) })
-  password = "a long password".pad_end(password_bytes, '!')
-  new_user = NewUser { name: "cat", password, role: "courier" }
-  cat = api.post_json<Created>("/users", spelled_out(json.encode(new_user)))
-  now = Clock.now()
-  new_route = NewRoute {
-    vehicle: "van",
-    courier: cat.id,
-    start_location: location(100),
-    starts_at: now,
-    ends_at: now + 24h,
-  }
-
-  route_id = api.post_json<Created>("/routes", spelled_out(json.encode(new_route))).id
+  (now, password) = (Clock.now(), "a long password".pad_end(password_bytes, '!'))
+  route_id = open_route(api, "cat", password, now)
 
   // The jobs are booked ahead, so the courier waits.
   opens = now.round_down(1s) + 1h
@@ -122,6 +132,19 @@ fn main() {
   if confirmed.stops.size != stops_per_route { panic("a stop is missing") }
   refused = api.get_json<Answer>("/jobs/{enter_job(api, 0, now)}/proposal")
   if refused.obstacles != [Obstacle { reason: "route_full" }] { panic("the route should be full") }
+
+  // The full route gives up a job each way, and has room to take it back at once.
+  _ = open_route(api, "cy", password, now)
+  first = copy confirmed.stops[0].job
+  if move_job(api, first).stops.size != 2 { panic("the job should be on the empty route") }
+  if move_job(api, first).stops.size != stops_per_route { panic("the job should be back") }
+  shorter = api.post_json<Route>("/jobs/{first}/withdraw", `{}`)
+  if shorter.stops != confirmed.stops.filter(stop => stop.job != first) {
+    panic("just the job's stops should have gone")
+  }
+
+  again = api.get_json<Answer>("/jobs/{first}/proposal?route={route_id}").proposal
+  confirmed = api.post_json<Route>("/jobs/{first}/confirm", json.encode(again))
 
   _ = api.post("/legs", :json(spelled_out(json.encode(largest_batch(120)))))
   slower = api.get_json<Route>("/routes/{route_id}")
