@@ -127,8 +127,6 @@ pub proof fn removes_one_job(stops: [Stop], id: Str, count: Int) {
       rest.filter(stop => stop.job == other) == stops.filter(stop => stop.job == other)
     }
   }
-
-  prove stops == stops[..count] + stops[count..]
 }
 
 // A job is loaded before it's unloaded, so taking it out overloads no leg.
@@ -148,11 +146,8 @@ pub proof fn lighter_without_job(stops: [Stop], id: Str, job: Job, capacity: Int
   if stops.size > 0 {
     spec (earlier, last) = (stops[..stops.size - 1], stops[stops.size - 1])
     spec earlier_rest = earlier.filter(stop => stop.job != id)
-    prove stops == earlier + [last]
     lighter_without_job(earlier, id, job, capacity)
-    prove rest == if last.job == id { earlier_rest } else { earlier_rest + [last] }
     prove stops[..earlier.size + 1].sum(stop => load_change(stop)) <= capacity
-    prove own.sum(stop => load_change(stop)) >= 0
     prove rest.sum(stop => load_change(stop)) <= capacity
     prove every count in 0..rest.size { rest[..count] == earlier_rest[..count] }
   }

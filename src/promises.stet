@@ -134,36 +134,6 @@ pub proof fn ties_up_nobody_early(before: State, after: State, now: Moment) {
   }
 }
 
-// Two edits that each keep these promises, on different routes, keep them as one change.
-pub proof fn kept_in_turn(
-  before: State,
-  between: State,
-  after: State,
-  now: Moment,
-  first: Str,
-  second: Str,
-) {
-  require first != second
-  require between.routes.differs_only_at(before.routes, first)
-  require after.routes.differs_only_at(between.routes, second)
-  require identical(between.travel, before.travel) and identical(after.travel, before.travel)
-  require keeps_windows(before, between, now) and keeps_windows(between, after, now)
-  require moves_one_stop_at_a_time(before, between, now)
-    and moves_one_stop_at_a_time(between, after, now)
-  require sets_off_on_time(before, between, now) and sets_off_on_time(between, after, now)
-  claim keeps_windows(before, after, now)
-  claim moves_one_stop_at_a_time(before, after, now)
-  claim sets_off_on_time(before, after, now)
-
-  prove every id: Text {
-    if id == first {
-      saved_route(after, id) == saved_route(between, id)
-    } else {
-      saved_route(between, id) == saved_route(before, id)
-    }
-  }
-}
-
 // The same stops are still to do, and the drive to the first of them is as long.
 spec fn has_same_plan(was: Route, old_travel: Travel, route: Route, travel: Travel) -> Bool {
   route.stops == was.stops

@@ -135,15 +135,12 @@ fn make_move(
   to = move.to.value
   if to.route == move.from_route { fail same_route() }
 
-  spec between = state
-  prove state.routes.row(to.route) == (old state).routes.row(to.route)
   prove promises.saved_route(state, to.route) == promises.saved_route(old state, to.route)
   booked = dispatch.book(edit state, accounts, caller, id, to.route, to.placement(), now)
   if withdrawal.saved_cost != move.saved_cost {
     fail error.conflict("This isn't what the move saves now. Ask again.", code: "stale_proposal")
   }
 
-  proof promises.kept_in_turn(old state, between, state, now, move.from_route, to.route)
   booked
 }
 
