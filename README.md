@@ -53,9 +53,12 @@ except set off or report stops.
 | `GET /users`, `/vehicles`, `/legs` | dispatcher | Lists them |
 | `POST /jobs` | dispatcher | Enters a job |
 | `GET /jobs`, `GET /jobs/:id` | dispatcher | `?is_confirmed=false` lists those that are waiting |
-| `DELETE /jobs/:id` | dispatcher | Only until it's confirmed |
+| `DELETE /jobs/:id` | dispatcher | Only while it's waiting |
 | `GET /jobs/:id/proposal` | dispatcher | Tries every open route, or just `?route=ID` |
 | `POST /jobs/:id/confirm` | dispatcher | Takes the proposal, and returns the route |
+| `POST /jobs/:id/withdraw` | dispatcher | Makes a confirmed job wait again, and returns its old route |
+| `GET /jobs/:id/move` | dispatcher | Tries every other open route for a confirmed job, or just `?route=ID` |
+| `POST /jobs/:id/move` | dispatcher | Takes that proposal, and returns the new route |
 | `POST /routes` | dispatcher | Opens a route |
 | `PUT /routes/:id/courier` | dispatcher | Hands it to another `courier` |
 | `POST /routes/:id/close` | dispatcher | Once every stop is finished |
@@ -76,6 +79,27 @@ cursor. A page of long routes has fewer than `limit`, so read on until `next` is
 `error` code and a `message`. Send an `Idempotency-Key` header to retry a write safely.
 A report needs none and ignores one, since its repeat just returns the route as it is then.
 `GET /healthz` says whether the server is ready.
+
+## Withdrawing and moving a job
+
+A withdrawal takes the job's two stops off its route, and the others keep their order. It gets 409 for
+the first of these that applies, and then nothing changes:
+
+1. `not_confirmed`: the job is on no route.
+2. `under_way`: its pickup is `heading` or `finished`.
+3. `missing_leg`: the remaining route needs a leg that hasn't been supplied. The reply names the first,
+   as in `"missing_leg": {"from": "depot", "to": "mill"}`.
+4. `breaks_promise`: a remaining stop, or the route's end, would be late, and later than it's expected now.
+
+A move is a withdrawal and a confirmation in one step. Its proposal also has `from_route`, and
+`saved_cost`, which is how much less that route's driving would cost, and may be negative. It's offered
+even if it adds more than it saves. Asking for one is refused as a withdrawal is, and then with
+`same_route` if `?route=` names the job's own. Sending one is refused, in this order:
+
+1. with `stale_proposal` if the job isn't on `from_route`;
+2. as a withdrawal is, and then with `same_route`;
+3. as a confirmation on the new route is;
+4. with `stale_proposal` if `saved_cost` is no longer right.
 
 ## When a courier sets off
 
@@ -101,14 +125,17 @@ fixed, and a route that hasn't started gets its wait then. Going back to that ve
 **Proved of everything that's saved,** by any request, including one that's added later
 (src/promises.stet):
 
-- A confirmed job is on exactly one route, where it's picked up once and then delivered once. It
-  never changes, and no other job is on any route.
+- A confirmed job is on exactly one route, where it's picked up once and then delivered once. No
+  other job is on any route. A change may withdraw or move it, but can't delete it, or alter its load or
+  its windows.
 - No route has more load on a leg than its capacity, and an open route's capacity is its vehicle's.
 - When a job is added, the saved route expects to meet the window of each stop that could still move,
   and its own end, counting waiting and loading. That's by the legs of that moment, so a slower road
   or a slow courier can still make it late.
-- Finished stops, and the one that the courier is heading for, never move. No route is removed, and
-  a closed one has no unfinished stop.
+- When a route loses a job, no other stop is then expected to be late, or later if it was late already.
+  Nor is the route's end.
+- Finished stops, and the one that the courier is heading for, never move or disappear. No route is
+  removed, and a closed one has no unfinished stop.
 - A change finishes at most a route's next stop.
 - No change frees the stop that a courier is heading for, or alters the time that they set off. For any
   other courier, that time is worked out as above whenever their stops or their next drive change. So
@@ -128,6 +155,12 @@ saved had to pass the run-time checks below.
 - A dispatcher's confirmation is accepted exactly when the job is waiting, and its route has a courier
   and would propose just that at that moment. It adds only the job's two stops, and doesn't delay the
   stop that the courier is heading for.
+- A withdrawal that's accepted takes just the job's stops off its route, and leaves the job waiting.
+- A move's proposal is the cheapest in the same way, among the routes other than the job's own. It's made
+  only for a job that could be withdrawn, and that would save what it says.
+- A dispatcher's move is accepted only if the job is on `from_route`, withdrawing it saves `saved_cost`,
+  and the new route would propose just that. The job is then on the new route, and the old one is as a
+  withdrawal leaves it.
 - A report, of setting off or of finishing, is accepted only from the route's courier, and only for the
   next stop of a route that has started, or for a finished one. A repeat changes nothing. Their report
   of the next stop is then always accepted, and leaves it fixed. Setting off finishes no stop.
@@ -161,6 +194,10 @@ jobs, vehicles' capacities, windows and fixed stops are checked there again.
 - That a confirmation, either report and a handover each survive crashes and full disks, and these races:
   a confirmation with another, either report, a closing, a new capacity or a deletion, and a report with a
   handover.
+- That a withdrawal and a move survive those faults too, and a race with either report, and that a move
+  survives one with a confirmation or another move.
+- That a withdrawal or a move is refused only for the reasons above, and in that order. It's proved just
+  of the route itself that it gives up any job that it can do without.
 - Who may call each request, such as that a courier can't close their route or hand it over.
 - That a courier's list of routes gives nothing away about others'. How long a reply takes isn't checked.
 - That a courier can't make the store grow by repeating a report.
@@ -170,3 +207,5 @@ jobs, vehicles' capacities, windows and fixed stops are checked there again.
 With 20 routes of 398 stops, a proposal took 50 ms. At the limits, 500 such routes, it took 1.2 s, or
 2.5 s to explain a job that fit nowhere, and the server peaked at 500 MB. Confirming took 5 ms.
 A batch of legs that moved all 500 couriers' waits took 0.5 s, of the second or so that a change may take.
+With 493 such routes, asking for a move took 1.8 s where a proposal took 1.5 s. Moving took 11 ms, and
+withdrawing 5 ms.

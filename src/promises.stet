@@ -1,5 +1,5 @@
 // What's proved of everything that's saved, whichever request saves it. None of this runs.
-// `State.rules` requires it of every change, and checks the same rules in its own way at run time.
+// `State.rules` requires it of every change, and checks the same rules again at run time.
 import server/private_rows
 import ./job { Stop }
 import ./route { Route }

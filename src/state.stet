@@ -12,7 +12,8 @@ import ./timetable
 import ./travel { Travel }
 import ./vehicle { Vehicle }
 
-// A job as it's stored. Confirming it sets `route`, and its windows are promises from then on.
+// A job as it's stored. Confirming it sets `route`, and withdrawing it clears that. In between,
+// its windows are promises.
 pub data Order { job: Job, route: Text? = none }
 
 pub data OrderIndexes { is_confirmed: store.Index<Bool> }

@@ -50,6 +50,8 @@ pub fn plan(state: State, caller: SignedIn<Text>, id: Str, now: Moment) -> Withd
   var (courier, route) = access.find_route(state, caller, route_id)
   prove promises.saved_route(state, route_id) == route
   old_cost = route.driving_cost(state.travel)
+
+  // allow(slow-guard): a route has at most `max_stops` stops.
   route.withdraw(state.travel, id, order.job, now) catch why {
     fail match why {
       Refusal(refusal) => refusals.to_error(refusal)
