@@ -2,13 +2,17 @@
 
 ## Open questions about the spec
 
-None.
+- May a route be swapped to a smaller vehicle? The ticket doesn't say, and rule 2 outranks it. So a swap
+  gets 409 `overloaded` if the new vehicle can't hold what's on board, or the load on a leg that's still
+  to come. Legs to finished stops don't count, since the old vehicle drove those. A finished stop can
+  therefore show a `load_after` above the route's `capacity`.
 
 ## Rules that must always hold
 
 1. I'm offered the cheapest position that works, and I'm told "nowhere" only if there is none. That
    counts the positions ahead of a stop that its courier needn't leave for yet.
-2. No vehicle is ever overloaded, on any leg, even when two dispatchers confirm at once.
+2. No vehicle is ever overloaded, on any leg, even when two dispatchers confirm at once. That includes
+   a vehicle that's swapped in, from the leg on which it takes over.
 3. A new job never makes us break a promised window, counting waiting and loading time. That
    includes the window of the stop that it goes ahead of.
 4. A confirmed job is on exactly one route, where it's picked up once and then delivered once. A job
@@ -19,6 +23,8 @@ None.
 7. What the service has confirmed is still there after a crash.
 8. Withdrawing or moving a job never makes another stop late, or a late one later, and never overloads
    a vehicle.
+9. A vehicle never has two open routes, even when two dispatchers ask for it at once.
+10. A swap changes none of my stops, their statuses or their expected times, nor when I set off.
 
 ## Other rules
 
@@ -49,13 +55,16 @@ None.
   a stop, or if they're heading for one that the clock didn't free.
 - A courier who is overdue at a stop, and hasn't reported it, is expected to finish it right now.
 - A route whose courier is disabled takes no job until they're enabled or it's handed over.
-- A vehicle's capacity can't be lowered below the load on any leg of its open route, even one that's
-  been driven.
+- A vehicle's capacity can't be lowered below the load on any leg of its open route, even one that it
+  has driven. Legs that were finished before it was last swapped in don't count.
+- A swap gets `overloaded` only if no other refusal applies. A route keeps no record of its earlier
+  vehicles.
 - Nobody can reset a forgotten password, or disable an admin. A manager can add another manager, whom
   only an admin can disable.
 - Vehicles, legs, users, routes and confirmed jobs are never deleted, and staff have no quota. All of it
   is in memory, and once three quarters of that is used, writes that add data get 507. The reply to a
-  confirmation, a withdrawal, a move or a handover that has an idempotency key is kept for a day too.
+  confirmation, a withdrawal, a move, a handover or a swap that has an idempotency key is kept for a day
+  too.
 - A vehicle's name can't be `.` or `..`, or have a control character.
 - A job whose delivery window closes before its pickup window opens is refused.
 - The limits are 500 open routes, 400 stops on a route (finished ones too), 10,000 legs in a request,
