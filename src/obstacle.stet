@@ -29,7 +29,7 @@ pub fn find(travel: Travel, candidate: Candidate, id: Str, job: Job, now: Moment
   if route.is_full() { return Obstacle { reason: :route_full } }
   if job.load > route.capacity { return Obstacle { reason: :vehicle_too_small } }
 
-  // No leg has more than the capacity on it now, so this vehicle has room for the job anywhere.
+  // No leg ahead has more than the capacity on it, so this vehicle has room for the job anywhere.
   outlook = route.outlook(travel, now)
   roomy = Outlook { ..outlook, capacity: route.capacity + job.load }
   if insertion.cheapest(travel, roomy, job.pickup_stop(id), job.delivery_stop(id)) is not none {

@@ -1,4 +1,4 @@
-// One vehicle's shift: its stops in order, and how far the courier has got.
+// One shift: its vehicle, its stops in order, and how far the courier has got.
 part route_v1, route_withdrawal
 
 import server/store
@@ -25,8 +25,9 @@ pub type Route {
   pub readonly sets_off_at: Moment,
   pub readonly is_departure_final: Bool = false,
   pub readonly is_closed: Bool = false,
+  pub readonly swapped_after: Size = 0,  // how many stops were finished when this vehicle took over
 }
-  claim @finished_at.size <= @stops.size
+  claim @swapped_after <= @finished_at.size <= @stops.size
   claim if @is_departure_final { @finished_at.size < @stops.size }
 
   // Closing a route strands no job.
@@ -35,9 +36,9 @@ pub type Route {
   // A courier doesn't set off before their shift.
   claim if @finished_at.is_empty() { @sets_off_at >= @shift.starts_at }
 
-  // No leg is overloaded.
+  // The vehicle isn't overloaded on any leg, from the one on which it took over.
   // allow(slow-guard): a route has at most `max_stops` stops.
-  claim every count in 0..=@stops.size {
+  claim every count in @swapped_after..=@stops.size {
     @stops[..count].sum(stop => load_change(stop)) <= @capacity
   }
 
@@ -47,9 +48,16 @@ pub type Route {
       and (old self).stops[..(old self).finished_at.size].is_prefix_of(@stops)
   }
 
-  // A route keeps its vehicle and its shift, and once it's closed it stays so.
+  // A route keeps its shift, and once it's closed it stays so.
+  claim every method { @shift == old @shift and (@is_closed or not old @is_closed) }
+
+  // Only an open route gets another vehicle, which takes over after the last finished stop.
   claim every method {
-    @vehicle == old @vehicle and @shift == old @shift and (@is_closed or not old @is_closed)
+    if @vehicle == old @vehicle {
+      @swapped_after == old @swapped_after
+    } else {
+      not @is_closed and @swapped_after == (old @finished_at).size
+    }
   }
 
 pub Route is store.Row {
@@ -482,19 +490,46 @@ fn Route.reported_index(self, job: Str, kind: StopKind, now: Moment) -> Size {
   index
 }
 
-// Legs that have been driven count too, so that no route ever shows more load than capacity.
+// Whether `capacity` is enough for every leg after the first `done` stops.
+fn Route.fits_after(self, done: Size, capacity: Load) -> Bool {
+  for count in done..@stops.size + 1 {
+    if @load_after(count) > capacity { return false }
+  }
+
+  true
+}
+
+// Legs that this vehicle has driven count too, so that it never shows as having been overloaded.
 pub fn Route.set_capacity(edit self, capacity: Load) {
-  claim succeeds == every count in 0..=(old @stops).size {
+  claim succeeds == every count in (old @swapped_after)..=(old @stops).size {
     (old @stops)[..count].sum(stop => load_change(stop)) <= capacity
   }
 
   claim identical(self, if succeeds { Route { ..old self, capacity } } else { old self })
 
-  for count in 0..@stops.size + 1 {
-    if @load_after(count) > capacity { fail Refusal.overloaded }
+  if not @fits_after(@swapped_after, capacity) { fail Refusal.overloaded }
+  @capacity = capacity
+}
+
+// The new vehicle has to hold what's on board, and the load on every leg that's still to come.
+pub fn Route.swap_vehicle(edit self, vehicle: Str, capacity: Load) {
+  require not @is_closed and vehicle != @vehicle
+
+  spec done = (old @finished_at).size
+  claim succeeds == every count in done..=(old @stops).size {
+    (old @stops)[..count].sum(stop => load_change(stop)) <= capacity
   }
 
+  claim if succeeds {
+    identical(self, Route { ..old self, vehicle, capacity, swapped_after: done })
+  } else {
+    identical(self, old self)
+  }
+
+  if not @fits_after(@finished_at.size, capacity) { fail Refusal.overloaded }
+  @vehicle = vehicle
   @capacity = capacity
+  @swapped_after = @finished_at.size
 }
 
 pub fn Route.close(edit self) {

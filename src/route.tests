@@ -239,3 +239,30 @@ test "a withdrawal names the first leg that it lacks" {
   route.withdraw(roads, "around", around, at(0))
   expect route.locations() == "24"
 }
+
+// Its legs carry 0, 9, 0, 4 and then nothing. The first `done` of its four stops are finished.
+fn heavy_then_light(done: Size) -> Route {
+  var route = empty_route(capacity: 10)
+  add_job(edit route, "heavy", job_between("1", "2", 9))
+  add_job(edit route, "light", job_between("3", "4", 4))
+  for stop in copy route.stops[..done] { route.finish(street(), stop.job, stop.kind, at(0)) }
+  route
+}
+
+test "a new vehicle has to hold what's on board and what's to come, but not what's delivered" {
+  (done, needed) = each((0, 9), (1, 9), (2, 4), (3, 4))
+  var route = heavy_then_light(done)
+  expect route.swap_vehicle("spare", needed - 1) fails :overloaded
+  expect route == heavy_then_light(done)
+  route.swap_vehicle("spare", needed)
+  expect route.vehicle == "spare" and route.capacity == needed
+}
+
+test "a capacity has to cover the legs that its own vehicle has driven, and no other's" {
+  var route = heavy_then_light(3)
+  expect route.set_capacity(8) fails :overloaded
+  route.swap_vehicle("spare", 6)
+  route.finish(street(), "light", :delivery, at(0))
+  expect route.set_capacity(3) fails :overloaded
+  expect route.set_capacity(each(4, 8)) succeeds
+}

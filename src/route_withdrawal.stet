@@ -11,6 +11,7 @@ pub spec fn Route.is_without(self, was: Route, id: Str, travel: Travel, now: Mom
     and @finished_at == was.finished_at
     and @vehicle == was.vehicle
     and @capacity == was.capacity
+    and @swapped_after == was.swapped_after
     and @shift == was.shift
     and @is_closed == was.is_closed
     and if was.is_heading(now) or @finished_at.size == @stops.size {
