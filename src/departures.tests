@@ -5,7 +5,7 @@ import server/scenarios { Reply, TestClient, power_loss, set_disk_fault, start, 
 import ./main
 import ./scenes {
   add_day_driver, add_user, conflict, enter, hand_over, leg_body, legs_body, plan_of, proposal_for,
-  report, set_clock, set_off, signed_in, supply_even_legs, window, with_server,
+  report, set_clock, set_off, signed_in, supply_even_legs, swap_vehicle, window, with_server,
 }
 
 // The job `later` goes from A to B at 15:00, and is confirmed. `sooner` goes from X to Y at 09:00,
@@ -289,6 +289,19 @@ test "in old data, a job that isn't under way can be moved and withdrawn" with s
     expect moved.text_at("id") == days[0].route and moved.int_at("stops.size") == 4
     expect plan_of(root.post("/jobs/{job}/withdraw", ""))
       == "sets off 09:00, A heading 15:00, B planned 15:10"
+  })
+}
+
+test "in old data, a route's vehicle can be swapped" with scenarios {
+  with_old_data(() => {
+    set_clock("09:05")
+    start([])
+    day = old_days()[3]
+    _ = day.root.put("/vehicles/spare", `{"capacity":10}`)
+    expect swap_vehicle(day.root, day.route, "spare").status() == 200
+    crash_and_restart_at("11:00")
+    expect day.courier.get("/routes/{day.route}").text_at("vehicle") == "spare"
+    expect day.plan() == "sets off 09:00, A finished, B heading 15:00"
   })
 }
 

@@ -9,7 +9,7 @@ import server/scenarios {
 import server/two_worlds
 import ./scenes {
   add_driver, add_user, book_job, enter_job, hand_over, leg_body, legs_body, moment_at,
-  proposal_for, report, route_body, set_off, signed_in, supply_street, with_server,
+  proposal_for, report, route_body, set_off, signed_in, supply_street, swap_vehicle, with_server,
 }
 
 // Those whom the server keeps apart are its couriers, so each "customer" is one of them.
@@ -48,6 +48,8 @@ fn set_up_courier(name: Str) -> Customer {
     "/routes/{courier.route}/courier",
     json.object().put("courier", courier.id).finish(),
   )
+  _ = manager.put("/vehicles/spare-{name}", `{"capacity":3}`)
+  _ = swap_vehicle(dispatcher, courier.route, "spare-{name}")
   absent = add_user(manager, "absent-{name}", "courier")
   _ = absent.client.post(
     "/password",
@@ -61,7 +63,7 @@ fn set_up_courier(name: Str) -> Customer {
     staff: [root, manager, dispatcher],
     staff_only: [
       "/users/*", "/vehicles/*", "/legs", "/jobs/*", "POST /routes", "/routes/:id/courier",
-      "/routes/:id/close",
+      "/routes/:id/vehicle", "/routes/:id/close",
     ],
     refused: [
       (dispatcher, "POST PUT /users/*"),
@@ -95,6 +97,7 @@ test "no request that a courier can keep repeating makes the store grow" with sc
       "",
       json.object().put("job", job).put("kind", "pickup").finish(),
       json.object().put("courier", cat.id).finish(),
+      `{"vehicle":"cat"}`,
     ]
 
     var sent = 0
@@ -116,7 +119,7 @@ test "no request that a courier can keep repeating makes the store grow" with sc
   })
 }
 
-type Secret = opened | booked | withdrawn | reported | handed_over | closed
+type Secret = opened | booked | withdrawn | reported | handed_over | swapped | closed
 
 // Cy has a route on either side of Cat's, to show up a leak through a page's cursor.
 test "a courier can't tell what happens on another's route, or that it exists" with scenarios {
@@ -144,6 +147,7 @@ test "a courier can't tell what happens on another's route, or that it exists" w
       :withdrawn => root.post("/jobs/{waiting}/withdraw", "")
       :reported => report(cat.client, cat.route, booked, "pickup")
       :handed_over => hand_over(root, cat.route, spare.id)
+      :swapped => swap_vehicle(root, cat.route, "spare")
       :closed => root.post("/routes/{cat.route}/close", "")
     })
 
@@ -155,6 +159,7 @@ test "a courier can't tell what happens on another's route, or that it exists" w
     }
 
     _ = hand_over(cy.client, cat.route, cy.id)
+    _ = swap_vehicle(cy.client, cat.route, "spare")
     _ = cy.client.post("/jobs/{waiting}/withdraw", "")
     _ = cy.client.post("/jobs/{waiting}/move", offer)
     _ = cy.client.delete("/jobs/{waiting}")

@@ -114,6 +114,10 @@ pub fn hand_over(dispatcher: TestClient, route: Str, courier: Str) -> Reply {
   dispatcher.put("/routes/{route}/courier", json.object().put("courier", courier).finish())
 }
 
+pub fn swap_vehicle(dispatcher: TestClient, route: Str, vehicle: Str) -> Reply {
+  dispatcher.put("/routes/{route}/vehicle", json.object().put("vehicle", vehicle).finish())
+}
+
 fn on_the_day(clock: Str) -> Moment { time.parse(today(clock)) else panic("it's a time") }
 
 // A scene's clock moves by whole milliseconds, and mustn't fall short.

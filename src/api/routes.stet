@@ -14,7 +14,7 @@ import /src/promises
 import /src/route { Refusal, Route, Shift }
 import /src/state { database, max_open_routes, State }
 import /src/travel { Location }
-import /src/vehicle { VehicleName }
+import /src/vehicle { Load, VehicleName }
 import ./paging { Listing, PageSize }
 import ./refusals
 import ./route_view { RouteView }
@@ -26,6 +26,7 @@ pub fn add_routes(edit router: http.Router<Text>) {
   router.write("POST /routes/:id/set-off", set_off)
   router.write("POST /routes/:id/finish", finish_stop)
   router.write("PUT /routes/:id/courier", hand_over)
+  router.write("PUT /routes/:id/vehicle", swap_vehicle)
   router.write("POST /routes/:id/close", close)
 }
 
@@ -43,12 +44,9 @@ fn open(dispatcher: Dispatcher, request: Request, new: NewRoute) -> Response {
   NewRoute { vehicle, courier, start_location, starts_at, ends_at } = new
   error.check(starts_at < ends_at, "A route has to end after it starts.", code: "empty_shift")
   database.write(request, dispatcher.caller, (state, tx) => {
-    capacity = error.check_field("vehicle", state.vehicles.get(vehicle), "isn't set up").capacity
+    capacity = capacity_of(state, vehicle)
     check_free_courier(state, tx, courier)
-    if state.routes.count_by(it => it.busy_vehicle, vehicle) > 0 {
-      fail error.conflict("This vehicle has an open route already.", code: "vehicle_busy")
-    }
-
+    check_free_vehicle(state, vehicle)
     if state.routes.count_by(it => it.is_closed, false) >= max_open_routes {
       fail error.conflict("At most {max_open_routes} routes can be open.", code: "too_many_routes")
     }
@@ -58,6 +56,16 @@ fn open(dispatcher: Dispatcher, request: Request, new: NewRoute) -> Response {
     state.routes.insert(id, Private(courier, route))
     Created(route_view.of(id, courier, route, state.travel, tx.now)).respond()
   })
+}
+
+fn capacity_of(state: State, vehicle: Str) -> Load {
+  error.check_field("vehicle", state.vehicles.get(vehicle), "isn't set up").capacity
+}
+
+fn check_free_vehicle(state: State, vehicle: Str) {
+  if state.routes.count_by(it => it.busy_vehicle, vehicle) > 0 {
+    fail error.conflict("This vehicle has an open route already.", code: "vehicle_busy")
+  }
 }
 
 fn check_free_courier(state: State, tx: Tx, courier: Str) {
@@ -204,6 +212,33 @@ fn hand_over(dispatcher: Dispatcher, request: Request, id: Str, handover: Handov
     }
 
     http.json_of(200, route_view.of(id, handover.courier, route, state.travel, tx.now))
+  })
+}
+
+data Swap is Json { vehicle: VehicleName }
+
+// The body is read late, so that the route's refusals come before that of any vehicle's name.
+fn swap_vehicle(
+  dispatcher: Dispatcher,
+  request: Request,
+  id: Str,
+  body: http.Later<Swap>,
+) -> Response {
+  database.write(request, dispatcher.caller, (state, tx) => {
+    var (courier, route) = access.find_route(state, dispatcher.caller, id)
+    if route.is_closed { fail refusals.to_error(Refusal.closed) }
+    vehicle = body.read().vehicle
+    if vehicle != route.vehicle {
+      capacity = capacity_of(state, vehicle)
+      check_free_vehicle(state, vehicle)
+      route.swap_vehicle(vehicle, capacity) catch why {
+        fail error.conflict("This vehicle can't hold the rest of the route's load.", code: "{why}")
+      }
+
+      state.routes.put(id, Private(courier, route))
+    }
+
+    http.json_of(200, route_view.of(id, courier, route, state.travel, tx.now))
   })
 }
 

@@ -1,0 +1,236 @@
+// Swapping a route's vehicle, on the whole server. Every leg takes 10 minutes and costs 100. The
+// clock stands still, so that times are exact.
+import json
+import server/scenarios { Reply, TestClient, main_host, power_loss, start, stored_rows }
+import ./scenes {
+  Driver, add_day_driver, add_driver, add_user, book_job, conflict, enter, plan_of, proposal_for,
+  report, route_body, set_clock, signed_in, supply_even_legs, supply_street, swap_vehicle, window,
+  with_server,
+}
+
+// The route `first` has the vehicle red and the job `later`, whose load is 4. The route `second`
+// has blue, and is empty. Those vehicles and spare hold 10, and truck holds 20.
+data Day { root: TestClient, dispatcher: TestClient, first: Driver, second: Driver, later: Text }
+
+const waiting_plan = "sets off 14:50, A planned 15:00, B planned 15:10"
+
+fn book_day() -> Day {
+  // A scene starts just after 09:00, and a change's time doesn't follow so small a step back.
+  set_clock("07:00")
+  root = signed_in("root")
+  supply_even_legs(root, "DABXY")
+  dispatcher = add_user(root, "dan", "dispatcher").client
+  (first, second) = (add_day_driver(root, "red", "D"), add_day_driver(root, "blue", "D"))
+  later = enter(root, 4, window("A", "15:00", "16:00"), window("B", "15:00", "17:00"))
+  day = Day { root, dispatcher, first, second, later }
+  _ = day.set_capacity("spare", 10)
+  _ = day.set_capacity("truck", 20)
+
+  main_host().set_clock_speed(0)
+  set_clock("09:00")
+  expect plan_of(day.confirm(later, proposal_for(root, later))) == waiting_plan
+  day
+}
+
+fn Day.route(self, driver: Driver) -> Reply { @root.get("/routes/{driver.route}") }
+
+fn Day.swap(self, driver: Driver, vehicle: Str) -> Reply {
+  swap_vehicle(@dispatcher, driver.route, vehicle)
+}
+
+fn Day.set_capacity(self, vehicle: Str, capacity: Int) -> Reply {
+  @root.put("/vehicles/{vehicle}", json.object().put("capacity", capacity).finish())
+}
+
+fn Day.enter_noon_job(self, load: Int) -> Text {
+  enter(@root, load, window("X", "12:00", "13:00"), window("Y", "12:00", "14:00"))
+}
+
+fn Day.confirm(self, job: Str, offer: Str) -> Reply { @root.post("/jobs/{job}/confirm", offer) }
+
+fn Day.finish(self, job: Str, kind: Str) -> Reply { report(@first.client, @first.route, job, kind) }
+
+// Its name and its capacity.
+fn vehicle_of(shown: Reply) -> (Text, Int) { (shown.text_at("vehicle"), shown.int_at("capacity")) }
+
+test "a dispatcher swaps a route's vehicle, and its courier sees that after a crash"
+    with scenarios {
+  with_server(() => {
+    day = book_day()
+    (courier, route) = (day.first.client, day.first.route)
+    expect swap_vehicle(courier, route, "truck").status() == 403
+    swapped = day.swap(day.first, "truck")
+    expect swapped.status() == 200 and vehicle_of(swapped) == ("truck", 20)
+    expect plan_of(swapped) == waiting_plan
+    expect courier.get("/routes/{route}").body == swapped.body
+
+    power_loss()
+    start([])
+    expect courier.get("/routes/{route}").body == swapped.body
+  })
+}
+
+test "proposals, confirmations and moves go by the new vehicle" with scenarios {
+  with_server(() => {
+    day = book_day()
+    heavy = day.enter_noon_job(15)
+    refused = day.root.get("/jobs/{heavy}/proposal")
+    expect refused.json_at("proposal") == "null"
+    for n in 0..2 {
+      expect refused.text_at("obstacles.{n}.reason") == "vehicle_too_small"
+    }
+
+    _ = day.swap(day.first, "truck")
+    (offer, route) = (proposal_for(day.root, heavy), day.first.route)
+    expect offer
+      == "\{\"route\":\"{route}\",\"pickup_index\":0,\"delivery_index\":1,\"added_cost\":200}"
+    expect day.confirm(heavy, offer).status() == 200
+
+    path = "/jobs/{heavy}/move"
+    expect day.root.get(path).text_at("obstacles.0.reason") == "vehicle_too_small"
+    _ = day.set_capacity("lorry", 15)
+    _ = day.swap(day.second, "lorry")
+    move = day.root.get(path).json_at("proposal")
+    _ = day.swap(day.second, "blue")
+    expect conflict(day.root.post(path, move)) == "stale_proposal"
+    _ = day.swap(day.second, "lorry")
+    expect day.root.post(path, move).status() == 200
+  })
+}
+
+test "a route follows its new vehicle's capacity, and the old one is free" with scenarios {
+  with_server(() => {
+    day = book_day()
+    _ = day.swap(day.first, "spare")
+    expect day.set_capacity("spare", 12).status() == 200
+    for capacity in [30, 1] {
+      expect day.set_capacity("red", capacity).status() == 200
+      expect vehicle_of(day.route(day.first)) == ("spare", 12)
+    }
+
+    third = add_user(day.root, "di", "courier").id
+    expect conflict(day.root.post("/routes", route_body("spare", third))) == "vehicle_busy"
+    expect day.root.post("/routes", route_body("red", third)).status() == 201
+  })
+}
+
+test "a courier carries on in the new vehicle, which the route keeps once it's closed"
+    with scenarios {
+  with_server(() => {
+    day = book_day()
+    set_clock("15:00")
+    _ = day.finish(day.later, "pickup")
+    set_clock("15:05")
+    swapped = day.swap(day.first, "spare")
+    expect plan_of(swapped) == "sets off 15:00, A finished, B heading 15:10"
+    expect swapped.text_at("stops.0.finished_at") == "2027-03-01T15:00:00.000Z"
+    expect swapped.int_at("stops.0.load_after") == 4
+
+    expect day.finish(day.later, "delivery").status() == 200
+    expect day.root.post("/routes/{day.first.route}/close", "").status() == 204
+    for vehicle in ["red", "spare", "blue", "ghost", ""] {
+      expect conflict(day.swap(day.first, vehicle)) == "closed"
+    }
+
+    expect vehicle_of(day.route(day.first)) == ("spare", 10)
+  })
+}
+
+test "a swap that's refused, or names the route's own vehicle, changes nothing" with scenarios {
+  with_server(() => {
+    day = book_day()
+    for small in ["blue", "bike"] { _ = day.set_capacity(small, 3) }
+    (before, rows) = (day.route(day.first).body, stored_rows())
+    for unknown in ["ghost", "", "x".repeat(101)] {
+      refused = day.swap(day.first, unknown)
+      expect refused.status() == 400 and refused.text_at("field") == "vehicle"
+      expect swap_vehicle(day.dispatcher, "unknown", unknown).status() == 404
+    }
+
+    expect conflict(day.swap(day.first, "blue")) == "vehicle_busy"
+    expect conflict(day.swap(day.first, "bike")) == "overloaded"
+    same = day.swap(day.first, "red")
+    expect same.status() == 200 and same.body == before
+    expect day.route(day.first).body == before and stored_rows() == rows
+  })
+}
+
+test "a swap changes only the vehicle, whatever the route and its courier are doing"
+    with scenarios {
+  with_server(() => {
+    day = book_day()
+    _ = day.root.post("/users/{day.first.id}/{each("enable", "disable")}", "")
+
+    // The courier is waiting, just leaving, late, or past the end of their shift.
+    set_clock(each("14:49", "14:50", "16:30", "19:00"))
+    before = day.route(day.first)
+    expect plan_of(day.swap(day.first, "spare")) == plan_of(before)
+    expect day.route(day.first).body == before.body.replace(`"red"`, `"spare"`)
+  })
+}
+
+test "a route can be swapped before its shift starts" with scenarios {
+  with_server(() => {
+    root = signed_in("root")
+    supply_street(root)
+    cat = add_driver(root, "cat", 10, starts: "10:00")
+    _ = book_job(root, "2", "8")
+    _ = root.put("/vehicles/spare", `{"capacity":10}`)
+    expected = root.get("/routes/{cat.route}").body.replace(`"cat"`, `"spare"`)
+    expect swap_vehicle(root, cat.route, "spare").body == expected
+  })
+}
+
+test "a route keeps its place in a tie" with scenarios {
+  with_server(() => {
+    day = book_day()
+    job = day.enter_noon_job(1)
+    for (driver, vehicle) in [(day.first, "truck"), (day.second, "red")] {
+      expect day.swap(driver, vehicle).status() == 200
+      expect day.root.get("/jobs/{job}/proposal").text_at("proposal.route") == day.first.route
+    }
+  })
+}
+
+test "a smaller vehicle can take over only once the load that it can't hold is delivered"
+    with scenarios {
+  with_server(() => {
+    day = book_day()
+    heavy = day.enter_noon_job(15)
+    _ = day.swap(day.first, "truck")
+    _ = day.confirm(heavy, proposal_for(day.root, heavy))
+    for kind in ["pickup", "delivery"] {
+      expect conflict(day.swap(day.first, "spare")) == "overloaded"
+      expect vehicle_of(day.finish(heavy, kind)) == ("truck", 20)
+    }
+
+    // Naming its own vehicle doesn't make the route forget what that has carried.
+    expect day.swap(day.first, "truck").status() == 200
+    expect conflict(day.set_capacity("truck", 14)) == "overloaded"
+
+    swapped = day.swap(day.first, "spare")
+    expect vehicle_of(swapped) == ("spare", 10) and swapped.int_at("stops.0.load_after") == 15
+    power_loss()
+    start([])
+    expect day.route(day.first).body == swapped.body
+
+    // The truck's load gets in the way of nothing that follows.
+    expect conflict(day.set_capacity("spare", 3)) == "overloaded"
+    expect day.set_capacity("spare", 4).status() == 200
+    expect day.root.post("/jobs/{day.later}/withdraw", "").status() == 200
+    expect vehicle_of(day.confirm(day.later, proposal_for(day.root, day.later))) == ("spare", 4)
+  })
+}
+
+test "repeating a swap's idempotency key doesn't undo a later swap" with scenarios {
+  with_server(() => {
+    day = book_day()
+    keyed = day.dispatcher.with_header("idempotency-key", "k")
+    first_reply = swap_vehicle(keyed, day.first.route, "spare")
+    expect vehicle_of(first_reply) == ("spare", 10)
+    _ = day.swap(day.first, "truck")
+    expect swap_vehicle(keyed, day.first.route, "spare").body == first_reply.body
+    expect conflict(swap_vehicle(keyed, day.first.route, "red")) == "key_reused"
+    expect vehicle_of(day.route(day.first)) == ("truck", 20)
+  })
+}
