@@ -32,6 +32,12 @@ pub fn guard(change: RouteChange, after: State, edit tx: Tx) {
   )
 
   tx.guard_rule(
+    "only a dispatcher swaps a route's vehicle",
+    tx.role >= Role.dispatcher.rank
+      or (route.vehicle == was.vehicle and route.swapped_after == was.swapped_after),
+  )
+
+  tx.guard_rule(
     "a route has its vehicle's capacity",
     route.is_closed or after.vehicles.get(route.vehicle)?.capacity == route.capacity,
   )
