@@ -1,6 +1,7 @@
 // Swapping a route's vehicle, on the whole server. Every leg takes 10 minutes and costs 100. The
 // clock stands still, so that times are exact.
 import json
+import tasks
 import server/scenarios { Reply, TestClient, main_host, power_loss, start, stored_rows }
 import ./scenes {
   Driver, add_day_driver, add_driver, add_user, book_job, conflict, enter, plan_of, proposal_for,
@@ -232,5 +233,87 @@ test "repeating a swap's idempotency key doesn't undo a later swap" with scenari
     expect swap_vehicle(keyed, day.first.route, "spare").body == first_reply.body
     expect conflict(swap_vehicle(keyed, day.first.route, "red")) == "key_reused"
     expect vehicle_of(day.route(day.first)) == ("truck", 20)
+  })
+}
+
+test "of two dispatchers who swap to one vehicle at once, just one succeeds" with scenarios {
+  with_server(() => {
+    day = book_day()
+    dispatchers = [day.dispatcher, add_user(day.root, "dee", "dispatcher").client]
+    drivers = [day.first, day.second]
+    replies = simulate(only: [], () => tasks.map_index(2, i => {
+      swap_vehicle(dispatchers[i], drivers[i].route, "spare")
+    }))
+
+    loser = if replies[0].status() == 200 { 1 } else { 0 }
+    expect replies[1 - loser].status() == 200 and conflict(replies[loser]) == "vehicle_busy"
+    expect day.route(drivers[1 - loser]).text_at("vehicle") == "spare"
+    expect day.route(drivers[loser]).text_at("vehicle") == ["red", "blue"][loser]
+  })
+}
+
+test "of a swap and a change that rules it out, just one succeeds" with scenarios {
+  set_time_limit(5m)
+  with_server(() => {
+    day = book_day()
+    _ = day.swap(day.first, "truck")
+    (heavy, third) = (day.enter_noon_job(15), add_user(day.root, "di", "courier").id)
+    offer = proposal_for(day.root, heavy)
+
+    // Each rival has its status and the swap's refusal if it wins, and its own refusal if it loses.
+    (method, path, body, won, swap_refusal, rival_refusal) = each(
+      ("POST", "/routes", route_body("spare", third), 201, "vehicle_busy", "vehicle_busy"),
+      ("PUT", "/vehicles/spare", `{"capacity":3}`, 200, "overloaded", "overloaded"),
+      ("POST", "/jobs/{heavy}/confirm", offer, 200, "overloaded", "stale_proposal"),
+    )
+
+    replies = simulate(only: [], () => tasks.map_index(2, i => {
+      if i == 0 { day.swap(day.first, "spare") } else { day.root.call(method, path, body) }
+    }))
+
+    if day.route(day.first).text_at("vehicle") == "spare" {
+      expect replies[0].status() == 200 and conflict(replies[1]) == rival_refusal
+    } else {
+      expect conflict(replies[0]) == swap_refusal and replies[1].status() == won
+    }
+  })
+}
+
+test "a swap and a report that race both count" with scenarios {
+  with_server(() => {
+    day = book_day()
+    statuses = simulate(only: [], () => tasks.map_index(2, i => {
+      if i == 0 {
+        day.swap(day.first, "spare").status()
+      } else {
+        day.finish(day.later, "pickup").status()
+      }
+    }))
+
+    shown = day.route(day.first)
+    expect statuses == [200, 200] and vehicle_of(shown) == ("spare", 10)
+    expect plan_of(shown) == "sets off 14:50, A finished, B planned 15:00"
+  })
+}
+
+test "whatever fails, just one of a swap's two vehicles is busy, and a retry succeeds"
+    with scenarios {
+  set_time_limit(5m)
+  with_server(() => {
+    day = book_day()
+    main_host().set_clock_speed(100)
+    retrying = day.dispatcher.with_header("idempotency-key", "k")
+    reply = simulate(() => swap_vehicle(retrying, day.first.route, "truck"))
+
+    saved = vehicle_of(day.route(day.first))
+    expect saved == ("truck", 20) or (saved == ("red", 10) and reply.end is not :status(200))
+    expect conflict(day.swap(day.second, saved.0)) == "vehicle_busy"
+    for free in [if saved.0 == "red" { "truck" } else { "red" }, "blue"] {
+      expect day.swap(day.second, free).status() == 200
+    }
+
+    retried = swap_vehicle(retrying, day.first.route, "truck")
+    expect vehicle_of(retried) == ("truck", 20) and plan_of(retried) == waiting_plan
+    expect day.route(day.first).body == retried.body
   })
 }
