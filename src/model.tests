@@ -8,7 +8,7 @@ import random
 import server/scenarios { TestClient, power_loss, start, wait }
 import ./scenes {
   Driver, add_user, conflict, job_body, leg_body, legs_body, moment_at, report, set_off, signed_in,
-  with_server,
+  swap_vehicle, with_server,
 }
 
 const places = 4
@@ -38,11 +38,14 @@ data Move is Json {
 data Refused { code: Text }
 
 // It can't leave for the first stop that isn't `done` before `not_before`. `left_at` is when it did
-// leave, if that was early or the road has changed since.
+// leave, if that was early or the road has changed since. `name` is its courier's, and `heaviest`
+// is the most that its vehicle has brought to a stop since it took over.
 data Van {
   name: Text,
   driver: Driver,
+  vehicle: Text,
   capacity: Int,
+  heaviest: Int = 0,
   starts: Int,
   ends: Int,
   not_before: Int = 0,
@@ -55,6 +58,8 @@ data Van {
 fn Van.loads(self) -> List<Int> {
   List.filled_by(@stops.size, index => @stops[..index + 1].sum(stop => stop.load))
 }
+
+fn Van.on_board(self) -> Int { @stops[..@done].sum(stop => stop.load) }
 
 fn Van.place(self) -> Int {
   if @done == 0 { 0 } else { @stops[@done - 1].place }
@@ -158,6 +163,7 @@ fn Van.without(self, roads: Roads, job: Str, now: Int) -> (Van, Int) {
 
 fn Van.compare(self, root: TestClient, roads: Roads, now: Int) {
   shown = root.get("/routes/{@driver.route}")
+  expect shown.text_at("vehicle") == @vehicle
   expect shown.int_at("capacity") == @capacity and shown.int_at("stops.size") == @stops.size
   if @sets_off(roads) is some(sets_off) {
     expect (moment_at(shown, "sets_off_at") - nine_o_clock) / 1m == sets_off
@@ -223,7 +229,7 @@ fn Day.open_route(edit self, name: Str) {
     .finish()
   route = @root.post("/routes", body).text_at("id")
   driver = Driver { id: courier.id, client: courier.client, route }
-  @vans.push(Van { name, driver, capacity, starts, ends })
+  @vans.push(Van { name, driver, vehicle: name, capacity, starts, ends })
 }
 
 // Returns the stop, whose job has no id yet, and its JSON.
@@ -355,6 +361,7 @@ fn Van.report_stop(edit self, index: Int, now: Int) {
   status = report(@driver.client, @driver.route, stop.job, stop.kind()).status()
   expect status == if is_next or index < @done { 200 } else { 409 }
   if is_next {
+    @heaviest = max(@heaviest, @on_board())
     @done += 1
     @take_new_next_stop(now)
   }
@@ -370,11 +377,38 @@ fn Van.leave_for(edit self, roads: Roads, index: Int, now: Int) {
   if is_next and not @is_heading(roads, now) { @left_at = now }
 }
 
+fn Van.can_go_on_with(self, capacity: Int) -> Bool {
+  @on_board() <= capacity and @loads()[@done..].all(load => load <= capacity)
+}
+
 fn Van.resize(edit self, root: TestClient, capacity: Int) {
-  fits = @loads().all(load => load <= capacity)
-  status = root.put("/vehicles/{@name}", json.object().put("capacity", capacity).finish()).status()
+  fits = @heaviest <= capacity and @can_go_on_with(capacity)
+  status =
+    root.put("/vehicles/{@vehicle}", json.object().put("capacity", capacity).finish()).status()
   expect status == if fits { 200 } else { 409 }
   if fits { @capacity = capacity }
+}
+
+// A vehicle that's free first gets a new capacity, which mustn't reach a route that it has left.
+fn Day.swap(edit self, index: Int) {
+  vehicle = ["mo", "abe", "zed", "spare", "bike", "truck"][@rng.below(6)]
+  route = copy @vans[index].driver.route
+  if @vans.find_where(van => van.vehicle == vehicle) is some(holder) {
+    reply = swap_vehicle(@root, route, vehicle)
+    expect if holder == index { reply.status() == 200 } else { conflict(reply) == "vehicle_busy" }
+    return
+  }
+
+  capacity = 1 + @rng.below(6)
+  expect @root.put("/vehicles/{vehicle}", json.object().put("capacity", capacity).finish()).status()
+    == 200
+  reply = swap_vehicle(@root, route, vehicle)
+  if @vans[index].can_go_on_with(capacity) {
+    expect reply.status() == 200
+    @vans[index] = Van { ..@vans[index], vehicle, capacity, heaviest: 0 }
+  } else {
+    expect conflict(reply) == "overloaded"
+  }
 }
 
 fn Van.disable_or_enable(edit self, root: TestClient) {
@@ -386,7 +420,7 @@ fn Van.disable_or_enable(edit self, root: TestClient) {
 
 fn Day.step(edit self) {
   van = @rng.below(@vans.size)
-  match @rng.below(39) {
+  match @rng.below(42) {
     0..=6 => {
       @propose()
       if @rng.below(3) > 0 { @confirm() }
@@ -408,8 +442,9 @@ fn Day.step(edit self) {
       if @rng.below(3) > 0 { @confirm_move() }
     }
     33 => @confirm_move()
+    34..=36 => @swap(van)
     kind => {
-      if kind == 34 {
+      if kind == 37 {
         power_loss()
         start([])
       }
