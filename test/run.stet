@@ -22,7 +22,7 @@ data Obstacle is Json { reason: Text }
 data Answer is Json { proposal: Proposal?, obstacles: List<Obstacle> }
 data MoveAnswer is Json { proposal: json.RawJson }
 data Stop is Json { job: Text, kind: Text }
-data Route is Json { stops: List<Stop>, sets_off_at: Moment? = none }
+data Route is Json { vehicle: Text, stops: List<Stop>, sets_off_at: Moment? = none }
 
 data NewRoute is Json {
   vehicle: Text,
@@ -122,7 +122,7 @@ fn main() {
 
   // The jobs are booked ahead, so the courier waits.
   opens = now.round_down(1s) + 1h
-  var confirmed = Route { stops: [] }
+  var confirmed = Route { vehicle: "cat", stops: [] }
   for number in 0..stops_per_route / 2 {
     job = enter_job(api, number, opens)
     proposal = api.get_json<Answer>("/jobs/{job}/proposal").proposal else panic("a job didn't fit")
@@ -160,8 +160,14 @@ fn main() {
 
   if heading.stops != confirmed.stops { panic("a stop has moved") }
 
+  // The route is full and under way, and carries on in a spare.
+  _ = api.request("/vehicles/spare", web.Request { method: "PUT", body: :json(`{"capacity":20}`) })
+  swap = web.Request { method: "PUT", body: :json(spelled_out(`{"vehicle":"spare"}`)) }
+  _ = api.request("/routes/{route_id}/vehicle", swap)
+  swapped = Route { ..heading, vehicle: "spare" }
+
   _ = exec.stop(server, :kill, 0s)
   server = start()
-  if api.get_json<Route>("/routes/{route_id}") != heading { panic("the route has changed") }
+  if api.get_json<Route>("/routes/{route_id}") != swapped { panic("the route has changed") }
   if exec.stop(server, :term, 10s) is not :exited(0) { panic("the server didn't stop cleanly") }
 }
