@@ -86,9 +86,10 @@ pub proof fn never_overloaded(travel: Travel, capacity: Int, van: Van, stops: [S
   }
 }
 
-// Two runs of stops that are each within capacity still are, one after the other.
-pub proof fn loads_join(first: [Stop], second: [Stop], capacity: Int) {
-  require every count in 0..=first.size {
+// Two runs of stops that are each within capacity still are, one after the other. The legs to the
+// first `start` stops don't count.
+pub proof fn loads_join(first: [Stop], second: [Stop], start: Size, capacity: Int) {
+  require every count in start..=first.size {
     first[..count].sum(stop => load_change(stop)) <= capacity
   }
 
@@ -97,7 +98,7 @@ pub proof fn loads_join(first: [Stop], second: [Stop], capacity: Int) {
       <= capacity
   }
 
-  claim every count in 0..=first.size + second.size {
+  claim every count in start..=first.size + second.size {
     (first + second)[..count].sum(stop => load_change(stop)) <= capacity
   }
 }
@@ -129,26 +130,33 @@ pub proof fn removes_one_job(stops: [Stop], id: Str, count: Int) {
   }
 }
 
-// A job is loaded before it's unloaded, so taking it out overloads no leg.
-pub proof fn lighter_without_job(stops: [Stop], id: Str, job: Job, capacity: Int) {
+// A job is loaded before it's unloaded, so taking it out overloads no leg. The legs to the first
+// `start` stops don't count.
+pub proof fn lighter_without_job(stops: [Stop], id: Str, job: Job, start: Size, capacity: Int) {
   spec own = stops.filter(stop => stop.job == id)
   spec rest = stops.filter(stop => stop.job != id)
 
   require own.is_prefix_of([job.pickup_stop(id), job.delivery_stop(id)])
-  require every count in 0..=stops.size {
+  require every count in start..=stops.size {
     stops[..count].sum(stop => load_change(stop)) <= capacity
   }
 
-  claim every count in 0..=rest.size { rest[..count].sum(stop => load_change(stop)) <= capacity }
+  claim every count in start..=rest.size {
+    rest[..count].sum(stop => load_change(stop)) <= capacity
+  }
+
   claim stops.sum(stop => load_change(stop))
     == own.sum(stop => load_change(stop)) + rest.sum(stop => load_change(stop))
 
   if stops.size > 0 {
     spec (earlier, last) = (stops[..stops.size - 1], stops[stops.size - 1])
     spec earlier_rest = earlier.filter(stop => stop.job != id)
-    lighter_without_job(earlier, id, job, capacity)
-    prove stops[..earlier.size + 1].sum(stop => load_change(stop)) <= capacity
-    prove rest.sum(stop => load_change(stop)) <= capacity
+    lighter_without_job(earlier, id, job, start, capacity)
+    if start <= stops.size {
+      prove stops[..earlier.size + 1].sum(stop => load_change(stop)) <= capacity
+      prove rest.sum(stop => load_change(stop)) <= capacity
+    }
+
     prove every count in 0..rest.size { rest[..count] == earlier_rest[..count] }
   }
 }

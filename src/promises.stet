@@ -55,6 +55,68 @@ pub spec fn capacities_match(state: State) -> Bool {
   }
 }
 
+// No vehicle has two open routes.
+pub spec fn shares_no_vehicle(state: State) -> Bool {
+  every id: Text, other_id: Text {
+    if id != other_id
+        and saved_route(state, id) is some(route)
+        and saved_route(state, other_id) is some(other) {
+      route.is_closed or other.is_closed or route.vehicle != other.vehicle
+    }
+  }
+}
+
+// Only an open route gets another vehicle, which takes over after its last finished stop. The route
+// keeps its courier and its plan.
+pub spec fn swaps_only_the_vehicle(before: State, after: State) -> Bool {
+  every id: Text {
+    if saved_route(before, id) is some(was) and saved_route(after, id) is some(route) {
+      if route.vehicle == was.vehicle {
+        route.swapped_after == was.swapped_after
+      } else {
+        not was.is_closed
+          and not route.is_closed
+          and route.swapped_after == was.finished_at.size
+          and after.routes.row(id)?.owner == before.routes.row(id)?.owner
+          and timetable.has_same_schedule(route, was)
+      }
+    }
+  }
+}
+
+// So a swap changes no stop's status or expected time, then or later.
+pub proof fn swap_delays_nothing(
+  before: State,
+  after: State,
+  id: Str,
+  travel: Travel,
+  now: Moment,
+) {
+  require swaps_only_the_vehicle(before, after)
+  claim if saved_route(before, id) is some(was)
+      and saved_route(after, id) is some(route)
+      and route.vehicle != was.vehicle {
+    fixed_count(route, now) == fixed_count(was, now) and every index in 0..was.stops.size {
+      timetable.begins(route, travel, now, index) == timetable.begins(was, travel, now, index)
+    }
+  }
+
+  if saved_route(before, id) is some(was)
+      and saved_route(after, id) is some(route)
+      and route.vehicle != was.vehicle {
+    timetable.same_schedule_same_times(route, was, travel, now, was.stops.size)
+  }
+}
+
+// No route's stops or progress change.
+pub spec fn keeps_schedules(before: State, after: State) -> Bool {
+  every id: Text {
+    if saved_route(before, id) is some(was) {
+      saved_route(after, id) is some(route) and timetable.has_same_schedule(route, was)
+    }
+  }
+}
+
 // No route is removed, and neither its finished stops nor the one that its courier is heading for
 // move. What was reported stays reported.
 pub spec fn keeps_fixed_stops(before: State, after: State, now: Moment) -> Bool {
@@ -149,5 +211,5 @@ spec fn fixed_count(route: Route, now: Moment) -> Int {
 }
 
 pub proof fn new_state_is_sound() {
-  claim jobs_match_routes(State {}) and capacities_match(State {})
+  claim jobs_match_routes(State {}) and capacities_match(State {}) and shares_no_vehicle(State {})
 }

@@ -406,7 +406,7 @@ pub fn Route.confirm(
   )
   spec kept = @stops[..fixed]
   proof feasibility.never_overloaded(travel, @capacity, feasibility.setting_out(ahead), rest)
-  proof feasibility.loads_join(kept, rest, @capacity)
+  proof feasibility.loads_join(kept, rest, @swapped_after, @capacity)
 
   was_heading = @is_heading(now)
   @stops.insert(placement.pickup_index, job.pickup_stop(id))

@@ -47,7 +47,7 @@ pub fn Route.withdraw(edit self, travel: Travel, id: Str, job: Job, now: Moment)
 
   if @stops[..@fixed_count(now)].any(stop => stop.job == id) { fail Refusal.under_way }
 
-  proof feasibility.lighter_without_job(@stops, id, job, @capacity)
+  proof feasibility.lighter_without_job(@stops, id, job, @swapped_after, @capacity)
   proof feasibility.removes_one_job(@stops, id, @fixed_count(now))
   var remaining = Route { ..self, stops: @stops.filter(stop => stop.job != id) }
   if remaining.find_missing_leg(travel) is some(leg) { fail leg }

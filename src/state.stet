@@ -114,6 +114,8 @@ pub State is saved_state.Stored {
       proved require promises.keeps_confirmed_jobs(before, after)
       proved require if promises.jobs_match_routes(before) { promises.jobs_match_routes(after) }
       proved require if promises.capacities_match(before) { promises.capacities_match(after) }
+      proved require if promises.shares_no_vehicle(before) { promises.shares_no_vehicle(after) }
+      proved require promises.swaps_only_the_vehicle(before, after)
       proved require promises.keeps_fixed_stops(before, after, tx.now)
       proved require promises.keeps_windows(before, after, tx.now)
       proved require promises.moves_one_stop_at_a_time(before, after, tx.now)

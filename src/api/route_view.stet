@@ -36,6 +36,7 @@ pub data RouteView is Json {
 pub fn of(id: Str, courier: Str, route: Route, travel: Travel, now: Moment) -> RouteView {
   claim result.sets_off_at
     == if route.finished_at.size < route.stops.size { some(route.sets_off_at) } else { none }
+  claim result.vehicle == route.vehicle and result.capacity == route.capacity
   claim result.stops.size == route.stops.size
   claim every index, view in result.stops { shows(view, route, travel, now, index) }
 

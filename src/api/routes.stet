@@ -63,6 +63,12 @@ fn capacity_of(state: State, vehicle: Str) -> Load {
 }
 
 fn check_free_vehicle(state: State, vehicle: Str) {
+  claim every id: Text {
+    if succeeds and promises.saved_route(state, id) is some(route) {
+      route.is_closed or route.vehicle != vehicle
+    }
+  }
+
   if state.routes.count_by(it => it.busy_vehicle, vehicle) > 0 {
     fail error.conflict("This vehicle has an open route already.", code: "vehicle_busy")
   }
@@ -199,25 +205,34 @@ fn save_report(
   route_view.of(id, caller.id, route, state.travel, now)
 }
 
+// Returns the route's courier too.
+fn find_open_route(state: State, caller: SignedIn<Text>, id: Str) -> (Text, Route) {
+  (courier, route) = access.find_route(state, caller, id)
+  if route.is_closed { fail refusals.to_error(Refusal.closed) }
+  (courier, route)
+}
+
 data Handover is Json { courier: Id }
 
 // Only a route's courier can finish its stops, so this is the way out when they can't go on.
 fn hand_over(dispatcher: Dispatcher, request: Request, id: Str, handover: Handover) -> Response {
   database.write(request, dispatcher.caller, (state, tx) => {
-    (old_courier, route) = access.find_route(state, dispatcher.caller, id)
-    if route.is_closed { fail refusals.to_error(Refusal.closed) }
+    spec before = state
+    (old_courier, route) = find_open_route(state, dispatcher.caller, id)
+    prove promises.saved_route(state, id) == route
     if handover.courier != old_courier {
       check_free_courier(state, tx, handover.courier)
       state.routes.put(id, Private(handover.courier, route))
+      prove promises.saved_route(state, id) == route
     }
 
+    prove promises.keeps_schedules(before, state)
     http.json_of(200, route_view.of(id, handover.courier, route, state.travel, tx.now))
   })
 }
 
 data Swap is Json { vehicle: VehicleName }
 
-// The body is read late, so that the route's refusals come before that of any vehicle's name.
 fn swap_vehicle(
   dispatcher: Dispatcher,
   request: Request,
@@ -225,28 +240,75 @@ fn swap_vehicle(
   body: http.Later<Swap>,
 ) -> Response {
   database.write(request, dispatcher.caller, (state, tx) => {
-    var (courier, route) = access.find_route(state, dispatcher.caller, id)
-    if route.is_closed { fail refusals.to_error(Refusal.closed) }
-    vehicle = body.read().vehicle
-    if vehicle != route.vehicle {
-      capacity = capacity_of(state, vehicle)
-      check_free_vehicle(state, vehicle)
-      route.swap_vehicle(vehicle, capacity) catch why {
-        fail error.conflict("This vehicle can't hold the rest of the route's load.", code: "{why}")
-      }
+    // The route's refusals come first, even if no vehicle could have this name.
+    _ = find_open_route(state, dispatcher.caller, id)
+    http.json_of(200, save_swap(edit state, dispatcher.caller, id, body.read().vehicle, tx.now))
+  })
+}
 
-      state.routes.put(id, Private(courier, route))
+fn save_swap(
+  edit state: State,
+  caller: SignedIn<Text>,
+  id: Str,
+  vehicle: Str,
+  now: Moment,
+) -> RouteView {
+  // The route has that vehicle, and no other route changes.
+  claim if succeeds { promises.saved_route(state, id)?.vehicle == vehicle }
+  claim state.routes.differs_only_at((old state).routes, id)
+
+  // A dispatcher may give an open route any free vehicle that can hold the rest of its load.
+  claim if caller.role >= Role.dispatcher.rank
+      and promises.saved_route(old state, id) is some(was)
+      and not was.is_closed
+      and (old state).vehicles.row(vehicle) is some(spare)
+      and (old state).routes.count_by(it => it.busy_vehicle, vehicle) == 0
+      and (every count in was.finished_at.size..=was.stops.size {
+        was.load_after(count) <= spare.capacity
+      }) {
+    succeeds
+  }
+
+  // Naming its own vehicle changes nothing.
+  claim if promises.saved_route(old state, id)?.vehicle == vehicle { identical(state, old state) }
+
+  claim if promises.shares_no_vehicle(old state) { promises.shares_no_vehicle(state) }
+  claim promises.swaps_only_the_vehicle(old state, state)
+  claim promises.keeps_fixed_stops(old state, state, now)
+  claim promises.keeps_windows(old state, state, now)
+  claim promises.moves_one_stop_at_a_time(old state, state, now)
+  claim promises.sets_off_on_time(old state, state, now)
+
+  var (courier, route) = find_open_route(state, caller, id)
+  prove promises.saved_route(state, id) == route
+  if vehicle != route.vehicle {
+    capacity = capacity_of(state, vehicle)
+    check_free_vehicle(state, vehicle)
+    route.swap_vehicle(vehicle, capacity) catch why {
+      fail error.conflict("This vehicle can't hold the rest of the route's load.", code: "{why}")
     }
 
-    http.json_of(200, route_view.of(id, courier, route, state.travel, tx.now))
-  })
+    state.routes.put(id, Private(courier, route))
+    prove promises.saved_route(state, id) == route
+  }
+
+  route_view.of(id, courier, route, state.travel, now)
 }
 
 fn close(dispatcher: Dispatcher, request: Request, id: Str) -> Response {
   database.write(request, dispatcher.caller, (state, _) => {
-    var (courier, route) = access.find_route(state, dispatcher.caller, id)
-    route.close() catch why { fail refusals.to_error(why) }
-    state.routes.put(id, Private(courier, route))
+    save_closing(edit state, dispatcher.caller, id)
     http.empty(204)
   })
+}
+
+fn save_closing(edit state: State, caller: SignedIn<Text>, id: Str) {
+  claim if promises.shares_no_vehicle(old state) { promises.shares_no_vehicle(state) }
+  claim promises.swaps_only_the_vehicle(old state, state)
+  claim promises.keeps_schedules(old state, state)
+
+  var (courier, route) = access.find_route(state, caller, id)
+  prove promises.saved_route(state, id) == route
+  route.close() catch why { fail refusals.to_error(why) }
+  state.routes.put(id, Private(courier, route))
 }

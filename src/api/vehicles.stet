@@ -40,18 +40,9 @@ fn set_up(manager: Manager, request: Request, name: WithSlashes, input: VehicleI
 // The vehicle's open route, if it has one, gets the new capacity too.
 fn set_capacity(edit state: State, caller: SignedIn<Text>, name: Str, capacity: Load) {
   claim if succeeds and promises.capacities_match(old state) { promises.capacities_match(state) }
-
-  // No route's stops or progress change.
-  claim every id: Text {
-    if promises.saved_route(old state, id) is some(was) {
-      promises.saved_route(state, id) is some(route)
-        and route.stops == was.stops
-        and route.finished_at == was.finished_at
-        and route.sets_off_at == was.sets_off_at
-        and route.is_departure_final == was.is_departure_final
-        and route.shift == was.shift
-    }
-  }
+  claim if promises.shares_no_vehicle(old state) { promises.shares_no_vehicle(state) }
+  claim promises.swaps_only_the_vehicle(old state, state)
+  claim promises.keeps_schedules(old state, state)
 
   found = state.routes.find(it => it.busy_vehicle, name)
   prove every id: Text {
@@ -72,6 +63,7 @@ fn set_capacity(edit state: State, caller: SignedIn<Text>, name: Str, capacity: 
 
   if found is some((id, _)) {
     var (courier, route) = access.find_route(state, caller, id)
+    prove promises.saved_route(state, id) == route
     prove route.vehicle == name
     route.set_capacity(capacity) catch why { fail refusals.to_error(why) }
     state.routes.put(id, Private(courier, route))
