@@ -100,12 +100,6 @@ pub proof fn swap_delays_nothing(
       timetable.begins(route, travel, now, index) == timetable.begins(was, travel, now, index)
     }
   }
-
-  if saved_route(before, id) is some(was)
-      and saved_route(after, id) is some(route)
-      and route.vehicle != was.vehicle {
-    timetable.same_schedule_same_times(route, was, travel, now, was.stops.size)
-  }
 }
 
 // No route's stops or progress change.

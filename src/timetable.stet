@@ -95,21 +95,6 @@ pub spec fn has_same_schedule(route: Route, was: Route) -> Bool {
     and route.is_departure_final == was.is_departure_final
 }
 
-pub proof fn same_schedule_same_times(
-  route: Route,
-  was: Route,
-  travel: Travel,
-  now: Moment,
-  count: Size,
-) {
-  require has_same_schedule(route, was)
-  claim every done in 0..=count {
-    leaves(route, travel, now, done) == leaves(was, travel, now, done)
-  }
-
-  if count > 0 { same_schedule_same_times(route, was, travel, now, count - 1) }
-}
-
 // Each stop from `first` on begins inside its window, and the last is over by the route's end.
 pub spec fn is_on_time_from(route: Route, travel: Travel, now: Moment, first: Int) -> Bool {
   leaves(route, travel, now, route.stops.size) is some(done_at)

@@ -280,7 +280,6 @@ fn save_swap(
   claim promises.sets_off_on_time(old state, state, now)
 
   var (courier, route) = find_open_route(state, caller, id)
-  prove promises.saved_route(state, id) == route
   if vehicle != route.vehicle {
     capacity = capacity_of(state, vehicle)
     check_free_vehicle(state, vehicle)

@@ -53,14 +53,6 @@ fn set_capacity(edit state: State, caller: SignedIn<Text>, name: Str, capacity: 
     }
   }
 
-  prove every id: Text {
-    if promises.saved_route(state, id) is some(route)
-        and not route.is_closed
-        and route.vehicle == name {
-      found is some((busy, _)) and busy == id
-    }
-  }
-
   if found is some((id, _)) {
     var (courier, route) = access.find_route(state, caller, id)
     prove promises.saved_route(state, id) == route
