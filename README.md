@@ -61,6 +61,7 @@ except set off or report stops.
 | `POST /jobs/:id/move` | dispatcher | Takes that proposal, and returns the new route |
 | `POST /routes` | dispatcher | Opens a route |
 | `PUT /routes/:id/courier` | dispatcher | Hands it to another `courier` |
+| `PUT /routes/:id/vehicle` | dispatcher | Swaps it to another `vehicle`, and returns the route |
 | `POST /routes/:id/close` | dispatcher | Once every stop is finished |
 | `GET /routes`, `GET /routes/:id` | courier (their own) | The list has open routes, or with `?is_closed=true`, closed ones |
 | `POST /routes/:id/finish` | its courier | Takes `job`, and `kind` (`pickup` or `delivery`), and returns the route |
@@ -101,6 +102,19 @@ even if it adds more than it saves. Asking for one is refused as a withdrawal is
 3. as a confirmation on the new route is;
 4. with `stale_proposal` if `saved_cost` is no longer right.
 
+## Swapping a vehicle
+
+A swap changes only an open route's `vehicle` and `capacity`. The new vehicle carries on from where the
+old one was, and the old one is free at once. Naming the route's own vehicle changes nothing. A swap is
+refused for the first of these that applies:
+
+1. 404 for an unknown route, or 409 `closed`.
+2. 400: the vehicle isn't set up.
+3. 409 `vehicle_busy`: it has another open route.
+4. 409 `overloaded`: it can't hold what's on board, or the load on a leg that's still to come.
+
+A route saves where its vehicle took over, so going back to a version without swaps may take a backup.
+
 ## When a courier sets off
 
 A courier waits at their last finished stop, or at the route's start, until it's time to leave for the
@@ -128,7 +142,11 @@ fixed, and a route that hasn't started gets its wait then. Going back to that ve
 - A confirmed job is on exactly one route, where it's picked up once and then delivered once. No
   other job is on any route. A change may withdraw or move it, but can't delete it, or alter its load or
   its windows.
-- No route has more load on a leg than its capacity, and an open route's capacity is its vehicle's.
+- No route has more load on a leg than its capacity, from the leg on which its vehicle took over. An open
+  route's capacity is its vehicle's.
+- No vehicle has two open routes.
+- Only an open route gets another vehicle, which takes over after the last finished stop. That changes
+  neither its courier, its shift, its stops, their statuses or expected times, nor when the courier sets off.
 - When a job is added, the saved route expects to meet the window of each stop that could still move,
   and its own end, counting waiting and loading. That's by the legs of that moment, so a slower road
   or a slow courier can still make it late.
@@ -143,7 +161,7 @@ fixed, and a route that hasn't started gets its wait then. Going back to that ve
 - A departure that needed no wait, or was early, is saved as final, and then holds whatever the clock
   says.
 
-The first two are proved of a new store, and to stay true once they are. Data that an earlier version
+The first three are proved of a new store, and to stay true once they are. Data that an earlier version
 saved had to pass the run-time checks below.
 
 **Proved of the function that answers each request:**
@@ -164,8 +182,10 @@ saved had to pass the run-time checks below.
 - A report, of setting off or of finishing, is accepted only from the route's courier, and only for the
   next stop of a route that has started, or for a finished one. A repeat changes nothing. Their report
   of the next stop is then always accepted, and leaves it fixed. Setting off finishes no stop.
-- A route is shown with its own stops, loads, statuses and `sets_off_at`, and the timetable's times
-  and lateness.
+- A dispatcher's swap of an open route is accepted if the vehicle is set up, is free and can hold the rest
+  of the load. The route then has that vehicle, and no other route changes. Naming its own changes nothing.
+- A route is shown with its own vehicle, capacity, stops, loads, statuses and `sets_off_at`, and the
+  timetable's times and lateness.
 - A courier who asks for a route, or reports on one, gets the same reply or refusal whatever other
   couriers' routes hold, and whether or not they exist. A handler can look inside a stored route only
   through one function, which gives a courier only their own.
@@ -182,7 +202,7 @@ tested:
 
 **Checked on every change,** which is refused if it fails: only the right role edits vehicles, legs
 and jobs; only a dispatcher or its courier edits a route, apart from the server's review of departures
-as it starts; only its courier finishes its stops or sets off early;
+as it starts; only its courier finishes its stops or sets off early; only a dispatcher swaps its vehicle;
 jobs keep their order on a route; and a vehicle or a courier has one open route. The rules above on
 jobs, vehicles' capacities, windows and fixed stops are checked there again.
 
@@ -198,6 +218,9 @@ jobs, vehicles' capacities, windows and fixed stops are checked there again.
   survives one with a confirmation or another move.
 - That a withdrawal or a move is refused only for the reasons above, and in that order. It's proved just
   of the route itself that it gives up any job that it can do without.
+- That a swap survives those faults, and a race with another swap, a new route, a new capacity, a
+  confirmation or a report of a finished stop.
+- That a swap's refusals come in the order above, and that it honors an idempotency key.
 - Who may call each request, such as that a courier can't close their route or hand it over.
 - That a courier's list of routes gives nothing away about others'. How long a reply takes isn't checked.
 - That a courier can't make the store grow by repeating a report.
@@ -208,4 +231,4 @@ With 20 routes of 398 stops, a proposal took 50 ms. At the limits, 500 such rout
 2.5 s to explain a job that fit nowhere, and the server peaked at 500 MB. Confirming took 5 ms.
 A batch of legs that moved all 500 couriers' waits took 0.5 s, of the second or so that a change may take.
 With 493 such routes, asking for a move took 1.8 s where a proposal took 1.5 s. Moving took 11 ms, and
-withdrawing 5 ms.
+withdrawing 5 ms. With 500 open routes, 100 of them full, swapping a full one's vehicle took 3 ms.
