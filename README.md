@@ -134,7 +134,10 @@ fixed, and a route that hasn't started gets its wait then. Going back to that ve
 
 ## What's proved, and what isn't
 
-"Feasible" is defined in src/feasibility.stet, and a route's expected times in src/timetable.stet.
+A stop is *fixed* once it's finished, or its courier is heading for it. A position for a job is
+*feasible* if it moves no fixed stop, uses only supplied legs, never overloads the vehicle, and meets the
+route's end and the window of every stop that isn't fixed. src/feasibility.stet has the exact definition,
+and src/timetable.stet defines a route's expected times.
 
 **Proved of everything that's saved,** by any request, including one that's added later
 (src/promises.stet):
@@ -150,8 +153,8 @@ fixed, and a route that hasn't started gets its wait then. Going back to that ve
 - When a job is added, the saved route expects to meet the window of each stop that could still move,
   and its own end, counting waiting and loading. That's by the legs of that moment, so a slower road
   or a slow courier can still make it late.
-- When a route loses a job, no other stop is then expected to be late, or later if it was late already.
-  Nor is the route's end.
+- Taking a job off a route makes no other stop late, and no late stop later. The same goes for the
+  route's end.
 - Finished stops, and the one that the courier is heading for, never move or disappear. No route is
   removed, and a closed one has no unfinished stop.
 - A change finishes at most a route's next stop.
@@ -161,8 +164,8 @@ fixed, and a route that hasn't started gets its wait then. Going back to that ve
 - A departure that needed no wait, or was early, is saved as final, and then holds whatever the clock
   says.
 
-The first three are proved of a new store, and to stay true once they are. Data that an earlier version
-saved had to pass the run-time checks below.
+For the first three, the proof is that they hold of an empty store, and that no change breaks them. Data
+that an earlier version saved is outside that proof, but had to pass the run-time checks below.
 
 **Proved of the function that answers each request:**
 
@@ -170,18 +173,18 @@ saved had to pass the run-time checks below.
   feasible position is cheaper, on any open route that has a courier and isn't full (or on the one
   that `?route=` names). It's null only if there's no such position. A tie goes to the lowest route
   id, then the earliest pickup, then the earliest delivery.
-- A dispatcher's confirmation is accepted exactly when the job is waiting, and its route has a courier
-  and would propose just that at that moment. It adds only the job's two stops, and doesn't delay the
-  stop that the courier is heading for.
+- A dispatcher's confirmation is accepted exactly when the job is waiting, the route has a courier, and
+  that route would still make the same proposal. The job is then on that route, no other route changes,
+  and the stop that the courier is heading for isn't delayed.
 - A withdrawal that's accepted takes just the job's stops off its route, and leaves the job waiting.
 - A move's proposal is the cheapest in the same way, among the routes other than the job's own. It's made
-  only for a job that could be withdrawn, and that would save what it says.
+  only for a job that could be withdrawn, and its `saved_cost` is right.
 - A dispatcher's move is accepted only if the job is on `from_route`, withdrawing it saves `saved_cost`,
-  and the new route would propose just that. The job is then on the new route, and the old one is as a
-  withdrawal leaves it.
-- A report, of setting off or of finishing, is accepted only from the route's courier, and only for the
-  next stop of a route that has started, or for a finished one. A repeat changes nothing. Their report
-  of the next stop is then always accepted, and leaves it fixed. Setting off finishes no stop.
+  and the new route would still make the same proposal. The job is then on the new route, and the old one
+  is as a withdrawal leaves it.
+- Only a route's courier can report setting off or finishing, and only for the next stop or a finished
+  one. Once the shift has started, their report of the next stop is accepted, and leaves that stop fixed.
+  A repeat changes nothing, and setting off finishes no stop.
 - A dispatcher's swap of an open route is accepted if the vehicle is set up, is free and can hold the rest
   of the load. The route then has that vehicle, and no other route changes. Naming its own changes nothing.
 - A route is shown with its own vehicle, capacity, stops, loads, statuses and `sets_off_at`, and the
@@ -190,15 +193,28 @@ saved had to pass the run-time checks below.
   couriers' routes hold, and whether or not they exist. A handler can look inside a stored route only
   through one function, which gives a courier only their own.
 
+**Proved of the code that edits one route,** though it's only tested that each request calls that code
+and saves its answer:
+
+- A job's two stops go in at the proposed indexes, and the other stops keep their order.
+- A report is refused until the route has started.
+- A job can be taken off unless it's under way, or the rest of the route would lack a leg or break a
+  promise.
+
 **The proofs stop** at the store and at sign-in, which they trust, and say nothing of a call that
-panics. They take the clock's word for the time, with the limit given above, and a change has one time
-however long it takes to save (NOTES.md). What goes into those functions, and what comes out, is only
-tested:
+panics. So a request that's "accepted" above can still be refused by a full store, or by a run-time
+check. They also trust the clock, and setting that back can free a stop (see "When a courier sets off").
+A change counts from when it's checked, and not from when its saving ends (NOTES.md).
+
+What goes into the proved functions, and what comes out, is only tested:
 
 - Reading the request and the clock, and writing JSON.
 - That a job, a leg, a vehicle or a new route is saved as it was sent.
 - That the job which gets a proposal, or the route which is shown, is the one that was asked for.
 - Deciding whether a courier's account can drive.
+- Deciding that a vehicle is free, as it should be once its route is closed or swapped to another.
+- That a route belongs to the right courier: the one named when it was opened or last handed over. Only
+  a report and a swap are proved to leave that alone.
 
 **Checked on every change,** which is refused if it fails: only the right role edits vehicles, legs
 and jobs; only a dispatcher or its courier edits a route, apart from the server's review of departures
@@ -216,11 +232,11 @@ jobs, vehicles' capacities, windows and fixed stops are checked there again.
   handover.
 - That a withdrawal and a move survive those faults too, and a race with either report, and that a move
   survives one with a confirmation or another move.
-- That a withdrawal or a move is refused only for the reasons above, and in that order. It's proved just
-  of the route itself that it gives up any job that it can do without.
+- That a withdrawal or a move is refused only for the reasons above, and in that order.
 - That a swap survives those faults, and a race with another swap, a new route, a new capacity, a
   confirmation or a report of a finished stop.
-- That a swap's refusals come in the order above, and that it honors an idempotency key.
+- That a swap's refusals come in the order above, that naming the route's own vehicle succeeds, and that
+  a swap honors an idempotency key.
 - Who may call each request, such as that a courier can't close their route or hand it over.
 - That a courier's list of routes gives nothing away about others'. How long a reply takes isn't checked.
 - That a courier can't make the store grow by repeating a report.
