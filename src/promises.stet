@@ -139,6 +139,17 @@ pub spec fn keeps_windows(before: State, after: State, now: Moment) -> Bool {
   }
 }
 
+// A route whose courier is overdue may lose a job, but its stops change in no other way.
+pub spec fn spares_overdue_routes(before: State, after: State, now: Moment) -> Bool {
+  every id: Text {
+    if saved_route(before, id) is some(was)
+        and saved_route(after, id) is some(route)
+        and timetable.is_overdue(was, after.travel, now) {
+      route.stops == was.stops or has_lost_a_job(was, route)
+    }
+  }
+}
+
 // The other stops are all still there, in order, and none is new.
 spec fn has_lost_a_job(was: Route, route: Route) -> Bool {
   any id: Text { route.stops == was.stops_without(id) }

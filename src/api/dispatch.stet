@@ -12,6 +12,7 @@ import /src/planner { Candidate }
 import /src/promises
 import /src/route { Placement, Route }
 import /src/state { database, Order, State }
+import /src/timetable
 import /src/travel { MissingLeg }
 import ./refusals
 import ./route_view
@@ -97,6 +98,12 @@ pub fn answer(
         delivery_index: best.delivery_index,
         added_cost: best.added_cost,
       }
+  }
+
+  // No job is proposed for a courier who is overdue.
+  claim if succeeds and result.proposal is some(best) {
+    promises.saved_route(state, best.route) is some(route)
+      and not timetable.is_overdue(route, state.travel, now)
   }
 
   // No saved route has a cheaper offer. A tie goes to the lowest id, which was opened first.
@@ -215,6 +222,7 @@ pub fn book(
   claim if promises.capacities_match(old state) { promises.capacities_match(state) }
   claim promises.keeps_fixed_stops(old state, state, now)
   claim promises.keeps_windows(old state, state, now)
+  claim promises.spares_overdue_routes(old state, state, now)
   claim promises.moves_one_stop_at_a_time(old state, state, now)
   claim promises.sets_off_on_time(old state, state, now)
 

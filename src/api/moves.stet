@@ -124,6 +124,7 @@ fn make_move(
   claim if succeeds and promises.capacities_match(old state) { promises.capacities_match(state) }
   claim if succeeds { promises.keeps_fixed_stops(old state, state, now) }
   claim if succeeds { promises.keeps_windows(old state, state, now) }
+  claim if succeeds { promises.spares_overdue_routes(old state, state, now) }
   claim if succeeds { promises.moves_one_stop_at_a_time(old state, state, now) }
   claim if succeeds { promises.sets_off_on_time(old state, state, now) }
 
