@@ -9,8 +9,9 @@
 
 ## Rules that must always hold
 
-1. I'm offered the cheapest position that works, and I'm told "nowhere" only if there is none. That
-   counts the positions ahead of a stop that its courier needn't leave for yet.
+1. I'm offered the cheapest position that works, among the routes that can take a job, and I'm told
+   "nowhere" only if there is none. That counts the positions ahead of a stop that its courier needn't
+   leave for yet.
 2. No vehicle is ever overloaded, on any leg, even when two dispatchers confirm at once. That includes
    a vehicle that's swapped in, from the leg on which it takes over.
 3. A new job never makes us break a promised window, counting waiting and loading time. That
@@ -25,6 +26,7 @@
    a vehicle.
 9. A vehicle never has two open routes, even when two dispatchers ask for it at once.
 10. A swap changes none of my stops, their statuses or their expected times, nor when I set off.
+11. No job is proposed for, confirmed on or moved to a route whose courier is overdue.
 
 ## Other rules
 
@@ -53,7 +55,8 @@
   stop has its time, but no `is_late`. Setting off can't be undone either.
 - If the clock is set back to before a route's start, its courier may still report if they've finished
   a stop, or if they're heading for one that the clock didn't free.
-- A courier who is overdue at a stop, and hasn't reported it, is expected to finish it right now.
+- A courier who should have finished a stop, and hasn't reported it, is expected to finish it right now,
+  even once they're overdue.
 - A route whose courier is disabled takes no job until they're enabled or it's handed over.
 - A vehicle's capacity can't be lowered below the load on any leg of its open route, even one that it
   has driven. Legs that were finished before it was last swapped in don't count.

@@ -72,8 +72,8 @@ among its stops (from 0), and the `added_cost`. It holds no room. Confirming get
 `stale_proposal` unless it's still what that route would propose, and you then ask again.
 
 If a job fits nowhere, `proposal` is null, and `obstacles` has a `reason` and a `message` for each
-route. The reasons are `closed`, `no_courier`, `route_full`, `vehicle_too_small`, `no_room`,
-`route_late`, `missing_leg` (which names one) and `no_time`.
+route. The reasons are `closed`, `no_courier`, `courier_overdue`, `route_full`, `vehicle_too_small`,
+`no_room`, `route_late`, `missing_leg` (which names one) and `no_time`.
 
 Times are RFC 3339. A list takes `limit` (up to 1,000) and `cursor`, and returns `items` and the `next`
 cursor. A page of long routes has fewer than `limit`, so read on until `next` is null. An error has an
@@ -132,6 +132,18 @@ its window's opening less the drive. A route shows it as `sets_off_at`, unless n
 In data from before couriers could wait, a stop that's fixed when this version first starts stays
 fixed, and a route that hasn't started gets its wait then. Going back to that version takes a backup.
 
+## When a courier is overdue
+
+A courier is overdue once their `heading` stop is unreported **more than 30 minutes** after it should have
+been finished. That's counted from `sets_off_at`, with the drive by the current legs, any wait for the
+window, and the work there. So a report ends it, and a slower leg can, but a handover or a swap doesn't.
+
+Meanwhile their route takes no job. Its obstacle is `courier_overdue`, and confirming or moving a job onto
+it gets 409 `courier_overdue`. Only `no_courier` comes before that. Everything else works as usual.
+
+The service can't know where a van is. One that has broken down is still offered jobs until those 30
+minutes are up, or for as long as it has no stop to head for, and one that's only slow to report gets none.
+
 ## What's proved, and what isn't
 
 A stop is *fixed* once it's finished, or its courier is heading for it. A position for a job is
@@ -153,6 +165,7 @@ and src/timetable.stet defines a route's expected times.
 - When a job is added, the saved route expects to meet the window of each stop that could still move,
   and its own end, counting waiting and loading. That's by the legs of that moment, so a slower road
   or a slow courier can still make it late.
+- No job is added to a route whose courier is overdue.
 - Taking a job off a route makes no other stop late, and no late stop later. The same goes for the
   route's end.
 - Finished stops, and the one that the courier is heading for, never move or disappear. No route is
@@ -170,9 +183,9 @@ that an earlier version saved is outside that proof, but had to pass the run-tim
 **Proved of the function that answers each request:**
 
 - A proposal is feasible, has the pickup before the delivery, and adds the cost that it says. No
-  feasible position is cheaper, on any open route that has a courier and isn't full (or on the one
-  that `?route=` names). It's null only if there's no such position. A tie goes to the lowest route
-  id, then the earliest pickup, then the earliest delivery.
+  feasible position is cheaper, on any open route that isn't full, and has a courier who isn't overdue (or
+  on the one that `?route=` names). It's null only if there's no such position, and is never for an overdue
+  courier. A tie goes to the lowest route id, then the earliest pickup, then the earliest delivery.
 - A dispatcher's confirmation is accepted exactly when the job is waiting, the route has a courier, and
   that route would still make the same proposal. The job is then on that route, no other route changes,
   and the stop that the courier is heading for isn't delayed.
@@ -220,7 +233,7 @@ What goes into the proved functions, and what comes out, is only tested:
 and jobs; only a dispatcher or its courier edits a route, apart from the server's review of departures
 as it starts; only its courier finishes its stops or sets off early; only a dispatcher swaps its vehicle;
 jobs keep their order on a route; and a vehicle or a courier has one open route. The rules above on
-jobs, vehicles' capacities, windows and fixed stops are checked there again.
+jobs, vehicles' capacities, windows, overdue couriers and fixed stops are checked there again.
 
 **Only tested:**
 
@@ -240,7 +253,8 @@ jobs, vehicles' capacities, windows and fixed stops are checked there again.
 - Who may call each request, such as that a courier can't close their route or hand it over.
 - That a courier's list of routes gives nothing away about others'. How long a reply takes isn't checked.
 - That a courier can't make the store grow by repeating a report.
-- The reasons why a job doesn't fit.
+- The reasons why a job doesn't fit, and which refusal a confirmation gets.
+- That a confirmation which races an overdue courier's report succeeds only after it.
 - The whole server, against a plain model of random days (src/model.tests).
 
 With 20 routes of 398 stops, a proposal took 50 ms. At the limits, 500 such routes, it took 1.2 s, or

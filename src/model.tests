@@ -2,7 +2,8 @@
 // step. The model shares no code with the server, so it also checks the handlers and the JSON.
 //
 // The model counts whole minutes from 09:00. Each request really comes a moment after its minute,
-// so the server is given deadlines that are 30 seconds later than the model's.
+// so the server is given deadlines that are 30 seconds later than the model's. That moment grows
+// through the day, so what the model counts as 30 minutes is always a little more.
 import json { Json }
 import random
 import server/scenarios { TestClient, power_loss, start, wait }
@@ -114,8 +115,17 @@ fn Van.with_job(self, job: (Stop, Stop), pickup_index: Int, delivery_index: Int,
   van
 }
 
+// Why it takes no job at all, if that's down to its courier.
+fn Van.courier_trouble(self, roads: Roads, now: Int) -> Text? {
+  if @is_disabled { return "no_courier" }
+  if not @is_heading(roads, now) { return none }
+  next = @stops[@done]
+  arrives = (try @sets_off(roads)) + (try roads.get((@place(), next.place))).minutes
+  if now - (max(arrives, next.opens) + next.service) >= 30 { "courier_overdue" } else { none }
+}
+
 fn Van.offer(self, roads: Roads, job: (Stop, Stop), now: Int) -> Offer? {
-  if @is_disabled { return none }
+  if @courier_trouble(roads, now) is not none { return none }
   (_, old_cost) = @drive(roads, now) else panic("no road is removed")
   var offers = List<Offer>()
   for pickup_index in @fixed(roads, now)..=@stops.size {
@@ -217,7 +227,7 @@ fn Day.set_road(edit self, from: Int, to: Int, slowest: Int = 5) {
 }
 
 fn Day.open_route(edit self, name: Str) {
-  (capacity, starts, ends) = (3 + @rng.below(3), @rng.below(10), 40 + @rng.below(40))
+  (capacity, starts, ends) = (3 + @rng.below(3), @rng.below(10), 40 + @rng.below(80))
   courier = add_user(@root, name, "courier")
   _ = @root.put("/vehicles/{name}", json.object().put("capacity", capacity).finish())
   body = json.object()
@@ -263,6 +273,14 @@ fn Day.ask_for_proposal(edit self, job: (Stop, Stop)) {
     @proposed.push((job, best))
   } else {
     expect reply.json_at("proposal") == "null" and reply.int_at("obstacles.size") == @vans.size
+    for index, van in @vans {
+      reason = reply.text_at("obstacles.{index}.reason")
+      if van.courier_trouble(@roads, @now) is some(trouble) {
+        expect reason == trouble
+      } else {
+        expect reason != "no_courier" and reason != "courier_overdue"
+      }
+    }
   }
 }
 
@@ -270,11 +288,13 @@ fn Day.confirm(edit self) {
   (job, offer) = @proposed.pop() else return
   index = @vans.find_where(van => van.driver.route == offer.route) else panic("a van offered it")
   is_fresh = @vans[index].offer(@roads, job, @now) == offer
-  status = @root.post("/jobs/{job.0.job}/confirm", json.encode(offer)).status()
-  expect status == if is_fresh { 200 } else { 409 }
+  reply = @root.post("/jobs/{job.0.job}/confirm", json.encode(offer))
   if is_fresh {
+    expect reply.status() == 200
     @vans[index] = @vans[index].with_job(job, offer.pickup_index, offer.delivery_index, @now)
     @booked.push(job)
+  } else {
+    expect conflict(reply) == (@vans[index].courier_trouble(@roads, @now) else "stale_proposal")
   }
 }
 
@@ -342,7 +362,7 @@ fn Day.confirm_move(edit self) {
   {
     if not @vans[from].stops.has(job.0) { fail Refused { code: "stale_proposal" } }
     if @best_move(job, @vans[to..to + 1]) != move {
-      fail Refused { code: if @vans[to].is_disabled { "no_courier" } else { "stale_proposal" } }
+      fail Refused { code: @vans[to].courier_trouble(@roads, @now) else "stale_proposal" }
     }
 
     @vans[from] = @vans[from].without(@roads, job.0.job, @now).0
@@ -418,6 +438,11 @@ fn Van.disable_or_enable(edit self, root: TestClient) {
   if not @is_disabled { @driver.client = signed_in(@name) }
 }
 
+fn Day.pass_time(edit self, minutes: Int) {
+  @now += minutes
+  wait(minute(@now) + 1s + @now * 50ms - Clock.now())
+}
+
 fn Day.step(edit self) {
   van = @rng.below(@vans.size)
   match @rng.below(42) {
@@ -449,8 +474,7 @@ fn Day.step(edit self) {
         start([])
       }
 
-      @now += 1 + @rng.below(5)
-      wait(minute(@now) + 1s - Clock.now())
+      @pass_time(1 + @rng.below(5))
     }
   }
 }
@@ -466,7 +490,9 @@ test "over a random day, the server agrees with a plain model" (seed: u32) with 
     }
 
     for name in ["mo", "abe", "zed"] { day.open_route(name) }
-    for _ in 0..80 {
+    for step in 0..110 {
+      // Nobody reports for a while, which leaves some couriers overdue and others nearly so.
+      if step == 80 { day.pass_time(20 + day.rng.below(15)) }
       day.step()
       for van in day.vans { van.compare(day.root, day.roads, day.now) }
     }

@@ -9,6 +9,7 @@ import ./travel { MissingLeg, Travel }
 pub table Reason    | message: Str {
   closed            | "The route is closed."
   no_courier        | "The route's courier has been disabled."
+  courier_overdue   | "The route's courier is overdue at a stop, and hasn't reported it."
   route_full        | "The route has as many stops as it may have."
   vehicle_too_small | "The load is more than the vehicle's capacity."
   no_room           | "There's time for the job, but only while the vehicle is too full for it."
@@ -26,6 +27,7 @@ pub fn find(travel: Travel, candidate: Candidate, id: Str, job: Job, now: Moment
   route = candidate.route
   if route.is_closed { return Obstacle { reason: :closed } }
   if not candidate.has_courier { return Obstacle { reason: :no_courier } }
+  if route.is_overdue(travel, now) { return Obstacle { reason: :courier_overdue } }
   if route.is_full() { return Obstacle { reason: :route_full } }
   if job.load > route.capacity { return Obstacle { reason: :vehicle_too_small } }
 

@@ -42,4 +42,5 @@ test "a route takes jobs up to its limit of stops" {
   var full = empty_route()
   for n in 0..max_stops / 2 { add_job(edit full, "{n}", job_between("1", "1")) }
   expect obstacle_to(job_between("1", "1"), full).reason == :route_full
+  expect obstacle_to(job_between("1", "1"), full, now: 2_000).reason == :courier_overdue
 }

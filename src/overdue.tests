@@ -25,7 +25,7 @@ fn as_move(offer: Str, from: Driver, saved_cost: Int) -> Text {
 test "a route takes no job from when its courier is overdue until they report" with scenarios {
   with_server(() => {
     day = morning.begin()
-    set_clock_after("09:45", each(-1s, 0s))
+    set_clock_after("09:45", each(-1s, -1ms))
     offer = proposal_for(day.root, day.small)
     expect offer == offer_on(day.first, 1, 0)
 

@@ -12,6 +12,9 @@ import ./vehicle { Load }
 // A proposal's work grows with the square of this. Finished stops count too.
 pub const max_stops = 400
 
+// How long a stop may go unreported, after it should have been finished.
+const grace_period = 30m
+
 pub data Shift { start_location: Location, starts_at: Time, ends_at: Time }
 
 // The courier waits until `sets_off_at`, and is then heading for the first stop that isn't
@@ -73,6 +76,7 @@ pub fn Route.new(vehicle: Str, capacity: Load, shift: Shift) -> Route {
 
 pub type Refusal =
   | closed
+  | courier_overdue
   | stale_proposal
   | not_started
   | unknown_stop
@@ -95,13 +99,28 @@ pub fn Route.is_heading(self, now: Moment) -> Bool {
   @has_unfinished_stop() and (@is_departure_final or now >= @sets_off_at)
 }
 
+fn Route.next_drive(self, travel: Travel) -> Duration {
+  require @finished_at.size < @stops.size
+
+  next = @stops[@finished_at.size].visit.location
+  Duration.from_seconds(travel.known_leg(@location_after(@finished_at.size), next).seconds)
+}
+
+// We can't know where such a courier is, so their route takes no job.
+pub fn Route.is_overdue(self, travel: Travel, now: Moment) -> Bool {
+  claim result == timetable.is_overdue(self, travel, now)
+
+  if not @is_heading(now) { return false }
+  visit = @stops[@finished_at.size].visit
+  begins_at = max(@sets_off_at + @next_drive(travel), visit.opens)
+  now > begins_at + Duration.from_seconds(visit.service_seconds) + grace_period
+}
+
 // When to leave for the next stop: just in time for its window, if that's still to come.
 fn Route.time_to_leave(self, travel: Travel, now: Moment) -> Moment {
   require @finished_at.size < @stops.size
 
-  visit = @stops[@finished_at.size].visit
-  leg = travel.known_leg(@location_after(@finished_at.size), visit.location)
-  max(@earliest_departure(now), visit.opens - Duration.from_seconds(leg.seconds))
+  max(@earliest_departure(now), @stops[@finished_at.size].visit.opens - @next_drive(travel))
 }
 
 fn Route.earliest_departure(self, now: Moment) -> Moment { max(@shift.starts_at, now) }
@@ -220,7 +239,7 @@ pub fn Route.forecast(self, travel: Travel, now: Moment) -> List<Estimate> {
     arrives_at = leaves_at + Duration.from_seconds(leg.seconds)
     service = Duration.from_seconds(visit.service_seconds)
 
-    // A stop that's overdue and hasn't been reported can't finish any sooner than now.
+    // A stop that hasn't been reported can't finish any sooner than now.
     begins_at = max(max(arrives_at, visit.opens), now - service)
     leaves_at = begins_at + service
     estimates.push(Estimate {
@@ -301,18 +320,20 @@ pub spec fn Route.cost_at(
   )
 }
 
-// Returns the cheapest feasible placement, or none if there isn't one.
+// Returns the cheapest feasible placement, or none if there isn't one or the courier is overdue.
 pub fn Route.propose(self, travel: Travel, id: Str, job: Job, now: Moment) -> Placement? {
   spec ahead = @outlook(travel, now)
   spec pickup = Stop { job: id, kind: :pickup, load: job.load, visit: job.pickup }
   spec delivery = Stop { job: id, kind: :delivery, load: job.load, visit: job.delivery }
+  spec is_overdue = timetable.is_overdue(self, travel, now)
+  claim if is_overdue { result is none }
   claim if result is some(best) {
     @cost_at(travel, ahead, pickup, delivery, best.pickup_index, best.delivery_index)
       == best.added_cost
   }
 
   claim every i: Int, j: Int {
-    if @cost_at(travel, ahead, pickup, delivery, i, j) is some(cost) {
+    if not is_overdue and @cost_at(travel, ahead, pickup, delivery, i, j) is some(cost) {
       result is some(best) and best.added_cost <= cost
     }
   }
@@ -324,7 +345,7 @@ pub fn Route.propose(self, travel: Travel, id: Str, job: Job, now: Moment) -> Pl
     }
   }
 
-  if @is_closed or @is_full() { return none }
+  if @is_closed or @is_full() or @is_overdue(travel, now) { return none }
   outlook = @outlook(travel, now)
   best = try insertion.cheapest(travel, outlook, job.pickup_stop(id), job.delivery_stop(id))
   fixed = @fixed_count(now)
@@ -393,6 +414,7 @@ pub fn Route.confirm(
   }
 
   if @is_closed { fail Refusal.closed }
+  if @is_overdue(travel, now) { fail Refusal.courier_overdue }
   if @propose(travel, id, job, now) != placement { fail Refusal.stale_proposal }
 
   spec ahead = @outlook(travel, now)

@@ -19,12 +19,26 @@ test "the load that's on board at the fixed stops takes up room" {
   expect route.propose(street(), "b", job_between("2", "3", 5), at(5))?.pickup_index == 2
 }
 
-test "a courier who is overdue can't leave before now" {
+test "a courier who hasn't reported their stop can't leave it before now" {
   var route = empty_route()
   add_job(edit route, "a", job_between("1", "8"), 0)
   urgent = Job { load: 1, pickup: visit("2", 0, 100), delivery: visit("3") }
   expect route.propose(street(), "b", urgent, at(90)) is not none
   expect route.propose(street(), "b", urgent, at(91)) is none
+}
+
+test "a courier is overdue 30 minutes after the drive, the wait and the work, to the instant" {
+  var route = empty_route()
+  (opens, due) = each((0, 70), (1_000, 1_020))
+  add_job(edit route, "a", Job {
+    load: 1,
+    pickup: visit("5", opens, service: 20),
+    delivery: visit("6"),
+  })
+
+  if each(false, true) { route.set_off("a", :pickup, at(0)) }
+  expect not route.is_overdue(street(), at(due) + 30m)
+  expect route.is_overdue(street(), at(due) + 30m + 1ms)
 }
 
 test "an idle courier sets off when the job is confirmed" {

@@ -70,6 +70,7 @@ pub fn guard(change: RouteChange, after: State, edit tx: Tx) {
       route.is_no_later_than(was, after.travel, tx.now),
     )
   } else {
+    tx.guard_rule("an overdue courier gets no job", not was.is_overdue(after.travel, tx.now))
     tx.guard_rule("a new job breaks no window", keeps_windows(was, route, after.travel, tx.now))
   }
 }

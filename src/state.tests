@@ -145,6 +145,20 @@ test "a new job breaks no window" {
     == "a new job breaks no window"
 }
 
+test "an overdue courier gets no job" {
+  // Cat should have finished the first stop 50 seconds in.
+  (first, second) = (samples.job_between("5", "8"), samples.job_between("6", "7"))
+  silence = each(30m, 30m + 1s)
+  var before = state_with_route()
+  save_jobs(edit before, [("first", first)])
+  var after = copy before
+  save_jobs(edit after, [("first", first), ("second", second)])
+  var tx = saved_state.fake_tx("dan", samples.at(starts + 50) + silence, Role.dispatcher.rank)
+  saved_state.run_rules(before, after, edit tx)
+  expect tx.broken_rule.map(broken => "{broken.text()}")
+    == if silence > 30m { some("an overdue courier gets no job") } else { none }
+}
+
 test "only its courier finishes a route's stops" {
   var route = samples.empty_route(5, starts)
   samples.add_job(edit route, far.0, far.1)

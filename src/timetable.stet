@@ -36,12 +36,15 @@ pub spec fn is_planned_afresh(route: Route, travel: Travel, now: Moment) -> Bool
     and route.is_departure_final == (route.sets_off_at == now)
 }
 
-// Whether the next stop is unreported more than 30 minutes after it should have been finished. That's
-// counted from setting off, with the drive, any wait for the window and the work there.
+// Whether the next stop is unreported more than 30 minutes after it should have been finished.
+// That's counted from setting off, with the drive, any wait for the window and the work there.
 pub spec fn is_overdue(route: Route, travel: Travel, now: Moment) -> Bool {
   route.stops.get(route.finished_at.size) is some(next)
     and next_drive(route, travel) is some(drive)
-    and now > max(route.sets_off_at + drive, next.visit.opens) + Duration.from_seconds(next.visit.service_seconds) + 30m
+    and now
+      > max(route.sets_off_at + drive, next.visit.opens)
+        + Duration.from_seconds(next.visit.service_seconds)
+        + 30m
 }
 
 // Whether `route` is `was`, with a wait worked out afresh or a departure that's past made final.

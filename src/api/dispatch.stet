@@ -45,8 +45,8 @@ pub data RouteChoice is http.Query { route: Text? = none }
 // The routes to try: just `route`, or else every open one but `left_out`.
 pub data Scope { route: Text?, left_out: Text? = none }
 
-// What a saved route proposes for a job. It has no offer if it's closed, or its courier can't
-// drive.
+// What a saved route proposes for a job. It has no offer if it's closed, or its courier is
+// overdue or can't drive.
 pub spec fn offer_of(
   state: State,
   accounts: Members,

@@ -11,6 +11,7 @@ pub fn to_error(refusal: Refusal) -> error.Error {
 
 table explain(refusal: Refusal) -> error.Sentence {
   :closed           => "This route is closed."
+  :courier_overdue  => "This route's courier is overdue at a stop, and hasn't reported it."
   :stale_proposal   => "This isn't the route's cheapest feasible position now. Ask again."
   :not_started      => "This route hasn't started yet."
   :unknown_stop     => "This route has no such stop."
