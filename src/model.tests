@@ -132,7 +132,7 @@ fn Van.offer(self, roads: Roads, job: (Stop, Stop), now: Int) -> Offer? {
     for delivery_index in pickup_index + 1..=@stops.size + 1 {
       van = @with_job(job, pickup_index, delivery_index, now)
       (begins, cost) = van.drive(roads, now) else continue
-      var is_feasible = van.loads().all(load => load <= @capacity)
+      var is_feasible = van.can_go_on_with(@capacity)
       for index in @fixed(roads, now)..van.stops.size {
         (stop, at) = (van.stops[index], begins[index - @done])
         if at > stop.closes or at + stop.service > @ends { is_feasible = false }
