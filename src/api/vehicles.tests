@@ -1,5 +1,6 @@
-import server/scenarios { anonymous }
-import /src/scenes { add_user, signed_in, with_server }
+import server/scenarios { anonymous, power_loss, start }
+import /src/morning
+import /src/scenes { add_user, conflict, enter, set_clock, signed_in, window, with_server }
 
 test "a vehicle needs a token and a capacity above zero" with scenarios {
   with_server(() => {
@@ -39,5 +40,27 @@ test "a vehicle's name has at most 100 bytes" with scenarios {
     expect root.put("/vehicles/{longest}", `{"capacity":10}`).text_at("name") == "/".repeat(100)
     refused = root.put("/vehicles/{longest}x", `{"capacity":10}`)
     expect refused.status() == 400 and refused.text_at("field") == "name"
+  })
+}
+
+test "a capacity can be lowered once the load that it can't hold is delivered" with scenarios {
+  with_server(() => {
+    day = morning.begin()
+    for (clock, kind) in [("09:15", "pickup"), ("09:25", "delivery")] {
+      expect conflict(day.root.put("/vehicles/red", `{"capacity":8}`)) == "overloaded"
+      set_clock(clock)
+      expect day.finish(kind).status() == 200
+    }
+
+    expect day.root.put("/vehicles/red", `{"capacity":4}`).status() == 200
+    lowered = day.route(day.first)
+    expect lowered.int_at("capacity") == 4 and lowered.int_at("stops.0.load_after") == 9
+    power_loss()
+    start([])
+    expect day.route(day.first).body == lowered.body
+    expect day.obstacle_to(enter(day.root, 8, window("A"), window("B"))) == "vehicle_too_small"
+
+    offer = day.root.get("/jobs/{day.small}/proposal?route={day.first.route}").json_at("proposal")
+    expect day.confirm(day.small, offer).int_at("stops.size") == 4
   })
 }
