@@ -4,7 +4,7 @@ import json { Json }
 import server/http { Request, Response, SignedIn, WithSlashes }
 import server/private_rows { Private }
 import server/verbs { Verbs }
-import /src/access { Dispatcher, Manager }
+import /src/access { Dispatcher, Manager, Role }
 import /src/promises
 import /src/state { database, State }
 import /src/vehicle { Load, Vehicle, VehicleName }
@@ -39,6 +39,17 @@ fn set_up(manager: Manager, request: Request, name: WithSlashes, input: VehicleI
 
 // The vehicle's open route, if it has one, gets the new capacity too.
 fn set_capacity(edit state: State, caller: SignedIn<Text>, name: Str, capacity: Load) {
+  // A manager is refused only if the vehicle's open route has more than that still to carry.
+  claim if fails and caller.role >= Role.manager.rank {
+    any id: Text {
+      promises.saved_route(old state, id) is some(was)
+        and not was.is_closed
+        and was.vehicle == name
+        and not promises.can_go_on_with(was, capacity)
+    }
+  }
+
+  claim if succeeds { state.vehicles.row(name)?.capacity == capacity }
   claim if succeeds and promises.capacities_match(old state) { promises.capacities_match(state) }
   claim if promises.shares_no_vehicle(old state) { promises.shares_no_vehicle(state) }
   claim promises.swaps_only_the_vehicle(old state, state)
