@@ -2,18 +2,15 @@
 
 ## Open questions about the spec
 
-- May a route be swapped to a smaller vehicle? The ticket doesn't say, and rule 2 outranks it. So a swap
-  gets 409 `overloaded` if the new vehicle can't hold what's on board, or the load on a leg that's still
-  to come. Legs to finished stops don't count, since the old vehicle drove those. A finished stop can
-  therefore show a `load_after` above the route's `capacity`.
+None.
 
 ## Rules that must always hold
 
 1. I'm offered the cheapest position that works, among the routes that can take a job, and I'm told
    "nowhere" only if there is none. That counts the positions ahead of a stop that its courier needn't
    leave for yet.
-2. No vehicle is ever overloaded, on any leg, even when two dispatchers confirm at once. That includes
-   a vehicle that's swapped in, from the leg on which it takes over.
+2. No vehicle is overloaded by what's on board or on any leg to come, however its capacity changes, and
+   even when two dispatchers confirm at once. That includes a vehicle that's swapped in.
 3. A new job never makes us break a promised window, counting waiting and loading time. That
    includes the window of the stop that it goes ahead of.
 4. A confirmed job is on exactly one route, where it's picked up once and then delivered once. A job
@@ -58,8 +55,6 @@
 - A courier who should have finished a stop, and hasn't reported it, is expected to finish it right now,
   even once they're overdue.
 - A route whose courier is disabled takes no job until they're enabled or it's handed over.
-- A vehicle's capacity can't be lowered below the load on any leg of its open route, even one that it
-  has driven. Legs that were finished before it was last swapped in don't count.
 - A swap gets `overloaded` only if no other refusal applies. A route keeps no record of its earlier
   vehicles.
 - Nobody can reset a forgotten password, or disable an admin. A manager can add another manager, whom

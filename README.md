@@ -102,7 +102,7 @@ even if it adds more than it saves. Asking for one is refused as a withdrawal is
 3. as a confirmation on the new route is;
 4. with `stale_proposal` if `saved_cost` is no longer right.
 
-## Swapping a vehicle
+## Swapping a vehicle, or changing its capacity
 
 A swap changes only an open route's `vehicle` and `capacity`. The new vehicle carries on from where the
 old one was, and the old one is free at once. Naming the route's own vehicle changes nothing. A swap is
@@ -113,7 +113,9 @@ refused for the first of these that applies:
 3. 409 `vehicle_busy`: it has another open route.
 4. 409 `overloaded`: it can't hold what's on board, or the load on a leg that's still to come.
 
-A route saves where its vehicle took over, so going back to a version without swaps may take a backup.
+A vehicle's new capacity is judged in the same way, and gets `overloaded` only for that. Legs to finished
+stops don't count, so a finished stop may show a `load_after` above its route's `capacity`. Going back to a
+version in which they did count takes a backup.
 
 ## When a courier sets off
 
@@ -157,11 +159,11 @@ and src/timetable.stet defines a route's expected times.
 - A confirmed job is on exactly one route, where it's picked up once and then delivered once. No
   other job is on any route. A change may withdraw or move it, but can't delete it, or alter its load or
   its windows.
-- No route has more load on a leg than its capacity, from the leg on which its vehicle took over. An open
+- No route has more load than its capacity, on board or on a leg that's still to come. An open
   route's capacity is its vehicle's.
 - No vehicle has two open routes.
-- Only an open route gets another vehicle, which takes over after the last finished stop. That changes
-  neither its courier, its shift, its stops, their statuses or expected times, nor when the courier sets off.
+- Only an open route gets another vehicle. That changes neither its courier, its shift, its stops, their
+  statuses or expected times, nor when the courier sets off.
 - When a job is added, the saved route expects to meet the window of each stop that could still move,
   and its own end, counting waiting and loading. That's by the legs of that moment, so a slower road
   or a slow courier can still make it late.
@@ -200,6 +202,7 @@ that an earlier version saved is outside that proof, but had to pass the run-tim
   A repeat changes nothing, and setting off finishes no stop.
 - A dispatcher's swap of an open route is accepted if the vehicle is set up, is free and can hold the rest
   of the load. The route then has that vehicle, and no other route changes. Naming its own changes nothing.
+- A manager's new capacity is saved unless the vehicle's open route has more than that still to carry.
 - A route is shown with its own vehicle, capacity, stops, loads, statuses and `sets_off_at`, and the
   timetable's times and lateness.
 - A courier who asks for a route, or reports on one, gets the same reply or refusal whatever other

@@ -2,10 +2,10 @@
 // one route runs from D, 08:00 to 18:00.
 import tasks
 import server/scenarios { Reply, TestClient, power_loss, set_disk_fault, start, stored_rows, wait }
-import ./main
 import ./scenes {
   add_day_driver, add_user, conflict, enter, hand_over, leg_body, legs_body, plan_of, proposal_for,
-  report, set_clock, set_off, signed_in, supply_even_legs, swap_vehicle, window, with_server,
+  report, set_clock, set_off, signed_in, supply_even_legs, swap_vehicle, window, with_saved_data,
+  with_server,
 }
 
 // The job `later` goes from A to B at 15:00, and is confirmed. `sooner` goes from X to Y at 09:00,
@@ -239,13 +239,6 @@ test "whatever fails, a courier who was told that they've set off has" with scen
 // and the last has had its pickup reported.
 const old_files = embed "saved_by_v1/"
 
-fn with_old_data(scene: fn()) {
-  scenarios.run(main.main, autostart: false, () => {
-    for (name, bytes) in old_files { scenarios.write_file("data/{name}", bytes) }
-    scene()
-  })
-}
-
 fn old_days() -> List<Day> {
   root = signed_in("root")
   routes = root.get("/routes")
@@ -257,7 +250,7 @@ fn old_days() -> List<Day> {
 }
 
 test "in old data, a fixed stop stays fixed, and any other gets its wait" with scenarios {
-  with_old_data(() => {
+  with_saved_data(old_files, () => {
     set_clock("09:05")
     start([])
     days = old_days()
@@ -278,7 +271,7 @@ test "in old data, a fixed stop stays fixed, and any other gets its wait" with s
 }
 
 test "in old data, a job that isn't under way can be moved and withdrawn" with scenarios {
-  with_old_data(() => {
+  with_saved_data(old_files, () => {
     set_clock("09:05")
     start([])
     days = old_days()
@@ -293,7 +286,7 @@ test "in old data, a job that isn't under way can be moved and withdrawn" with s
 }
 
 test "in old data, a route's vehicle can be swapped" with scenarios {
-  with_old_data(() => {
+  with_saved_data(old_files, () => {
     set_clock("09:05")
     start([])
     day = old_days()[3]

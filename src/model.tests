@@ -39,14 +39,12 @@ data Move is Json {
 data Refused { code: Text }
 
 // It can't leave for the first stop that isn't `done` before `not_before`. `left_at` is when it did
-// leave, if that was early or the road has changed since. `name` is its courier's, and `heaviest`
-// is the most that its vehicle has brought to a stop since it took over.
+// leave, if that was early or the road has changed since. `name` is its courier's.
 data Van {
   name: Text,
   driver: Driver,
   vehicle: Text,
   capacity: Int,
-  heaviest: Int = 0,
   starts: Int,
   ends: Int,
   not_before: Int = 0,
@@ -381,7 +379,6 @@ fn Van.report_stop(edit self, index: Int, now: Int) {
   status = report(@driver.client, @driver.route, stop.job, stop.kind()).status()
   expect status == if is_next or index < @done { 200 } else { 409 }
   if is_next {
-    @heaviest = max(@heaviest, @on_board())
     @done += 1
     @take_new_next_stop(now)
   }
@@ -402,7 +399,7 @@ fn Van.can_go_on_with(self, capacity: Int) -> Bool {
 }
 
 fn Van.resize(edit self, root: TestClient, capacity: Int) {
-  fits = @heaviest <= capacity and @can_go_on_with(capacity)
+  fits = @can_go_on_with(capacity)
   status =
     root.put("/vehicles/{@vehicle}", json.object().put("capacity", capacity).finish()).status()
   expect status == if fits { 200 } else { 409 }
@@ -425,7 +422,7 @@ fn Day.swap(edit self, index: Int) {
   reply = swap_vehicle(@root, route, vehicle)
   if @vans[index].can_go_on_with(capacity) {
     expect reply.status() == 200
-    @vans[index] = Van { ..@vans[index], vehicle, capacity, heaviest: 0 }
+    @vans[index] = Van { ..@vans[index], vehicle, capacity }
   } else {
     expect conflict(reply) == "overloaded"
   }

@@ -74,20 +74,16 @@ pub spec fn shares_no_vehicle(state: State) -> Bool {
   }
 }
 
-// Only an open route gets another vehicle, which takes over after its last finished stop. The route
-// keeps its courier and its plan.
+// Only an open route gets another vehicle, and it keeps its courier and its plan.
 pub spec fn swaps_only_the_vehicle(before: State, after: State) -> Bool {
   every id: Text {
-    if saved_route(before, id) is some(was) and saved_route(after, id) is some(route) {
-      if route.vehicle == was.vehicle {
-        route.swapped_after == was.swapped_after
-      } else {
-        not was.is_closed
-          and not route.is_closed
-          and route.swapped_after == was.finished_at.size
-          and after.routes.row(id)?.owner == before.routes.row(id)?.owner
-          and timetable.has_same_schedule(route, was)
-      }
+    if saved_route(before, id) is some(was)
+        and saved_route(after, id) is some(route)
+        and route.vehicle != was.vehicle {
+      not was.is_closed
+        and not route.is_closed
+        and after.routes.row(id)?.owner == before.routes.row(id)?.owner
+        and timetable.has_same_schedule(route, was)
     }
   }
 }

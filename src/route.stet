@@ -28,9 +28,8 @@ pub type Route {
   pub readonly sets_off_at: Moment,
   pub readonly is_departure_final: Bool = false,
   pub readonly is_closed: Bool = false,
-  pub readonly swapped_after: Size = 0,  // how many stops were finished when this vehicle took over
 }
-  claim @swapped_after <= @finished_at.size <= @stops.size
+  claim @finished_at.size <= @stops.size
   claim if @is_departure_final { @finished_at.size < @stops.size }
 
   // Closing a route strands no job.
@@ -39,9 +38,9 @@ pub type Route {
   // A courier doesn't set off before their shift.
   claim if @finished_at.is_empty() { @sets_off_at >= @shift.starts_at }
 
-  // The vehicle isn't overloaded on any leg, from the one on which it took over.
+  // The vehicle isn't overloaded by what's on board, or on any leg that's still to come.
   // allow(slow-guard): a route has at most `max_stops` stops.
-  claim every count in @swapped_after..=@stops.size {
+  claim every count in @finished_at.size..=@stops.size {
     @stops[..count].sum(stop => load_change(stop)) <= @capacity
   }
 
@@ -54,17 +53,12 @@ pub type Route {
   // A route keeps its shift, and once it's closed it stays so.
   claim every method { @shift == old @shift and (@is_closed or not old @is_closed) }
 
-  // Only an open route gets another vehicle, which takes over after the last finished stop.
-  claim every method {
-    if @vehicle == old @vehicle {
-      @swapped_after == old @swapped_after
-    } else {
-      not @is_closed and @swapped_after == (old @finished_at).size
-    }
-  }
+  // Only an open route gets another vehicle.
+  claim every method { @vehicle == old @vehicle or not @is_closed }
 
 pub Route is store.Row {
   version = 2
+  removed = ["swapped_after"]
   fn upgrade(take old: RouteV1) -> Route { from_v1(old) }
 }
 
@@ -428,7 +422,7 @@ pub fn Route.confirm(
   )
   spec kept = @stops[..fixed]
   proof feasibility.never_overloaded(travel, @capacity, feasibility.setting_out(ahead), rest)
-  proof feasibility.loads_join(kept, rest, @swapped_after, @capacity)
+  proof feasibility.loads_join(kept, rest, @finished_at.size, @capacity)
 
   was_heading = @is_heading(now)
   @stops.insert(placement.pickup_index, job.pickup_stop(id))
@@ -512,46 +506,31 @@ fn Route.reported_index(self, job: Str, kind: StopKind, now: Moment) -> Size {
   index
 }
 
-// Whether `capacity` is enough for every leg after the first `done` stops.
-fn Route.fits_after(self, done: Size, capacity: Load) -> Bool {
-  for count in done..@stops.size + 1 {
-    if @load_after(count) > capacity { return false }
-  }
-
-  true
-}
-
-// Legs that this vehicle has driven count too, so that it never shows as having been overloaded.
+// It has to be enough for what's on board, and for the load on every leg that's still to come.
 pub fn Route.set_capacity(edit self, capacity: Load) {
-  claim succeeds == every count in (old @swapped_after)..=(old @stops).size {
+  claim succeeds == every count in (old @finished_at).size..=(old @stops).size {
     (old @stops)[..count].sum(stop => load_change(stop)) <= capacity
   }
 
   claim identical(self, if succeeds { Route { ..old self, capacity } } else { old self })
 
-  if not @fits_after(@swapped_after, capacity) { fail Refusal.overloaded }
+  for count in @finished_at.size..@stops.size + 1 {
+    if @load_after(count) > capacity { fail Refusal.overloaded }
+  }
+
   @capacity = capacity
 }
 
-// The new vehicle has to hold what's on board, and the load on every leg that's still to come.
 pub fn Route.swap_vehicle(edit self, vehicle: Str, capacity: Load) {
   require not @is_closed and vehicle != @vehicle
-
-  spec done = (old @finished_at).size
-  claim succeeds == every count in done..=(old @stops).size {
+  claim succeeds == every count in (old @finished_at).size..=(old @stops).size {
     (old @stops)[..count].sum(stop => load_change(stop)) <= capacity
   }
 
-  claim if succeeds {
-    identical(self, Route { ..old self, vehicle, capacity, swapped_after: done })
-  } else {
-    identical(self, old self)
-  }
+  claim identical(self, if succeeds { Route { ..old self, vehicle, capacity } } else { old self })
 
-  if not @fits_after(@finished_at.size, capacity) { fail Refusal.overloaded }
+  @set_capacity(capacity)
   @vehicle = vehicle
-  @capacity = capacity
-  @swapped_after = @finished_at.size
 }
 
 pub fn Route.close(edit self) {

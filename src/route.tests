@@ -272,11 +272,11 @@ test "a new vehicle has to hold what's on board and what's to come, but not what
   expect route.vehicle == "spare" and route.capacity == needed
 }
 
-test "a capacity has to cover the legs that its own vehicle has driven, and no other's" {
-  var route = heavy_then_light(3)
-  expect route.set_capacity(8) fails :overloaded
-  route.swap_vehicle("spare", 6)
-  route.finish(street(), "light", :delivery, at(0))
-  expect route.set_capacity(3) fails :overloaded
-  expect route.set_capacity(each(4, 8)) succeeds
+test "a new capacity is judged as a new vehicle is" {
+  (done, needed) = each((0, 9), (1, 9), (2, 4), (3, 4))
+  var route = heavy_then_light(done)
+  expect route.set_capacity(needed - 1) fails :overloaded
+  expect route == heavy_then_light(done)
+  route.set_capacity(needed)
+  expect route.capacity == needed
 }

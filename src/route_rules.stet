@@ -33,8 +33,7 @@ pub fn guard(change: RouteChange, after: State, edit tx: Tx) {
 
   tx.guard_rule(
     "only a dispatcher swaps a route's vehicle",
-    tx.role >= Role.dispatcher.rank
-      or (route.vehicle == was.vehicle and route.swapped_after == was.swapped_after),
+    tx.role >= Role.dispatcher.rank or route.vehicle == was.vehicle,
   )
 
   tx.guard_rule(

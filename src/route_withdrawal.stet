@@ -11,7 +11,6 @@ pub spec fn Route.is_without(self, was: Route, id: Str, travel: Travel, now: Mom
     and @finished_at == was.finished_at
     and @vehicle == was.vehicle
     and @capacity == was.capacity
-    and @swapped_after == was.swapped_after
     and @shift == was.shift
     and @is_closed == was.is_closed
     and if was.is_heading(now) or @finished_at.size == @stops.size {
@@ -47,7 +46,7 @@ pub fn Route.withdraw(edit self, travel: Travel, id: Str, job: Job, now: Moment)
 
   if @stops[..@fixed_count(now)].any(stop => stop.job == id) { fail Refusal.under_way }
 
-  proof feasibility.lighter_without_job(@stops, id, job, @swapped_after, @capacity)
+  proof feasibility.lighter_without_job(@stops, id, job, @finished_at.size, @capacity)
   proof feasibility.removes_one_job(@stops, id, @fixed_count(now))
   var remaining = Route { ..self, stops: @stops.filter(stop => stop.job != id) }
   if remaining.find_missing_leg(travel) is some(leg) { fail leg }

@@ -176,3 +176,11 @@ pub fn add_day_driver(manager: TestClient, name: Str, start_location: Str) -> Dr
     .finish()
   Driver { id, client, route: manager.post("/routes", shift).text_at("id") }
 }
+
+// The server has this data folder, and hasn't been started.
+pub fn with_saved_data(files: [(Str, [u8])], scene: fn()) {
+  scenarios.run(main.main, autostart: false, () => {
+    for (name, bytes) in files { scenarios.write_file("data/{name}", bytes) }
+    scene()
+  })
+}

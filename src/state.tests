@@ -257,20 +257,15 @@ test "a withdrawal makes nothing late, or later" {
   }) == if seconds > 30 { some("a withdrawal makes nothing late, or later") } else { none }
 }
 
-// Gives Cat's route each of these vehicles in turn.
-fn swap_to(edit state: State, vehicles: [Str]) {
+fn swap_to_spare(edit state: State) {
   var route = cats_route(state)
-  for name in vehicles { expect route.swap_vehicle(name, 5) succeeds }
+  expect route.swap_vehicle("spare", 5) succeeds
   state.routes.put("r", Private("cat", route))
 }
 
-test "only a dispatcher swaps a route's vehicle, even there and back" {
-  var before = state_with_job(), route = cats_route(before)
-  route.finish(before.travel, "far", :pickup, samples.at(starts))
-  before.routes.put("r", Private("cat", route))
+test "only a dispatcher swaps a route's vehicle" {
+  var before = state_with_job()
   before.vehicles.put("spare", Vehicle { capacity: 5 })
-  vehicles = ["spare", "van"][..each(1, 2)]
-  expect broken_rule(before, :dispatcher, state => swap_to(edit state, vehicles)) is none
-  expect broken_rule(before, :courier, state => swap_to(edit state, vehicles))
-    == "only a dispatcher swaps a route's vehicle"
+  expect broken_rule(before, :dispatcher, swap_to_spare) is none
+  expect broken_rule(before, :courier, swap_to_spare) == "only a dispatcher swaps a route's vehicle"
 }

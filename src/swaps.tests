@@ -205,10 +205,7 @@ test "a smaller vehicle can take over only once the load that it can't hold is d
       expect vehicle_of(day.finish(heavy, kind)) == ("truck", 20)
     }
 
-    // Naming its own vehicle doesn't make the route forget what that has carried.
-    expect day.swap(day.first, "truck").status() == 200
-    expect conflict(day.set_capacity("truck", 14)) == "overloaded"
-
+    expect day.set_capacity("truck", 14).status() == 200
     swapped = day.swap(day.first, "spare")
     expect vehicle_of(swapped) == ("spare", 10) and swapped.int_at("stops.0.load_after") == 15
     power_loss()

@@ -53,7 +53,6 @@ pub spec fn is_review_of(route: Route, was: Route, travel: Travel, now: Moment) 
     and route.finished_at == was.finished_at
     and route.vehicle == was.vehicle
     and route.capacity == was.capacity
-    and route.swapped_after == was.swapped_after
     and route.shift == was.shift
     and route.is_closed == was.is_closed
 

@@ -17,7 +17,7 @@ table explain(refusal: Refusal) -> error.Sentence {
   :unknown_stop     => "This route has no such stop."
   :out_of_order     => "An earlier stop has to be finished first."
   :unfinished_stops => "This route has stops that aren't finished."
-  :overloaded       => "The vehicle's open route has a leg with more load than that."
+  :overloaded       => "The vehicle's open route has more load than that still to carry."
   :under_way        => "The courier is heading for this job's pickup, or has finished it."
   :breaks_promise   => "Without this job, another stop or the route's end would be late, or later."
 }

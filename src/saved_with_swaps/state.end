@@ -1,0 +1,2 @@
+
+2316536570 10540 27 2 4167
