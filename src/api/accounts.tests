@@ -94,3 +94,50 @@ test "an admin who's added at startup can shut out the first, whom no restart br
     expect login_status("root") == 403 and login_status("rescue") == 200
   })
 }
+
+table may_manage(caller: Role, user: Role) -> Bool {
+  :admin   | _                       => true
+  :manager | :courier or :dispatcher => true
+  _        | _                       => false
+}
+
+test "each role can disable and enable just whom it should, and never itself" with scenarios {
+  (caller_role, role) = (each(Role.all), each(Role.all))
+  with_server(() => {
+    root = first_admin()
+    caller = add_user(root.client, "caller", caller_role.name)
+    user = add_user(root.client, "user", role.name)
+    is_allowed = may_manage(caller_role, role)
+    status = if is_allowed { 204 } else { 403 }
+    for step in ["disable", "enable"] { expect manage(caller, step, caller) == 403 }
+
+    expect manage(caller, "disable", user) == status
+    expect login_status("user") == if is_allowed { 403 } else { 200 }
+
+    // Whoever they are, someone can shut them out.
+    expect manage(root, "disable", user) == 204
+    expect manage(caller, "enable", user) == status
+    expect login_status("user") == if is_allowed { 200 } else { 403 }
+  })
+}
+
+test "whomever three admins disable at once, one of them is left" with scenarios {
+  set_time_limit(5m)
+  targets = [each(0..3), each(0..3), each(0..3)]
+  with_server(() => {
+    (root, names) = (first_admin(), ["root", "ann", "abe"])
+    admins = [root, add_user(root.client, "ann", "admin"), add_user(root.client, "abe", "admin")]
+    statuses = simulate(only: [], () => tasks.map_index(3, i => {
+      manage(admins[i], "disable", admins[targets[i]])
+    }))
+
+    is_out = List.filled_by(3, n => [0, 1, 2].any(i => targets[i] == n and statuses[i] == 204))
+    expect is_out.has(false)
+    for i, name in names {
+      expect login_status(name) == if is_out[i] { 403 } else { 200 }
+      if not is_out[i] {
+        expect statuses[i] == if targets[i] == i { 403 } else { 204 }
+      }
+    }
+  })
+}
