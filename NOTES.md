@@ -24,6 +24,7 @@ None.
 9. A vehicle never has two open routes, even when two dispatchers ask for it at once.
 10. A swap changes none of my stops, their statuses or their expected times, nor when I set off.
 11. No job is proposed for, confirmed on or moved to a route whose courier is overdue.
+12. There's always an admin who isn't disabled, even when admins disable each other at once.
 
 ## Other rules
 
@@ -57,8 +58,10 @@ None.
 - A route whose courier is disabled takes no job until they're enabled or it's handed over.
 - A swap gets `overloaded` only if no other refusal applies. A route keeps no record of its earlier
   vehicles.
-- Nobody can reset a forgotten password, or disable an admin. A manager can add another manager, whom
-  only an admin can disable.
+- Nobody can reset a forgotten password. A manager can add another manager, whom only an admin can
+  disable.
+- Of two admins who disable each other at once, the loser gets 403, or 401 if their token had already
+  ended. The users that an admin added keep their access when that admin is disabled.
 - Vehicles, legs, users, routes and confirmed jobs are never deleted, and staff have no quota. All of it
   is in memory, and once three quarters of that is used, writes that add data get 507. The reply to a
   confirmation, a withdrawal, a move, a handover or a swap that has an idempotency key is kept for a day

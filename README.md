@@ -37,6 +37,14 @@ token=$(call POST /login '{"name": "cat", "password": "another password"}' | jq 
 call POST /routes/$route/finish '{"job": "'$job'", "kind": "pickup"}' | jq '.stops[].status'
 ```
 
+### If no trusted admin can log in
+
+1. Stop the server. Start it on the same data with a new `ADMIN_PASSWORD`, and an `ADMIN_NAME` that no user
+   has, which adds that admin. An old name won't do: it's neither enabled nor given the new password.
+2. Log in, find the admins in `GET /users`, and disable each that you don't trust, and anyone they added.
+
+Any admin can disable the new one too. So until you're done, use a `HOST` and `PORT` that only you can reach.
+
 ## The API
 
 The roles are `courier`, `dispatcher`, `manager` and `admin`. Each may do what those before it may,
@@ -47,7 +55,7 @@ except set off or report stops.
 | `POST /login` | anyone | Takes `name` and `password`, and returns a bearer `token` |
 | `POST /logout`, `POST /password` | any user | The second takes `old_password` and `password` |
 | `POST /users` | manager | Takes `name`, `password` and a `role` up to the caller's own |
-| `POST /users/:id/disable`, `/enable` | manager | For a user whose role is below the caller's |
+| `POST /users/:id/disable`, `/enable` | manager | For a user whose role is below the caller's. An admin may name any other admin too |
 | `PUT /vehicles/:name` | manager | Sets its `capacity`. Send a slash in the name as `%2F` |
 | `POST /legs` | manager | Adds or replaces one-way legs |
 | `GET /users`, `/vehicles`, `/legs` | dispatcher | Lists them |
@@ -235,8 +243,8 @@ What goes into the proved functions, and what comes out, is only tested:
 **Checked on every change,** which is refused if it fails: only the right role edits vehicles, legs
 and jobs; only a dispatcher or its courier edits a route, apart from the server's review of departures
 as it starts; only its courier finishes its stops or sets off early; only a dispatcher swaps its vehicle;
-jobs keep their order on a route; and a vehicle or a courier has one open route. The rules above on
-jobs, vehicles' capacities, windows, overdue couriers and fixed stops are checked there again.
+jobs keep their order on a route; a vehicle or a courier has one open route; and an admin who makes a
+change isn't disabled after it. The rules above on jobs, vehicles' capacities, windows, overdue couriers and fixed stops are checked there again.
 
 **Only tested:**
 
@@ -254,6 +262,7 @@ jobs, vehicles' capacities, windows, overdue couriers and fixed stops are checke
 - That a swap's refusals come in the order above, that naming the route's own vehicle succeeds, and that
   a swap honors an idempotency key.
 - Who may call each request, such as that a courier can't close their route or hand it over.
+- Who may disable and enable whom, and that one admin is left when several disable each other at once.
 - That a courier's list of routes gives nothing away about others'. How long a reply takes isn't checked.
 - That a courier can't make the store grow by repeating a report.
 - The reasons why a job doesn't fit, and which refusal a confirmation gets.

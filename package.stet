@@ -8,3 +8,5 @@ limits src/main.stet
   may edit ($DATA or data) including $MORE_DATA
   // So every change has to prove what src/promises.stet says.
   nobody may use saved_state.Tx.skip_proof
+  // That permission covers every account, so it stays beside the rule on who may use it.
+  only src/access may use members.allowed_by_app

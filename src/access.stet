@@ -4,6 +4,7 @@ import json { Json }
 import server/http
 import server/members
 import server/private_rows { Private }
+import server/saved_state { Tx }
 import server/verbs
 import ./route { Route }
 import ./state { State }
@@ -29,6 +30,15 @@ pub fn role_of(member: members.Member) -> Role {
 
 pub fn can_drive(accounts: members.Members, id: Str) -> Bool {
   accounts.get(id) is some(member) and member.role == Role.courier.rank and not member.disabled
+}
+
+// Staff may disable and enable those below them, and an admin may do so for any other admin too.
+// The store refuses the change of a caller who was disabled while it waited its turn. So of two
+// admins who disable each other, only the first succeeds.
+pub fn permission_to_disable(tx: Tx, manager: Manager, id: Str) -> members.Permission {
+  is_fellow_admin =
+    tx.role == Role.admin.rank and tx.members.get(id)?.role == Role.admin.rank and id != tx.user_id
+  if is_fellow_admin { members.allowed_by_app() } else { members.as_staff(manager) }
 }
 
 pub fn sees_every_route(caller: http.SignedIn<Text>) -> Bool { caller.role >= Role.dispatcher.rank }

@@ -135,6 +135,12 @@ fn guard_change(before: State, after: State, edit tx: Tx) {
   is_manager = tx.role >= Role.manager.rank
   is_dispatcher = tx.role >= Role.dispatcher.rank
 
+  // Only an admin can disable an admin, so this leaves at least one.
+  tx.guard_rule(
+    "an admin isn't disabled after their own change",
+    tx.role < Role.admin.rank or tx.members.get(tx.user_id)?.disabled != true,
+  )
+
   tx.guard_rule(
     "only a manager sets up vehicles",
     vehicles.all_changes(before.vehicles, (_, _, _) => is_manager),

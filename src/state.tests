@@ -1,6 +1,7 @@
 // These tests break each rule on purpose. The handlers never do, so nothing else would notice if a
 // rule were weakened.
 
+import server/members
 import ./samples
 
 // Each edit is made just as the route starts.
@@ -16,6 +17,20 @@ fn broken_for(user: Str, before: State, role: Role, make_edit: fn(edit State)) -
   make_edit(edit after)
   saved_state.run_rules(before, after, edit tx)
   tx.broken_rule.map(broken => "{broken.text()}")
+}
+
+test "an admin isn't disabled after their own change" {
+  var setup = saved_state.fake_tx("", samples.at(starts))
+  ids = ["ann", "abe"].map(
+    name => members.add_account(edit setup, name, members.no_password(), database).id
+  )
+  var tx = saved_state.fake_tx(ids[0], samples.at(starts), Role.admin.rank)
+  tx.members = setup.members
+  disabled = each(0, 1)
+  members.disable(edit tx, ids[disabled], members.allowed_by_app(), database)
+  saved_state.run_rules(State {}, State {}, edit tx)
+  expect tx.broken_rule.map(broken => "{broken.text()}")
+    == if disabled == 0 { some("an admin isn't disabled after their own change") } else { none }
 }
 
 test "only a manager sets up vehicles" {

@@ -74,14 +74,16 @@ fn add(manager: Manager, request: Request, new: NewUser) -> Response {
 
 fn disable(manager: Manager, request: Request, id: Str) -> Response {
   database.write(request, manager, (_, tx) => {
-    members.disable(edit tx, id, members.as_staff(manager), database)
+    permission = access.permission_to_disable(tx, manager, id)
+    members.disable(edit tx, id, permission, database)
     http.empty(204)
   })
 }
 
 fn enable(manager: Manager, request: Request, id: Str) -> Response {
   database.write(request, manager, (_, tx) => {
-    members.enable(edit tx, id, members.as_staff(manager), database)
+    permission = access.permission_to_disable(tx, manager, id)
+    members.enable(edit tx, id, permission, database)
     http.empty(204)
   })
 }
