@@ -23,3 +23,15 @@ test "in old data, a route that was swapped opens, and takes a new capacity" wit
     expect root.get("/routes").body == swapped.body.replace(`"capacity":6`, `"capacity":4`)
   })
 }
+
+test "in old data, a route shows which stops were late, and whether it overran" with scenarios {
+  with_saved_data(old_files, () => {
+    set_clock("19:00")
+    start([])
+    was_late = each(false, true)
+    listed = signed_in("root").get("/routes?is_closed={was_late}")
+    expect listed.json_at("items.0.stops.0.is_late") == "{was_late}"
+    expect listed.json_at("items.0.stops.1.is_late") == "false"
+    expect listed.json_at("items.0.overruns") == "{was_late}"
+  })
+}

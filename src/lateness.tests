@@ -1,0 +1,66 @@
+// What a route shows of its lateness, on the whole server.
+import server/scenarios
+import ./morning { set_clock_after }
+import ./scenes { plan_of, set_clock, with_server }
+
+test "a finished stop shows whether it was reported late, even once its route is closed"
+    with scenarios {
+  (offset, is_late) = each((-1s, false), (0s, false), (1ms, true), (1s, true))
+  with_server(() => {
+    day = morning.begin()
+    set_clock_after("09:35", offset)
+    expect day.finish("pickup").json_at("stops.0.is_late") == "{is_late}"
+    set_clock("09:50")
+    expect day.finish("delivery").json_at("stops.1.is_late") == "false"
+
+    expect day.root.post("/routes/{day.first.route}/close", "").status() == 204
+    closed = day.route(day.first)
+    expect closed.json_at("stops.0.is_late") == "{is_late}"
+    expect closed.json_at("stops.1.is_late") == "false"
+  })
+}
+
+test "a route shows when it's expected to overrun its shift" with scenarios {
+  with_server(() => {
+    day = morning.begin()
+    for driver in [day.first, day.second] {
+      expect day.route(driver).json_at("overruns") == "false"
+    }
+
+    for (drive, due, overruns) in [
+      (9h, "18:15", true),
+      (8h + 44m, "17:59", false),
+      (8h + 45m, "18:00", false),
+    ] {
+      day.set_leg("A", "B", drive)
+      shown = day.route(day.first)
+      expect plan_of(shown) == "sets off 09:00, A heading 09:10, B planned {due}"
+      expect shown.json_at("stops.1.expected.is_late") == "false"
+      expect shown.json_at("overruns") == "{overruns}"
+    }
+
+    // With no report, the rest of the route slips. One with no stops has nothing to overrun with.
+    set_clock("19:00")
+    expect day.route(day.first).json_at("overruns") == "true"
+    expect day.route(day.second).json_at("overruns") == "false"
+  })
+}
+
+test "a route that's done shows whether it overran, also in the list of closed routes"
+    with scenarios {
+  (reported, overruns) = each(("18:00", false), ("18:05", true))
+  with_server(() => {
+    day = morning.begin()
+    day.set_leg("A", "B", 8h + 44m)
+    set_clock("09:15")
+    expect day.finish("pickup").json_at("overruns") == "false"
+    set_clock(reported)
+    expect day.finish("delivery").json_at("overruns") == "{overruns}"
+
+    set_clock("19:00")
+    expect day.root.post("/routes/{day.first.route}/close", "").status() == 204
+    for client in [day.root, day.first.client] {
+      expect client.get("/routes?is_closed=true").json_at("items.0.overruns") == "{overruns}"
+    }
+  })
+}
