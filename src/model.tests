@@ -51,6 +51,7 @@ data Van {
   left_at: Int? = none,
   stops: List<Stop> = [],
   done: Int = 0,
+  reported_at: List<Int> = [],
   is_disabled: Bool = false,
 }
 
@@ -180,12 +181,15 @@ fn Van.compare(self, root: TestClient, roads: Roads, now: Int) {
   }
 
   (begins, _) = @drive(roads, now) else panic("no road is removed")
+  finishes = @reported_at + List.filled_by(begins.size, n => begins[n] + @stops[@done + n].service)
+  expect shown.json_at("overruns") == "{finishes.last() is some(end) and end > @ends}"
   for index, stop in @stops {
     at = "stops.{index}"
     expect (shown.text_at("{at}.job"), shown.text_at("{at}.kind")) == (stop.job, stop.kind())
     expect shown.int_at("{at}.load_after") == @loads()[index]
     if index < @done {
       expect shown.text_at("{at}.status") == "finished"
+      expect shown.json_at("{at}.is_late") == "{finishes[index] > stop.closes + stop.service}"
     } else {
       status = if index < @fixed(roads, now) { "heading" } else { "planned" }
       expect shown.text_at("{at}.status") == status
@@ -380,6 +384,7 @@ fn Van.report_stop(edit self, index: Int, now: Int) {
   expect status == if is_next or index < @done { 200 } else { 409 }
   if is_next {
     @done += 1
+    @reported_at.push(now)
     @take_new_next_stop(now)
   }
 }
