@@ -49,8 +49,8 @@ None.
 - Confirming checks only the proposal's own route, and not whether another has become cheaper.
 - A stop counts as finished when its report arrives. Reports come in the route's order, and not
   before its start time. Repeating one changes nothing.
-- A report outside its stop's window is accepted, even hours early, and can't be undone. A finished
-  stop has its time, but no `is_late`. Setting off can't be undone either.
+- A report outside its stop's window is accepted, even hours early, and can't be undone. An early one
+  isn't marked. Setting off can't be undone either.
 - If the clock is set back to before a route's start, its courier may still report if they've finished
   a stop, or if they're heading for one that the clock didn't free.
 - A courier who should have finished a stop, and hasn't reported it, is expected to finish it right now,

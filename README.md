@@ -142,6 +142,15 @@ its window's opening less the drive. A route shows it as `sets_off_at`, unless n
 In data from before couriers could wait, a stop that's fixed when this version first starts stays
 fixed, and a route that hasn't started gets its wait then. Going back to that version takes a backup.
 
+## What a route shows of lateness
+
+- A stop that isn't finished has `expected`, with `begins_at`, `finishes_at` and `is_late`, which is true if
+  it should begin after its window closes.
+- A finished stop has `finished_at` and `is_late`, which is true if the report came later than `closes` plus
+  `service_seconds`.
+- A route has `overruns`, which is true if its last stop is expected to finish, or was reported finished,
+  later than `ends_at`. It's false with no stops.
+
 ## When a courier is overdue
 
 A courier is overdue once their `heading` stop is unreported **more than 30 minutes** after it should have
@@ -212,7 +221,7 @@ that an earlier version saved is outside that proof, but had to pass the run-tim
   of the load. The route then has that vehicle, and no other route changes. Naming its own changes nothing.
 - A manager's new capacity is saved unless the vehicle's open route has more than that still to carry.
 - A route is shown with its own vehicle, capacity, stops, loads, statuses and `sets_off_at`, and the
-  timetable's times and lateness.
+  timetable's times and lateness. Its `overruns`, and each finished stop's `is_late`, are as above.
 - A courier who asks for a route, or reports on one, gets the same reply or refusal whatever other
   couriers' routes hold, and whether or not they exist. A handler can look inside a stored route only
   through one function, which gives a courier only their own.

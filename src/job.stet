@@ -13,6 +13,9 @@ pub data Visit { location: Location, opens: Time, closes: Time, service_seconds:
 
 pub Visit is Json
 
+// When the work is over, if it begins just as the window closes.
+pub fn Visit.finish_by(self) -> Moment { @closes + Duration.from_seconds(@service_seconds) }
+
 pub data Job { load: Load, pickup: Visit, delivery: Visit }
 
 pub type StopKind = pickup | delivery

@@ -96,6 +96,15 @@ pub spec fn begins(route: Route, travel: Travel, now: Moment, index: Int) -> Mom
   begins_after(route, travel, now, index, leaves(route, travel, now, index))
 }
 
+// Whether the last stop is expected to finish, or was reported finished, after the shift's end.
+pub spec fn overruns(route: Route, travel: Travel, now: Moment) -> Bool {
+  if route.finished_at.size < route.stops.size {
+    leaves(route, travel, now, route.stops.size) is some(due) and due > route.shift.ends_at
+  } else {
+    route.finished_at.last() is some(reported) and reported > route.shift.ends_at
+  }
+}
+
 // The same shift and stops, the same ones finished, and the same departure for the next.
 pub spec fn has_same_schedule(route: Route, was: Route) -> Bool {
   route.shift == was.shift

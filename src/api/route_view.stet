@@ -4,11 +4,12 @@ import json { Json }
 import /src/feasibility
 import /src/job { StopKind, Visit }
 import /src/route { Estimate, Route }
+import /src/timetable
 import /src/travel { Travel }
 
 pub type StopStatus = finished | heading | planned
 
-// A stop has `finished_at` once it's finished, and `expected` until then.
+// A stop has `finished_at` and `is_late` once it's finished, and `expected` until then.
 pub data StopView {
   job: Text,
   kind: StopKind,
@@ -17,6 +18,7 @@ pub data StopView {
   load_after: Int,
   status: StopStatus,
   finished_at: Moment?,
+  is_late: Bool?,
   expected: Estimate?,
 }
 
@@ -29,6 +31,7 @@ pub data RouteView is Json {
   starts_at: Moment,
   ends_at: Moment,
   is_closed: Bool,
+  overruns: Bool,
   sets_off_at: Moment?,  // for the first stop that isn't finished, if there is one
   stops: List<StopView>,
 }
@@ -37,9 +40,12 @@ pub fn of(id: Str, courier: Str, route: Route, travel: Travel, now: Moment) -> R
   claim result.sets_off_at
     == if route.finished_at.size < route.stops.size { some(route.sets_off_at) } else { none }
   claim result.vehicle == route.vehicle and result.capacity == route.capacity
+  claim result.overruns == timetable.overruns(route, travel, now)
   claim result.stops.size == route.stops.size
   claim every index, view in result.stops { shows(view, route, travel, now, index) }
 
+  estimates = route.forecast(travel, now)
+  done_at = estimates.last()?.finishes_at else route.finished_at.last()
   RouteView {
     id,
     vehicle: route.vehicle,
@@ -49,8 +55,9 @@ pub fn of(id: Str, courier: Str, route: Route, travel: Travel, now: Moment) -> R
     starts_at: route.shift.starts_at,
     ends_at: route.shift.ends_at,
     is_closed: route.is_closed,
+    overruns: done_at is some(end) and end > route.shift.ends_at,
     sets_off_at: if route.has_unfinished_stop() { route.sets_off_at } else { none },
-    stops: stop_views(route, travel, now),
+    stops: stop_views(route, estimates, now),
   }
 }
 
@@ -67,23 +74,27 @@ spec fn shows(view: StopView, route: Route, travel: Travel, now: Moment, index: 
     and if index < route.finished_at.size {
       view.status is :finished
         and view.finished_at == route.finished_at[index]
+        and view.is_late
+          == (route.finished_at[index]
+            > stop.visit.closes + Duration.from_seconds(stop.visit.service_seconds))
         and view.expected is none
     } else {
       view.status == (if index < route.fixed_count(now) { :heading } else { :planned })
         and view.finished_at is none
+        and view.is_late is none
         and view.expected is some(estimate)
         and route.is_estimate(estimate, travel, now, index)
     }
 }
 
-fn stop_views(route: Route, travel: Travel, now: Moment) -> List<StopView> {
+fn stop_views(route: Route, estimates: [Estimate], now: Moment) -> List<StopView> {
   (finished, fixed) = (route.finished_at.size, route.fixed_count(now))
-  estimates = route.forecast(travel, now)
   var views = List<StopView>(), load_after = 0
   for index, stop in route.stops {
     invariant load_after == route.stops[..index].sum(each => feasibility.load_change(each))
 
     load_after += stop.load_change()
+    finished_at = route.finished_at.get(index)
     views.push(StopView {
       job: stop.job,
       kind: stop.kind,
@@ -97,7 +108,8 @@ fn stop_views(route: Route, travel: Travel, now: Moment) -> List<StopView> {
       } else {
         :planned
       },
-      finished_at: route.finished_at.get(index),
+      finished_at,
+      is_late: finished_at.map(at => at > stop.visit.finish_by()),
       expected: if index < finished { none } else { estimates[index - finished] },
     })
   }
