@@ -1,7 +1,8 @@
 // What a route shows of its lateness, on the whole server.
+import json
 import server/scenarios
 import ./morning { set_clock_after }
-import ./scenes { plan_of, set_clock, with_server }
+import ./scenes { add_user, enter, plan_of, proposal_for, set_clock, window, with_server }
 
 test "a finished stop shows whether it was reported late, even once its route is closed"
     with scenarios {
@@ -62,5 +63,41 @@ test "a route that's done shows whether it overran, also in the list of closed r
     for client in [day.root, day.first.client] {
       expect client.get("/routes?is_closed=true").json_at("items.0.overruns") == "{overruns}"
     }
+  })
+}
+
+fn on_the_last_day(body: Str) -> Text { body.replace("2027-03-01", "9999-12-31") }
+
+// The route may end at the very moment that's shown for any later one.
+test "a time after the year 9999 is shown as its last moment, and is still late" with scenarios {
+  last = "9999-12-31T23:59:59.999Z"
+  (closes, ends) = each(("9999-12-31T10:00:00Z", "9999-12-31T18:00:00Z"), (last, last))
+  with_server(() => {
+    day = morning.begin()
+    _ = day.root.put("/vehicles/van", `{"capacity":10}`)
+    shift = json.object()
+      .put("vehicle", "van")
+      .put("courier", add_user(day.root, "cy", "courier").id)
+      .put("start_location", "D")
+      .put("starts_at", "9999-12-31T08:00:00Z")
+      .put("ends_at", ends)
+      .finish()
+    route = day.root.post("/routes", shift).text_at("id")
+    pickup = on_the_last_day(window("X", "08:00", "09:00"))
+    delivery =
+      on_the_last_day(window("Y", "08:00", "10:00")).replace("9999-12-31T10:00:00Z", closes)
+    job = enter(day.root, 1, pickup, delivery)
+    expect day.confirm(job, proposal_for(day.root, job)).text_at("id") == route
+
+    day.set_leg("X", "Y", 24h)
+    shown = day.root.get("/routes/{route}")
+    expect shown.text_at("stops.0.expected.begins_at") == "9999-12-31T08:10:00.000Z"
+    expect shown.json_at("stops.1.expected")
+      == "\{\"begins_at\":\"{last}\",\"finishes_at\":\"{last}\",\"is_late\":true}"
+    expect shown.json_at("overruns") == "true"
+
+    another = enter(day.root, 1, pickup, delivery)
+    expect day.root.get("/jobs/{another}/proposal?route={route}").text_at("obstacles.0.reason")
+      == "route_late"
   })
 }
