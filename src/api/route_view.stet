@@ -2,10 +2,18 @@
 import format
 import json { Json }
 import /src/feasibility
-import /src/job { StopKind, Visit }
+import /src/job { StopKind, Time, Visit }
 import /src/route { Estimate, Route }
 import /src/timetable
 import /src/travel { Travel }
+
+// 9999-12-31T23:59:59.999Z. RFC 3339 has no later year.
+const last_shown = Moment.from_ms(253_402_300_799_999)
+
+// Each time that the server works out has this type in a reply. One that a caller sent is a Time.
+pub type ShownTime = Moment where it <= last_shown
+
+pub data EstimateView { begins_at: ShownTime, finishes_at: ShownTime, is_late: Bool }
 
 pub type StopStatus = finished | heading | planned
 
@@ -17,9 +25,9 @@ pub data StopView {
   visit: format.Flat<Visit>,
   load_after: Int,
   status: StopStatus,
-  finished_at: Moment?,
+  finished_at: ShownTime?,
   is_late: Bool?,
-  expected: Estimate?,
+  expected: EstimateView?,
 }
 
 pub data RouteView is Json {
@@ -28,11 +36,11 @@ pub data RouteView is Json {
   capacity: Int,
   courier: Text,
   start_location: Text,
-  starts_at: Moment,
-  ends_at: Moment,
+  starts_at: Time,
+  ends_at: Time,
   is_closed: Bool,
   overruns: Bool,
-  sets_off_at: Moment?,  // for the first stop that isn't finished, if there is one
+  sets_off_at: ShownTime?,  // for the first stop that isn't finished, if there is one
   stops: List<StopView>,
 }
 
@@ -82,8 +90,8 @@ spec fn shows(view: StopView, route: Route, travel: Travel, now: Moment, index: 
       view.status == (if index < route.fixed_count(now) { :heading } else { :planned })
         and view.finished_at is none
         and view.is_late is none
-        and view.expected is some(estimate)
-        and route.is_estimate(estimate, travel, now, index)
+        and view.expected is some(EstimateView { begins_at, finishes_at, is_late })
+        and route.is_estimate(Estimate { begins_at, finishes_at, is_late }, travel, now, index)
     }
 }
 
@@ -110,9 +118,14 @@ fn stop_views(route: Route, estimates: [Estimate], now: Moment) -> List<StopView
       },
       finished_at,
       is_late: finished_at.map(at => at > stop.visit.finish_by()),
-      expected: if index < finished { none } else { estimates[index - finished] },
+      expected: if index < finished { none } else { estimate_view(estimates[index - finished]) },
     })
   }
 
   views
+}
+
+fn estimate_view(estimate: Estimate) -> EstimateView {
+  Estimate { begins_at, finishes_at, is_late } = estimate
+  EstimateView { begins_at, finishes_at, is_late }
 }
