@@ -2,7 +2,9 @@
 
 ## Open questions about the spec
 
-None.
+- Should a time that a caller sent be shown as `9999-12-31T23:59:59.999Z` if it's later? It can be so only
+  by a fraction of a millisecond, and is still RFC 3339. So a window or a shift is shown as it was sent,
+  and only the times that the service works out are capped.
 
 ## Rules that must always hold
 

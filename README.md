@@ -150,6 +150,8 @@ fixed, and a route that hasn't started gets its wait then. Going back to that ve
   `service_seconds`.
 - A route has `overruns`, which is true if its last stop is expected to finish, or was reported finished,
   later than `ends_at`. It's false with no stops.
+- A time that works out later than `9999-12-31T23:59:59.999Z` is shown as that moment. Lateness and refusals
+  go by the real one.
 
 ## When a courier is overdue
 
@@ -221,7 +223,8 @@ that an earlier version saved is outside that proof, but had to pass the run-tim
   of the load. The route then has that vehicle, and no other route changes. Naming its own changes nothing.
 - A manager's new capacity is saved unless the vehicle's open route has more than that still to carry.
 - A route is shown with its own vehicle, capacity, stops, loads, statuses and `sets_off_at`, and the
-  timetable's times and lateness. Its `overruns`, and each finished stop's `is_late`, are as above.
+  timetable's times and lateness. Its `overruns`, and each finished stop's `is_late`, are as above,
+  and so is a time past the year 9999.
 - A courier who asks for a route, or reports on one, gets the same reply or refusal whatever other
   couriers' routes hold, and whether or not they exist. A handler can look inside a stored route only
   through one function, which gives a courier only their own.

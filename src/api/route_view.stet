@@ -46,7 +46,7 @@ pub data RouteView is Json {
 
 pub fn of(id: Str, courier: Str, route: Route, travel: Travel, now: Moment) -> RouteView {
   claim result.sets_off_at
-    == if route.finished_at.size < route.stops.size { some(route.sets_off_at) } else { none }
+    == if route.finished_at.size < route.stops.size { some(shown(route.sets_off_at)) } else { none }
   claim result.vehicle == route.vehicle and result.capacity == route.capacity
   claim result.overruns == timetable.overruns(route, travel, now)
   claim result.stops.size == route.stops.size
@@ -64,7 +64,7 @@ pub fn of(id: Str, courier: Str, route: Route, travel: Travel, now: Moment) -> R
     ends_at: route.shift.ends_at,
     is_closed: route.is_closed,
     overruns: done_at is some(end) and end > route.shift.ends_at,
-    sets_off_at: if route.has_unfinished_stop() { route.sets_off_at } else { none },
+    sets_off_at: if route.has_unfinished_stop() { shown(route.sets_off_at) } else { none },
     stops: stop_views(route, estimates, now),
   }
 }
@@ -81,7 +81,7 @@ spec fn shows(view: StopView, route: Route, travel: Travel, now: Moment, index: 
   is_same_stop
     and if index < route.finished_at.size {
       view.status is :finished
-        and view.finished_at == route.finished_at[index]
+        and view.finished_at == shown(route.finished_at[index])
         and view.is_late
           == (route.finished_at[index]
             > stop.visit.closes + Duration.from_seconds(stop.visit.service_seconds))
@@ -90,8 +90,12 @@ spec fn shows(view: StopView, route: Route, travel: Travel, now: Moment, index: 
       view.status == (if index < route.fixed_count(now) { :heading } else { :planned })
         and view.finished_at is none
         and view.is_late is none
-        and view.expected is some(EstimateView { begins_at, finishes_at, is_late })
-        and route.is_estimate(Estimate { begins_at, finishes_at, is_late }, travel, now, index)
+        and view.expected is some(expected)
+        and timetable.begins(route, travel, now, index) is some(begins_at)
+        and timetable.leaves(route, travel, now, index + 1) is some(finishes_at)
+        and expected.begins_at == shown(begins_at)
+        and expected.finishes_at == shown(finishes_at)
+        and expected.is_late == (begins_at > stop.visit.closes)
     }
 }
 
@@ -116,7 +120,7 @@ fn stop_views(route: Route, estimates: [Estimate], now: Moment) -> List<StopView
       } else {
         :planned
       },
-      finished_at,
+      finished_at: finished_at.map(shown),
       is_late: finished_at.map(at => at > stop.visit.finish_by()),
       expected: if index < finished { none } else { estimate_view(estimates[index - finished]) },
     })
@@ -125,7 +129,14 @@ fn stop_views(route: Route, estimates: [Estimate], now: Moment) -> List<StopView
   views
 }
 
+// Lateness goes by the real time.
 fn estimate_view(estimate: Estimate) -> EstimateView {
   Estimate { begins_at, finishes_at, is_late } = estimate
-  EstimateView { begins_at, finishes_at, is_late }
+  EstimateView { begins_at: shown(begins_at), finishes_at: shown(finishes_at), is_late }
+}
+
+fn shown(time: Moment) -> ShownTime {
+  claim result == if time <= last_shown { time } else { last_shown }
+
+  min(time, last_shown)
 }
