@@ -22,6 +22,8 @@ data Obstacle is Json { reason: Text }
 data Answer is Json { proposal: Proposal?, obstacles: List<Obstacle> }
 data MoveAnswer is Json { proposal: json.RawJson }
 data Stop is Json { job: Text, kind: Text }
+data Outcome is Json { is_late: Bool? = none }
+data Progress is Json { capacity: Int, overruns: Bool, stops: List<Outcome> }
 data Route is Json { vehicle: Text, stops: List<Stop>, sets_off_at: Moment? = none }
 
 data NewRoute is Json {
@@ -169,5 +171,21 @@ fn main() {
   _ = exec.stop(server, :kill, 0s)
   server = start()
   if api.get_json<Route>("/routes/{route_id}") != swapped { panic("the route has changed") }
+
+  // The slowest legs make it overrun, until its courier reports every stop in time after all.
+  _ = api.post("/legs", :json(json.encode(largest_batch(30 * 24 * 3_600))))
+  if not api.get_json<Progress>("/routes/{route_id}").overruns { panic("it should overrun") }
+  for stop in swapped.stops {
+    _ = courier.post("/routes/{route_id}/finish", :json(json.encode(stop)))
+  }
+
+  // It has nothing left to carry, so any capacity will do.
+  _ = api.request("/vehicles/spare", web.Request { method: "PUT", body: :json(`{"capacity":1}`) })
+  in_time = List.filled(stops_per_route, Outcome { is_late: false })
+  if api.get_json<Progress>("/routes/{route_id}")
+      != Progress { capacity: 1, overruns: false, stops: in_time } {
+    panic("the route should be done in time, in a smaller vehicle")
+  }
+
   if exec.stop(server, :term, 10s) is not :exited(0) { panic("the server didn't stop cleanly") }
 }
