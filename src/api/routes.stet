@@ -217,18 +217,36 @@ data Handover is Json { courier: Id }
 // Only a route's courier can finish its stops, so this is the way out when they can't go on.
 fn hand_over(dispatcher: Dispatcher, request: Request, id: Str, handover: Handover) -> Response {
   database.write(request, dispatcher.caller, (state, tx) => {
-    spec before = state
-    (old_courier, route) = find_open_route(state, dispatcher.caller, id)
-    prove promises.saved_route(state, id) == route
-    if handover.courier != old_courier {
-      check_free_courier(state, tx, handover.courier)
-      state.routes.put(id, Private(handover.courier, route))
-      prove promises.saved_route(state, id) == route
-    }
-
-    prove promises.keeps_schedules(before, state)
+    route = save_handover(edit state, tx, dispatcher.caller, id, handover.courier)
     http.json_of(200, route_view.of(id, handover.courier, route, state.travel, tx.now))
   })
+}
+
+fn save_handover(
+  edit state: State,
+  tx: Tx,
+  caller: SignedIn<Text>,
+  id: Str,
+  courier: Str,
+) -> Route {
+  // Every route is as it was, apart from whose it is.
+  claim every other: Text {
+    promises.saved_route(state, other) == promises.saved_route(old state, other)
+  }
+
+  claim if promises.shares_no_vehicle(old state) { promises.shares_no_vehicle(state) }
+  claim promises.swaps_only_the_vehicle(old state, state)
+  claim promises.keeps_schedules(old state, state)
+
+  (old_courier, route) = find_open_route(state, caller, id)
+  prove promises.saved_route(state, id) == route
+  if courier != old_courier {
+    check_free_courier(state, tx, courier)
+    state.routes.put(id, Private(courier, route))
+    prove promises.saved_route(state, id) == route
+  }
+
+  route
 }
 
 data Swap is Json { vehicle: VehicleName }

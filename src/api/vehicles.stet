@@ -73,4 +73,9 @@ fn set_capacity(edit state: State, caller: SignedIn<Text>, name: Str, capacity: 
   }
 
   state.vehicles.put(name, Vehicle { capacity })
+
+  // No route gets another vehicle.
+  prove every id: Text {
+    promises.saved_route(state, id)?.vehicle == promises.saved_route(old state, id)?.vehicle
+  }
 }
