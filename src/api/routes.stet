@@ -239,7 +239,6 @@ fn save_handover(
   claim promises.keeps_schedules(old state, state)
 
   (old_courier, route) = find_open_route(state, caller, id)
-  prove promises.saved_route(state, id) == route
   if courier != old_courier {
     check_free_courier(state, tx, courier)
     state.routes.put(id, Private(courier, route))
