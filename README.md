@@ -256,13 +256,14 @@ What goes into the proved functions, and what comes out, is only tested:
 and jobs; only a dispatcher or its courier edits a route, apart from the server's review of departures
 as it starts; only its courier finishes its stops or sets off early; only a dispatcher swaps its vehicle;
 jobs keep their order on a route; a vehicle or a courier has one open route; and an admin who makes a
-change isn't disabled after it. The rules above on jobs, vehicles' capacities, windows, overdue couriers and fixed stops are checked there again.
+change isn't disabled after it. The rules above on jobs, vehicles' capacities, windows, overdue couriers and
+fixed stops are checked there again.
 
 **Only tested:**
 
 - That the route opened first has the lowest id, even across a restart.
 - That old data opens with its fixed stops fixed and its other routes waiting, and that a restart
-  changes no wait.
+  changes no wait. Also that an old route shows what was late, and takes a new capacity.
 - That a confirmation, either report and a handover each survive crashes and full disks, and these races:
   a confirmation with another, either report, a closing, a new capacity or a deletion, and a report with a
   handover.
