@@ -3,7 +3,7 @@
 import tasks
 import server/scenarios { Reply, TestClient, power_loss, set_disk_fault, start, stored_rows, wait }
 import ./scenes {
-  add_day_driver, add_user, conflict, enter, hand_over, leg_body, legs_body, plan_of, proposal_for,
+  add_driver, add_user, conflict, enter_job, hand_over, leg_body, legs_body, plan_of, proposal_for,
   report, set_clock, set_off, signed_in, supply_even_legs, swap_vehicle, window, with_saved_data,
   with_server,
 }
@@ -15,9 +15,9 @@ data Day { root: TestClient, courier: TestClient, route: Text, later: Text, soon
 fn book_ahead(confirmed_at: Str = "09:00") -> Day {
   root = signed_in("root")
   supply_even_legs(root, "DABXY")
-  cat = add_day_driver(root, "cat", "D")
-  later = enter(root, 4, window("A", "15:00", "16:00"), window("B", "15:00", "17:00"))
-  sooner = enter(root, 4, window("X", "09:00", "10:00"), window("Y", "09:00", "11:00"))
+  cat = add_driver(root, "cat", 10, "08:00", "18:00", "D")
+  later = enter_job(root, 4, window("A", "15:00", "16:00"), window("B", "15:00", "17:00"))
+  sooner = enter_job(root, 4, window("X", "09:00", "10:00"), window("Y", "09:00", "11:00"))
 
   set_clock(confirmed_at)
   day = Day { root, courier: cat.client, route: cat.route, later, sooner }
@@ -78,7 +78,7 @@ test "a proposal to go ahead of a stop goes stale when its courier has to leave"
     }
 
     expect day.plan() == "sets off 14:50, X finished, Y finished, A planned 15:00, B planned 15:10"
-    quick = enter(day.root, 1, window("Y", "14:00", "15:00"), window("Y", "14:00", "15:00"))
+    quick = enter_job(day.root, 1, window("Y", "14:00", "15:00"), window("Y", "14:00", "15:00"))
     set_clock("14:49")
     wait(59s)
     expect day.offer(quick) == "2 and 3, adding 0"

@@ -2,7 +2,7 @@
 import json
 import server/scenarios
 import ./morning { set_clock_after }
-import ./scenes { add_user, enter, plan_of, proposal_for, set_clock, window, with_server }
+import ./scenes { add_user, enter_job, plan_of, proposal_for, set_clock, window, with_server }
 
 test "a finished stop shows whether it was reported late, even once its route is closed"
     with scenarios {
@@ -86,7 +86,7 @@ test "a time after the year 9999 is shown as its last moment, and is still late"
     pickup = on_the_last_day(window("X", "08:00", "09:00"))
     delivery =
       on_the_last_day(window("Y", "08:00", "10:00")).replace("9999-12-31T10:00:00Z", closes)
-    job = enter(day.root, 1, pickup, delivery)
+    job = enter_job(day.root, 1, pickup, delivery)
     expect day.confirm(job, proposal_for(day.root, job)).text_at("id") == route
 
     day.set_leg("X", "Y", 24h)
@@ -96,7 +96,7 @@ test "a time after the year 9999 is shown as its last moment, and is still late"
       == "\{\"begins_at\":\"{last}\",\"finishes_at\":\"{last}\",\"is_late\":true}"
     expect shown.json_at("overruns") == "true"
 
-    another = enter(day.root, 1, pickup, delivery)
+    another = enter_job(day.root, 1, pickup, delivery)
     expect day.root.get("/jobs/{another}/proposal?route={route}").text_at("obstacles.0.reason")
       == "route_late"
   })

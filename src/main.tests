@@ -8,8 +8,9 @@ import server/scenarios {
 }
 import server/two_worlds
 import ./scenes {
-  add_driver, add_user, book_job, enter_job, hand_over, leg_body, legs_body, moment_at,
-  proposal_for, report, route_body, set_off, signed_in, supply_street, swap_vehicle, with_server,
+  add_driver, add_user, book_all_day_job, enter_all_day_job, hand_over, leg_body, legs_body,
+  moment_at, proposal_for, report, route_body, set_off, signed_in, supply_street, swap_vehicle,
+  with_server,
 }
 
 // Those whom the server keeps apart are its couriers, so each "customer" is one of them.
@@ -26,7 +27,7 @@ fn set_up_courier(name: Str) -> Customer {
   _ = dispatcher.post("/routes/{courier.route}/close", "")
   courier.route = dispatcher.post("/routes", route_body(name, courier.id)).text_at("id")
   for load in [1, 2, 3] {
-    job = enter_job(dispatcher, "1", "2", load)
+    job = enter_all_day_job(dispatcher, "1", "2", load)
     offer = dispatcher.get("/jobs/{job}/proposal?route={courier.route}").json_at("proposal")
     if load < 3 { _ = dispatcher.post("/jobs/{job}/confirm", offer) }
     if load == 1 {
@@ -37,7 +38,7 @@ fn set_up_courier(name: Str) -> Customer {
 
   // Another job is moved to a relief van, and then withdrawn.
   (relief, moved) =
-    (add_driver(manager, "relief-{name}", 3, "12:00"), enter_job(dispatcher, "1", "2"))
+    (add_driver(manager, "relief-{name}", 3, "12:00"), enter_all_day_job(dispatcher, "1", "2"))
   placement = dispatcher.get("/jobs/{moved}/proposal?route={courier.route}").json_at("proposal")
   _ = dispatcher.post("/jobs/{moved}/confirm", placement)
   move = dispatcher.get("/jobs/{moved}/move?route={relief.route}").json_at("proposal")
@@ -92,7 +93,7 @@ test "no request that a courier can keep repeating makes the store grow" with sc
     root = signed_in("root")
     supply_street(root)
     cat = add_driver(root, "cat", 10)
-    job = book_job(root, "2", "8")
+    job = book_all_day_job(root, "2", "8")
     bodies = [
       "",
       json.object().put("job", job).put("kind", "pickup").finish(),
@@ -133,7 +134,7 @@ test "a courier can't tell what happens on another's route, or that it exists" w
     _ = root.post("/routes/{cy.route}/close", "")
     (cat, spare) = (add_driver(root, "cat", 10), add_user(root, "spare", "courier"))
     _ = root.put("/vehicles/spare", `{"capacity":10}`)
-    (booked, waiting) = (book_job(root, "1", "2"), enter_job(root, "1", "2"))
+    (booked, waiting) = (book_all_day_job(root, "1", "2"), enter_all_day_job(root, "1", "2"))
     offer = proposal_for(root, waiting)
     if secret is :withdrawn { _ = root.post("/jobs/{waiting}/confirm", offer) }
     if secret is :closed {
@@ -174,7 +175,7 @@ test "whatever fails, a confirmed job is kept, and a retry doesn't add it twice"
     root = signed_in("root")
     supply_street(root)
     cat = add_driver(root, "cat", 10)
-    job = enter_job(root, "2", "8")
+    job = enter_all_day_job(root, "2", "8")
     offer = proposal_for(root, job)
     retrying = root.with_header("idempotency-key", "k")
     reply = simulate(() => retrying.post("/jobs/{job}/confirm", offer))
@@ -194,7 +195,7 @@ test "whatever fails, a report is kept, and a retry finishes no other stop" with
     root = signed_in("root")
     supply_street(root)
     cat = add_driver(root, "cat", 10)
-    job = book_job(root, "2", "8")
+    job = book_all_day_job(root, "2", "8")
     wait(5m)
     reply = simulate(() => report(cat.client, cat.route, job, "pickup"))
 
@@ -229,7 +230,7 @@ test "whatever fails, a route that's handed over has one courier, and keeps its 
     root = signed_in("root")
     supply_street(root)
     (cat, cy) = (add_driver(root, "cat", 10), add_user(root, "cy", "courier"))
-    job = book_job(root, "2", "8")
+    job = book_all_day_job(root, "2", "8")
     replaying = cat.client.with_header("idempotency-key", "k")
     picked_up = report(replaying, cat.route, job, "pickup").json_at("stops.0")
     reply = simulate(() => hand_over(root, cat.route, cy.id))
@@ -261,7 +262,7 @@ test "a confirmation that races a report never goes ahead of the courier's next 
     root = signed_in("root")
     supply_street(root)
     cat = add_driver(root, "cat", 10)
-    (first, second) = (book_job(root, "1", "9"), enter_job(root, "2", "3"))
+    (first, second) = (book_all_day_job(root, "1", "9"), enter_all_day_job(root, "2", "3"))
     offer = proposal_for(root, second)
     replies = simulate(only: [], () => tasks.map_index(2, i => {
       if i == 0 {
@@ -283,7 +284,7 @@ test "of a confirmation and a change that rules it out, just one succeeds" with 
     root = signed_in("root")
     supply_street(root)
     cat = add_driver(root, "cat", 10)
-    job = enter_job(root, "2", "8", 6)
+    job = enter_all_day_job(root, "2", "8", 6)
     offer = proposal_for(root, job)
 
     // Each rival has its status if it wins, and the confirmation's if that loses.
@@ -311,7 +312,7 @@ test "a report that races a handover counts only if it comes first" with scenari
     root = signed_in("root")
     supply_street(root)
     (cat, cy) = (add_driver(root, "cat", 10), add_user(root, "cy", "courier"))
-    job = book_job(root, "2", "8")
+    job = book_all_day_job(root, "2", "8")
     replies = simulate(only: [], () => tasks.map_index(2, i => {
       if i == 0 {
         hand_over(root, cat.route, cy.id)

@@ -2,7 +2,7 @@
 // stands still, so that times are exact.
 import server/scenarios { Reply, TestClient, main_host, move_clock }
 import ./scenes {
-  Driver, add_day_driver, enter, leg_body, legs_body, plan_of, proposal_for, report, set_clock,
+  Driver, add_driver, enter_job, leg_body, legs_body, plan_of, proposal_for, report, set_clock,
   signed_in, supply_even_legs, window,
 }
 
@@ -17,9 +17,12 @@ pub fn begin() -> Morning {
   set_clock("07:00")
   root = signed_in("root")
   supply_even_legs(root, "DEABXY")
-  (first, second) = (add_day_driver(root, "red", "D"), add_day_driver(root, "blue", "E"))
-  large = enter(root, 9, window("A", "09:00", "09:30", 300), window("B", "09:00", "22:00"))
-  day = Morning { root, first, second, large, small: enter(root, 1, window("A"), window("B")) }
+  (first, second) = (
+    add_driver(root, "red", 10, "08:00", "18:00", "D"),
+    add_driver(root, "blue", 10, "08:00", "18:00", "E"),
+  )
+  large = enter_job(root, 9, window("A", "09:00", "09:30", 300), window("B", "09:00", "22:00"))
+  day = Morning { root, first, second, large, small: enter_job(root, 1, window("A"), window("B")) }
 
   main_host().set_clock_speed(0)
   set_clock("09:00")

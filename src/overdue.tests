@@ -1,25 +1,10 @@
 // A courier who doesn't report the stop that they're heading for, on the whole server.
-import json
 import tasks
 import server/scenarios { power_loss, start }
 import ./morning { Morning, set_clock_after }
 import ./scenes {
-  Driver, add_user, conflict, enter, hand_over, plan_of, proposal_for, set_clock, swap_vehicle,
-  window, with_server,
-}
-
-// A proposal that puts the job's two stops side by side.
-fn offer_on(driver: Driver, pickup_index: Int, added_cost: Int) -> Text {
-  json.object()
-    .put("route", driver.route)
-    .put("pickup_index", pickup_index)
-    .put("delivery_index", pickup_index + 1)
-    .put("added_cost", added_cost)
-    .finish()
-}
-
-fn as_move(offer: Str, from: Driver, saved_cost: Int) -> Text {
-  "{offer.trim_suffix("}")},\"from_route\":\"{from.route}\",\"saved_cost\":{saved_cost}}"
+  add_user, conflict, enter_job, hand_over, move_body, plan_of, proposal_body, proposal_for,
+  set_clock, swap_vehicle, window, with_server,
 }
 
 test "a route takes no job from when its courier is overdue until they report" with scenarios {
@@ -27,25 +12,25 @@ test "a route takes no job from when its courier is overdue until they report" w
     day = morning.begin()
     set_clock_after("09:45", each(-1s, -1ms))
     offer = proposal_for(day.root, day.small)
-    expect offer == offer_on(day.first, 1, 0)
+    expect offer == proposal_body(day.first.route, 1, 0)
 
     set_clock_after("09:45", 1s)
     expect conflict(day.confirm(day.small, offer)) == "courier_overdue"
-    expect proposal_for(day.root, day.small) == offer_on(day.second, 0, 200)
+    expect proposal_for(day.root, day.small) == proposal_body(day.second.route, 0, 200)
     expect day.obstacle_to(day.small) == "courier_overdue"
     expect day.route(day.first).text_at("stops.0.status") == "heading"
 
     set_clock("10:00")
     expect day.finish("pickup").status() == 200
-    expect proposal_for(day.root, day.small) == offer_on(day.first, 2, 200)
+    expect proposal_for(day.root, day.small) == proposal_body(day.first.route, 2, 200)
   })
 }
 
 test "no job is moved to a courier who is overdue by the current legs" with scenarios {
   with_server(() => {
     day = morning.begin()
-    job = enter(day.root, 1, window("X", "15:00", "16:00"), window("Y", "15:00", "17:00"))
-    expect day.confirm(job, offer_on(day.second, 0, 200)).status() == 200
+    job = enter_job(day.root, 1, window("X", "15:00", "16:00"), window("Y", "15:00", "17:00"))
+    expect day.confirm(job, proposal_body(day.second.route, 0, 200)).status() == 200
 
     set_clock("10:00")
     refused = day.root.get("/jobs/{job}/move")
@@ -54,7 +39,7 @@ test "no job is moved to a courier who is overdue by the current legs" with scen
 
     day.set_leg("D", "A", 40m)
     move = day.root.get("/jobs/{job}/move").json_at("proposal")
-    expect move == as_move(offer_on(day.first, 1, 200), day.second, 200)
+    expect move == move_body(day.second.route, day.first.route, pickup_index: 1)
 
     set_clock_after("10:15", 1s)
     expect conflict(day.root.post("/jobs/{job}/move", move)) == "courier_overdue"
@@ -70,7 +55,7 @@ test "an overdue route can give up a job, and stays overdue whoever drives it in
     expect day.confirm(day.small, proposal_for(day.root, day.small)).status() == 200
     set_clock("10:00")
     move = day.root.get("/jobs/{day.small}/move").json_at("proposal")
-    expect move == as_move(offer_on(day.second, 0, 200), day.first, 0)
+    expect move == move_body(day.first.route, day.second.route, saved_cost: 0)
     expect day.root.post("/jobs/{day.small}/{each("move", "withdraw")}", move).status() == 200
 
     relief = add_user(day.root, "cy", "courier")
@@ -82,7 +67,8 @@ test "an overdue route can give up a job, and stays overdue whoever drives it in
     start([])
 
     // The job is too large as well, and the confirmation is stale.
-    (job, offer) = (enter(day.root, 11, window("A"), window("B")), offer_on(day.first, 0, 0))
+    (job, offer) =
+      (enter_job(day.root, 11, window("A"), window("B")), proposal_body(day.first.route, 0, 0))
     expect day.obstacle_to(job) == "courier_overdue"
     expect conflict(day.confirm(job, offer)) == "courier_overdue"
     _ = day.root.post("/users/{relief.id}/disable", "")
@@ -97,9 +83,13 @@ test "a confirmation that races an overdue courier's report succeeds only after 
     set_clock("10:00")
 
     // The route would offer just this, but for its courier, both before the report and after it.
-    job = enter(day.root, 2, window("B"), window("X"))
+    job = enter_job(day.root, 2, window("B"), window("X"))
     replies = simulate(only: [], () => tasks.map_index(2, i => {
-      if i == 0 { day.confirm(job, offer_on(day.first, 2, 100)) } else { day.finish("pickup") }
+      if i == 0 {
+        day.confirm(job, proposal_body(day.first.route, 2, 100))
+      } else {
+        day.finish("pickup")
+      }
     }))
 
     expect replies[1].int_at("stops.size") == 2

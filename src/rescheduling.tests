@@ -4,8 +4,9 @@ import json
 import tasks
 import server/scenarios { Reply, TestClient, main_host, move_clock, power_loss, start, stored_rows }
 import ./scenes {
-  Driver, add_day_driver, add_user, conflict, enter, leg_body, legs_body, plan_of, proposal_for,
-  report, set_clock, set_off, signed_in, supply_even_legs, window, with_server,
+  Driver, add_driver, add_user, conflict, enter_job, leg_body, legs_body, move_body, plan_of,
+  proposal_body, proposal_for, report, set_clock, set_off, signed_in, supply_even_legs, window,
+  with_server,
 }
 
 // The route `first` starts at D, and has both jobs. `second` starts at E, and is empty. The job
@@ -31,9 +32,12 @@ fn book_day() -> Day {
   root = signed_in("root")
   supply_even_legs(root, "DEABXY")
   dispatcher = add_user(root, "dan", "dispatcher").client
-  (first, second) = (add_day_driver(root, "cat", "D"), add_day_driver(root, "cy", "E"))
-  later = enter(root, 4, window("A", "15:00", "16:00"), window("B", "15:00", "17:00"))
-  noon = enter(root, 4, window("X", "12:00", "13:00"), window("Y", "12:00", "14:00"))
+  (first, second) = (
+    add_driver(root, "cat", 10, "08:00", "18:00", "D"),
+    add_driver(root, "cy", 10, "08:00", "18:00", "E"),
+  )
+  later = enter_job(root, 4, window("A", "15:00", "16:00"), window("B", "15:00", "17:00"))
+  noon = enter_job(root, 4, window("X", "12:00", "13:00"), window("Y", "12:00", "14:00"))
 
   main_host().set_clock_speed(0)
   set_clock("09:00")
@@ -68,18 +72,6 @@ fn Day.offer(self, job: Str, to_route: Str = "") -> Text {
 
 fn Day.move(self, job: Str, offer: Str) -> Reply { @dispatcher.post("/jobs/{job}/move", offer) }
 
-// A move that puts the job's two stops side by side, and adds 200.
-fn move_body(from_route: Str, to_route: Str, pickup_index: Int = 0, saved_cost: Int = 200) -> Text {
-  json.object()
-    .put("route", to_route)
-    .put("pickup_index", pickup_index)
-    .put("delivery_index", pickup_index + 1)
-    .put("added_cost", 200)
-    .put("from_route", from_route)
-    .put("saved_cost", saved_cost)
-    .finish()
-}
-
 // The route and the reason.
 fn only_obstacle(reply: Reply) -> (Text, Text) {
   expect reply.json_at("proposal") == "null" and reply.int_at("obstacles.size") == 1
@@ -98,8 +90,7 @@ test "a job that's withdrawn is waiting again, and leaves no trace on its route"
 
     expect day.root.get("/jobs/{day.noon}").json_at("route") == "null"
     expect day.root.get("/jobs?is_confirmed=false").text_at("items.0.id") == day.noon
-    expect proposal_for(day.root, day.noon)
-      == "\{\"route\":\"{route}\",\"pickup_index\":0,\"delivery_index\":1,\"added_cost\":200}"
+    expect proposal_for(day.root, day.noon) == proposal_body(route, 0, 200)
 
     expect conflict(day.withdraw(day.noon)) == "not_confirmed"
     expect conflict(report(courier, route, day.noon, "pickup")) == "unknown_stop"
@@ -160,7 +151,7 @@ test "a withdrawal is refused if the direct leg is too slow for a promise" with 
 test "a withdrawal's refusal names the leg that's missing" with scenarios {
   with_server(() => {
     day = book_day()
-    third = add_day_driver(day.root, "di", "F")
+    third = add_driver(day.root, "di", 10, "08:00", "18:00", "F")
     day.set_leg("F", "X", 10m)
     for (job, pickup_index) in [(day.noon, 0), (day.later, 2)] {
       offer = day.offer(job, third.route)
@@ -254,7 +245,7 @@ test "a move's refusals come in order, and leave the job where it was" with scen
   with_server(() => {
     day = book_day()
     (from, to) = (day.first.route, day.second.route)
-    waiting = enter(day.root, 1, window("A"), window("B"))
+    waiting = enter_job(day.root, 1, window("A"), window("B"))
     expect day.ask_to_move("unknown").status() == 404
     expect day.move("unknown", move_body(from, to)).status() == 404
     expect conflict(day.ask_to_move(waiting)) == "not_confirmed"
@@ -292,7 +283,7 @@ test "a move's refusals come in order, and leave the job where it was" with scen
 test "a confirmation and a move can't both take the same spare room" with scenarios {
   with_server(() => {
     day = book_day()
-    heavy = enter(day.root, 7, window("A", "15:00", "15:00"), window("B", "17:00", "17:00"))
+    heavy = enter_job(day.root, 7, window("A", "15:00", "15:00"), window("B", "17:00", "17:00"))
     (proposal, offer) = (proposal_for(day.root, heavy), day.offer(day.later))
     replies = simulate(only: [], () => tasks.map_index(2, i => {
       if i == 0 {
@@ -362,7 +353,7 @@ test "of two dispatchers who move one job, one succeeds, and a reader sees it on
     with scenarios {
   with_server(() => {
     day = book_day()
-    routes = [day.second.route, add_day_driver(day.root, "di", "E").route]
+    routes = [day.second.route, add_driver(day.root, "di", 10, "08:00", "18:00", "E").route]
     offers = routes.map(route => day.offer(day.noon, route))
     replies = simulate(only: [], () => tasks.map_index(3, i => {
       if i < 2 { day.move(day.noon, offers[i]) } else { day.root.get("/routes") }

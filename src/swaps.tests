@@ -4,9 +4,9 @@ import json
 import tasks
 import server/scenarios { Reply, TestClient, main_host, power_loss, start, stored_rows }
 import ./scenes {
-  Driver, add_day_driver, add_driver, add_user, book_job, conflict, enter, plan_of, proposal_for,
-  report, route_body, set_clock, signed_in, supply_even_legs, supply_street, swap_vehicle, window,
-  with_server,
+  Driver, add_driver, add_user, book_all_day_job, conflict, enter_job, plan_of, proposal_body,
+  proposal_for, report, route_body, set_clock, signed_in, supply_even_legs, supply_street,
+  swap_vehicle, window, with_server,
 }
 
 // The route `first` has the vehicle red and the job `later`, whose load is 4. The route `second`
@@ -21,8 +21,11 @@ fn book_day() -> Day {
   root = signed_in("root")
   supply_even_legs(root, "DABXY")
   dispatcher = add_user(root, "dan", "dispatcher").client
-  (first, second) = (add_day_driver(root, "red", "D"), add_day_driver(root, "blue", "D"))
-  later = enter(root, 4, window("A", "15:00", "16:00"), window("B", "15:00", "17:00"))
+  (first, second) = (
+    add_driver(root, "red", 10, "08:00", "18:00", "D"),
+    add_driver(root, "blue", 10, "08:00", "18:00", "D"),
+  )
+  later = enter_job(root, 4, window("A", "15:00", "16:00"), window("B", "15:00", "17:00"))
   day = Day { root, dispatcher, first, second, later }
   _ = day.set_capacity("spare", 10)
   _ = day.set_capacity("truck", 20)
@@ -44,7 +47,7 @@ fn Day.set_capacity(self, vehicle: Str, capacity: Int) -> Reply {
 }
 
 fn Day.enter_noon_job(self, load: Int) -> Text {
-  enter(@root, load, window("X", "12:00", "13:00"), window("Y", "12:00", "14:00"))
+  enter_job(@root, load, window("X", "12:00", "13:00"), window("Y", "12:00", "14:00"))
 }
 
 fn Day.confirm(self, job: Str, offer: Str) -> Reply { @root.post("/jobs/{job}/confirm", offer) }
@@ -83,8 +86,7 @@ test "proposals, confirmations and moves go by the new vehicle" with scenarios {
 
     _ = day.swap(day.first, "truck")
     (offer, route) = (proposal_for(day.root, heavy), day.first.route)
-    expect offer
-      == "\{\"route\":\"{route}\",\"pickup_index\":0,\"delivery_index\":1,\"added_cost\":200}"
+    expect offer == proposal_body(route, 0, 200)
     expect day.confirm(heavy, offer).status() == 200
 
     path = "/jobs/{heavy}/move"
@@ -175,7 +177,7 @@ test "a route can be swapped before its shift starts" with scenarios {
     root = signed_in("root")
     supply_street(root)
     cat = add_driver(root, "cat", 10, starts: "10:00")
-    _ = book_job(root, "2", "8")
+    _ = book_all_day_job(root, "2", "8")
     _ = root.put("/vehicles/spare", `{"capacity":10}`)
     expected = root.get("/routes/{cat.route}").body.replace(`"cat"`, `"spare"`)
     expect swap_vehicle(root, cat.route, "spare").body == expected

@@ -2,8 +2,8 @@ import json
 import tasks
 import server/scenarios { Reply, TestClient, kill, start, wait }
 import /src/scenes {
-  add_driver, add_user, book_job, enter_job, hand_over, job_body, proposal_for, route_body,
-  signed_in, supply_street, user_body, window, with_server,
+  add_driver, add_user, book_all_day_job, enter_all_day_job, hand_over, job_body, proposal_for,
+  route_body, signed_in, supply_street, user_body, window, with_server,
 }
 
 fn proposed_route(dispatcher: TestClient, job: Str) -> Text {
@@ -15,10 +15,10 @@ test "a job goes where it adds the least cost, on any route or on a chosen one" 
     root = signed_in("root")
     supply_street(root)
     cat = add_driver(root, "cat", 10, starts: "10:00")
-    _ = book_job(root, "2", "8", 6)
+    _ = book_all_day_job(root, "2", "8", 6)
     cy = add_driver(root, "cy", 10)
 
-    job = enter_job(root, "3", "5", 4)
+    job = enter_all_day_job(root, "3", "5", 4)
     offer = proposal_for(root, job)
     expect offer
       == "\{\"route\":\"{cat.route}\",\"pickup_index\":1,\"delivery_index\":2,\"added_cost\":0}"
@@ -50,7 +50,7 @@ test "a tie goes to the route that was opened first, whatever has happened since
     kill()
     start([])
     third = add_driver(root, "abe", 10)
-    job = enter_job(root, "2", "8")
+    job = enter_all_day_job(root, "2", "8")
     expect proposed_route(root, job) == first.route
 
     // These save the first route again.
@@ -81,9 +81,11 @@ test "500 routes can be open, and a proposal reaches the last of them" with scen
     }
 
     expect replies[500].text_at("error") == "too_many_routes"
-    expect proposed_route(root, enter_job(root, "2", "8", 1)) == replies[0].text_at("id")
-    expect proposed_route(root, enter_job(root, "2", "8", 2)) == replies[499].text_at("id")
-    expect root.get("/jobs/{enter_job(root, "2", "8", 3)}/proposal").int_at("obstacles.size") == 500
+    expect proposed_route(root, enter_all_day_job(root, "2", "8", 1)) == replies[0].text_at("id")
+    expect proposed_route(root, enter_all_day_job(root, "2", "8", 2)) == replies[499].text_at("id")
+    expect root.get("/jobs/{enter_all_day_job(root, "2", "8", 3)}/proposal")
+        .int_at("obstacles.size")
+      == 500
   })
 }
 
@@ -92,12 +94,12 @@ test "two dispatchers can't both take the same spare room" with scenarios {
     root = signed_in("root")
     supply_street(root)
     cat = add_driver(root, "cat", 10)
-    _ = book_job(root, "1", "9", 4)
+    _ = book_all_day_job(root, "1", "9", 4)
     clients = [
       add_user(root, "dan", "dispatcher").client,
       add_user(root, "di", "dispatcher").client,
     ]
-    jobs = [enter_job(root, "2", "8", 6), enter_job(root, "2", "8", 6)]
+    jobs = [enter_all_day_job(root, "2", "8", 6), enter_all_day_job(root, "2", "8", 6)]
     offers = jobs.map(job => proposal_for(root, job))
     statuses = simulate(only: [], () => {
       tasks.map_index(2, i => clients[i].post("/jobs/{jobs[i]}/confirm", offers[i]).status())
@@ -113,7 +115,7 @@ test "two dispatchers can't put one job on two routes" with scenarios {
     root = signed_in("root")
     supply_street(root)
     routes = [add_driver(root, "cat", 10).route, add_driver(root, "cy", 10).route]
-    job = enter_job(root, "2", "8")
+    job = enter_all_day_job(root, "2", "8")
     offers = routes.map(id => root.get("/jobs/{job}/proposal?route={id}").json_at("proposal"))
     statuses = simulate(only: [], () => {
       tasks.map_index(2, i => root.post("/jobs/{job}/confirm", offers[i]).status())
@@ -151,7 +153,7 @@ test "a job that fits nowhere gets a reason for each route" with scenarios {
   with_server(() => {
     root = signed_in("root")
     supply_street(root)
-    job = enter_job(root, "2", "island", 5)
+    job = enter_all_day_job(root, "2", "island", 5)
     expect root.get("/jobs/{job}/proposal").body == `{"proposal":null,"obstacles":[]}`
 
     (small, large) = (add_driver(root, "cat", 4), add_driver(root, "cy", 10))

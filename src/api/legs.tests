@@ -1,19 +1,17 @@
 import server/scenarios
-import /src/scenes { add_user, signed_in, with_server }
+import /src/scenes { add_user, legs_body, signed_in, with_server }
 
 const there = `{"from":"a","to":"b","seconds":60,"cost":5}`
 const slower = `{"from":"a","to":"b","seconds":90,"cost":5}`
 const back = `{"from":"b","to":"a","seconds":70,"cost":6}`
 
-fn batch(legs: [Str]) -> Text { "\{\"legs\":[{legs.join(",")}]}" }
-
 test "a manager adds and replaces legs" with scenarios {
   with_server(() => {
     root = signed_in("root")
     dan = add_user(root, "dan", "dispatcher").client
-    expect root.post("/legs", batch([there, back])).status() == 204
-    expect root.post("/legs", batch([slower])).status() == 204
-    expect dan.post("/legs", batch([there])).status() == 403
+    expect root.post("/legs", legs_body([there, back])).status() == 204
+    expect root.post("/legs", legs_body([slower])).status() == 204
+    expect dan.post("/legs", legs_body([there])).status() == 403
     expect dan.get("/legs").json_at("items") == "[{slower},{back}]"
   })
 }
@@ -22,9 +20,9 @@ test "a batch with a bad leg saves nothing" with scenarios {
   with_server(() => {
     root = signed_in("root")
     loops = `{"from":"a","to":"a","seconds":1,"cost":1}`
-    expect root.post("/legs", batch([there, loops])).text_at("error") == "same_location"
-    expect root.post("/legs", batch([there, slower])).text_at("error") == "repeated_leg"
-    expect root.post("/legs", batch([there, back.replace("70", "-1")])).status() == 400
+    expect root.post("/legs", legs_body([there, loops])).text_at("error") == "same_location"
+    expect root.post("/legs", legs_body([there, slower])).text_at("error") == "repeated_leg"
+    expect root.post("/legs", legs_body([there, back.replace("70", "-1")])).status() == 400
     expect root.get("/legs").int_at("items.size") == 0
   })
 }
@@ -39,7 +37,7 @@ test "a full batch is accepted when its Greek addresses are escaped" with scenar
     })
 
     root = signed_in("root")
-    expect root.post("/legs", scenes.legs_body(legs)).end is :status(204)
+    expect root.post("/legs", legs_body(legs)).end is :status(204)
     expect root.get("/legs?limit=1").text_at("items.0.to") == "α".repeat(35)
   })
 }

@@ -1,7 +1,7 @@
 import server/scenarios { stored_rows, wait }
 import /src/scenes {
-  add_driver, add_user, book_job, enter_job, job_body, legs_body, leg_body, proposal_for, report,
-  route_body, signed_in, supply_street, window, with_server,
+  add_driver, add_user, book_all_day_job, enter_all_day_job, job_body, legs_body, leg_body,
+  proposal_for, report, route_body, signed_in, supply_street, window, with_server,
 }
 
 test "a courier sees only their own routes" with scenarios {
@@ -57,7 +57,7 @@ test "a courier reports their stops in order, and nobody else can" with scenario
     root = signed_in("root")
     supply_street(root)
     cat = add_driver(root, "cat", 10)
-    job = book_job(root, "2", "8")
+    job = book_all_day_job(root, "2", "8")
     cy = add_driver(root, "cy", 10)
     expect report(cy.client, cat.route, job, "pickup").status() == 404
     expect report(root, cat.route, job, "pickup").status() == 403
@@ -75,7 +75,7 @@ test "a courier reports their stops in order, and nobody else can" with scenario
 
     // The new job is on the way to location 8, but Cat is already heading there.
     _ = root.post("/routes/{cy.route}/close", "")
-    later = book_job(root, "3", "4")
+    later = book_all_day_job(root, "3", "4")
     expect root.get("/routes/{cat.route}").text_at("stops.2.job") == later
   })
 }
@@ -85,7 +85,7 @@ test "a repeated report stores nothing, even with a new idempotency key" with sc
     root = signed_in("root")
     supply_street(root)
     cat = add_driver(root, "cat", 10)
-    job = book_job(root, "2", "8")
+    job = book_all_day_job(root, "2", "8")
     reported = report(cat.client, cat.route, job, "pickup")
     row_count = stored_rows().size
     for key in ["a", "b", "b"] {
@@ -102,7 +102,7 @@ test "a report is refused before the route starts, or for a stop that isn't on i
     root = signed_in("root")
     supply_street(root)
     cat = add_driver(root, "cat", 10, starts: "10:00")
-    (booked, waiting) = (book_job(root, "2", "8"), enter_job(root, "2", "8"))
+    (booked, waiting) = (book_all_day_job(root, "2", "8"), enter_all_day_job(root, "2", "8"))
     expect report(cat.client, cat.route, booked, "pickup").text_at("error") == "not_started"
 
     wait(1h)
@@ -129,7 +129,7 @@ test "a route that's handed over belongs to its new courier alone" with scenario
     root = signed_in("root")
     supply_street(root)
     (cat, cy) = (add_driver(root, "cat", 10), add_user(root, "cy", "courier"))
-    job = book_job(root, "2", "8")
+    job = book_all_day_job(root, "2", "8")
     retrying = cat.client.with_header("idempotency-key", "k")
     expect report(retrying, cat.route, job, "pickup").status() == 200
 

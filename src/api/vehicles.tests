@@ -1,6 +1,6 @@
 import server/scenarios { anonymous, power_loss, start }
 import /src/morning
-import /src/scenes { add_user, conflict, enter, set_clock, signed_in, window, with_server }
+import /src/scenes { add_user, conflict, enter_job, set_clock, signed_in, window, with_server }
 
 test "a vehicle needs a token and a capacity above zero" with scenarios {
   with_server(() => {
@@ -58,7 +58,7 @@ test "a capacity can be lowered once the load that it can't hold is delivered" w
     power_loss()
     start([])
     expect day.route(day.first).body == lowered.body
-    expect day.obstacle_to(enter(day.root, 8, window("A"), window("B"))) == "vehicle_too_small"
+    expect day.obstacle_to(enter_job(day.root, 8, window("A"), window("B"))) == "vehicle_too_small"
 
     offer = day.root.get("/jobs/{day.small}/proposal?route={day.first.route}").json_at("proposal")
     expect day.confirm(day.small, offer).int_at("stops.size") == 4
