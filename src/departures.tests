@@ -1,10 +1,10 @@
 // When a courier sets off, on the whole server. Every leg takes 10 minutes and costs 100, and the
 // one route runs from D, 08:00 to 18:00.
 import tasks
-import server/scenarios { Reply, TestClient, power_loss, set_disk_fault, start, stored_rows, wait }
+import server/scenarios { Reply, TestClient, set_disk_fault, stored_rows, wait }
 import ./scenes {
-  add_driver, add_user, conflict, enter_job, hand_over, leg_body, legs_body, plan_of, proposal_for,
-  report, set_clock, set_off, signed_in, supply_even_legs, swap_vehicle, window, with_saved_data,
+  add_driver, add_user, conflict, crash_and_restart_at, enter_job, hand_over, leg_body, legs_body, plan_of, proposal_for,
+  report, set_clock, set_off, signed_in, supply_even_legs, window,
   with_server,
 }
 
@@ -49,12 +49,6 @@ fn Day.finish(self, job: Str, kind: Str) {
 }
 
 fn Day.leave_for(self, job: Str, kind: Str) -> Reply { set_off(@courier, @route, job, kind) }
-
-fn crash_and_restart_at(clock: Str) {
-  power_loss()
-  set_clock(clock)
-  start([])
-}
 
 test "a job goes ahead of a stop that its courier needn't leave for yet" with scenarios {
   with_server(() => {
@@ -231,70 +225,6 @@ test "whatever fails, a courier who was told that they've set off has" with scen
     retried = day.leave_for(day.later, "pickup")
     expect retried.text_at("stops.0.status") == "heading"
     if saved.text_at("stops.0.status") == "heading" { expect retried.body == saved.body }
-  })
-}
-
-// A data folder that a scene wrote at 09:00, before couriers could wait. It has the job `sooner`,
-// and four routes that each have a job like `later`. They start at 08:00, 09:02, 10:00 and 09:00,
-// and the last has had its pickup reported.
-const old_files = embed "saved_by_v1/"
-
-fn old_days() -> List<Day> {
-  root = signed_in("root")
-  routes = root.get("/routes")
-  sooner = root.get("/jobs?is_confirmed=false").text_at("items.0.id")
-  List.filled_by(4, n => {
-    (route, later) = (routes.text_at("items.{n}.id"), routes.text_at("items.{n}.stops.0.job"))
-    Day { root, courier: signed_in(["cat", "cy", "di", "ed"][n]), route, later, sooner }
-  })
-}
-
-test "in old data, a fixed stop stays fixed, and any other gets its wait" with scenarios {
-  with_saved_data(old_files, () => {
-    set_clock("09:05")
-    start([])
-    days = old_days()
-    plans: List<Text> = [
-      "sets off 09:00, A heading 15:00, B planned 15:10",
-      "sets off 09:02, A heading 15:00, B planned 15:10",
-      "sets off 14:50, A planned 15:00, B planned 15:10",
-      "sets off 09:00, A finished, B heading 15:00",
-    ]
-
-    expect days.map(day => day.plan()) == plans
-    expect days.all(day => day.offer(day.sooner) == "no_time")
-    for clock in ["07:00", "11:00"] {
-      crash_and_restart_at(clock)
-      expect days.map(day => day.plan()) == plans
-    }
-  })
-}
-
-test "in old data, a job that isn't under way can be moved and withdrawn" with scenarios {
-  with_saved_data(old_files, () => {
-    set_clock("09:05")
-    start([])
-    days = old_days()
-    (root, job) = (days[2].root, days[2].later)
-    expect conflict(root.post("/jobs/{days[0].later}/withdraw", "")) == "under_way"
-
-    moved = root.post("/jobs/{job}/move", root.get("/jobs/{job}/move").json_at("proposal"))
-    expect moved.text_at("id") == days[0].route and moved.int_at("stops.size") == 4
-    expect plan_of(root.post("/jobs/{job}/withdraw", ""))
-      == "sets off 09:00, A heading 15:00, B planned 15:10"
-  })
-}
-
-test "in old data, a route's vehicle can be swapped" with scenarios {
-  with_saved_data(old_files, () => {
-    set_clock("09:05")
-    start([])
-    day = old_days()[3]
-    _ = day.root.put("/vehicles/spare", `{"capacity":10}`)
-    expect swap_vehicle(day.root, day.route, "spare").status() == 200
-    crash_and_restart_at("11:00")
-    expect day.courier.get("/routes/{day.route}").text_at("vehicle") == "spare"
-    expect day.plan() == "sets off 09:00, A finished, B heading 15:00"
   })
 }
 

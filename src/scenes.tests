@@ -2,7 +2,7 @@
 // that ends in `_body` builds a request's JSON, and sends nothing.
 import json
 import time
-import server/scenarios { Reply, TestClient, anonymous, as_user, move_clock }
+import server/scenarios { Reply, TestClient, anonymous, as_user, move_clock, power_loss, start }
 import ./main
 
 // The server
@@ -11,12 +11,10 @@ pub fn with_server(scene: fn()) {
   scenarios.run(main.main, settings: ["ADMIN_NAME=root", "ADMIN_PASSWORD=root password"], scene)
 }
 
-// The server has this data folder, and hasn't been started.
-pub fn with_saved_data(files: [(Str, [u8])], scene: fn()) {
-  scenarios.run(main.main, autostart: false, () => {
-    for (name, bytes) in files { scenarios.write_file("data/{name}", bytes) }
-    scene()
-  })
+pub fn crash_and_restart_at(clock: Str) {
+  power_loss()
+  set_clock(clock)
+  start([])
 }
 
 // The clock
