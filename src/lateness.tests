@@ -1,18 +1,18 @@
 // What a route shows of its lateness, on the whole server.
 import json
 import server/scenarios
-import ./morning { set_clock_after }
-import ./scenes { add_user, enter_job, plan_of, proposal_for, set_clock, window, with_server }
+import ./scenes { add_user, enter_job, plan_of, set_clock, set_clock_after, window, with_server }
+import ./workday
 
 test "a finished stop shows whether it was reported late, even once its route is closed"
     with scenarios {
   (offset, is_late) = each((-1s, false), (0s, false), (1ms, true), (1s, true))
   with_server(() => {
-    day = morning.begin()
+    (day, large) = workday.begin_heading()
     set_clock_after("09:35", offset)
-    expect day.finish("pickup").json_at("stops.0.is_late") == "{is_late}"
+    expect day.finish(large, "pickup").json_at("stops.0.is_late") == "{is_late}"
     set_clock("09:50")
-    expect day.finish("delivery").json_at("stops.1.is_late") == "false"
+    expect day.finish(large, "delivery").json_at("stops.1.is_late") == "false"
 
     expect day.root.post("/routes/{day.first.route}/close", "").status() == 204
     closed = day.route(day.first)
@@ -23,7 +23,7 @@ test "a finished stop shows whether it was reported late, even once its route is
 
 test "a route shows when it's expected to overrun its shift" with scenarios {
   with_server(() => {
-    day = morning.begin()
+    (day, _) = workday.begin_heading()
     for driver in [day.first, day.second] {
       expect day.route(driver).json_at("overruns") == "false"
     }
@@ -51,12 +51,12 @@ test "a route that's done shows whether it overran, also in the list of closed r
     with scenarios {
   (reported, overruns) = each(("18:00", false), ("18:05", true))
   with_server(() => {
-    day = morning.begin()
+    (day, large) = workday.begin_heading()
     day.set_leg("A", "B", 8h + 44m)
     set_clock("09:15")
-    expect day.finish("pickup").json_at("overruns") == "false"
+    expect day.finish(large, "pickup").json_at("overruns") == "false"
     set_clock(reported)
-    expect day.finish("delivery").json_at("overruns") == "{overruns}"
+    expect day.finish(large, "delivery").json_at("overruns") == "{overruns}"
 
     set_clock("19:00")
     expect day.root.post("/routes/{day.first.route}/close", "").status() == 204
@@ -73,8 +73,8 @@ test "a time after the year 9999 is shown as its last moment, and is still late"
   last = "9999-12-31T23:59:59.999Z"
   (closes, ends) = each(("9999-12-31T10:00:00Z", "9999-12-31T18:00:00Z"), (last, last))
   with_server(() => {
-    day = morning.begin()
-    _ = day.root.put("/vehicles/van", `{"capacity":10}`)
+    (day, _) = workday.begin_heading()
+    _ = day.set_capacity("van", 10)
     shift = json.object()
       .put("vehicle", "van")
       .put("courier", add_user(day.root, "cy", "courier").id)
@@ -87,7 +87,7 @@ test "a time after the year 9999 is shown as its last moment, and is still late"
     delivery =
       on_the_last_day(window("Y", "08:00", "10:00")).replace("9999-12-31T10:00:00Z", closes)
     job = enter_job(day.root, 1, pickup, delivery)
-    expect day.confirm(job, proposal_for(day.root, job)).text_at("id") == route
+    expect day.book(job).text_at("id") == route
 
     day.set_leg("X", "Y", 24h)
     shown = day.root.get("/routes/{route}")

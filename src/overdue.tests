@@ -1,34 +1,35 @@
 // A courier who doesn't report the stop that they're heading for, on the whole server.
 import tasks
 import server/scenarios { power_loss, start }
-import ./morning { Morning, set_clock_after }
 import ./scenes {
-  add_user, conflict, enter_job, hand_over, move_body, plan_of, proposal_body, proposal_for,
-  set_clock, swap_vehicle, window, with_server,
+  add_user, conflict, enter_all_day_job, enter_job, hand_over, move_body, plan_of, proposal_body,
+  proposal_for, set_clock, set_clock_after, swap_vehicle, window, with_server,
 }
+import ./workday
 
 test "a route takes no job from when its courier is overdue until they report" with scenarios {
   with_server(() => {
-    day = morning.begin()
+    (day, large) = workday.begin_heading()
+    small = enter_all_day_job(day.root, "A", "B")
     set_clock_after("09:45", each(-1s, -1ms))
-    offer = proposal_for(day.root, day.small)
+    offer = proposal_for(day.root, small)
     expect offer == proposal_body(day.first.route, 1, 0)
 
     set_clock_after("09:45", 1s)
-    expect conflict(day.confirm(day.small, offer)) == "courier_overdue"
-    expect proposal_for(day.root, day.small) == proposal_body(day.second.route, 0, 200)
-    expect day.obstacle_to(day.small) == "courier_overdue"
+    expect conflict(day.confirm(small, offer)) == "courier_overdue"
+    expect proposal_for(day.root, small) == proposal_body(day.second.route, 0, 200)
+    expect day.obstacle_to(small) == "courier_overdue"
     expect day.route(day.first).text_at("stops.0.status") == "heading"
 
     set_clock("10:00")
-    expect day.finish("pickup").status() == 200
-    expect proposal_for(day.root, day.small) == proposal_body(day.first.route, 2, 200)
+    expect day.finish(large, "pickup").status() == 200
+    expect proposal_for(day.root, small) == proposal_body(day.first.route, 2, 200)
   })
 }
 
 test "no job is moved to a courier who is overdue by the current legs" with scenarios {
   with_server(() => {
-    day = morning.begin()
+    (day, _) = workday.begin_heading()
     job = enter_job(day.root, 1, window("X", "15:00", "16:00"), window("Y", "15:00", "17:00"))
     expect day.confirm(job, proposal_body(day.second.route, 0, 200)).status() == 200
 
@@ -51,15 +52,16 @@ test "no job is moved to a courier who is overdue by the current legs" with scen
 test "an overdue route can give up a job, and stays overdue whoever drives it in what"
     with scenarios {
   with_server(() => {
-    day = morning.begin()
-    expect day.confirm(day.small, proposal_for(day.root, day.small)).status() == 200
+    (day, _) = workday.begin_heading()
+    small = enter_all_day_job(day.root, "A", "B")
+    expect day.book(small).status() == 200
     set_clock("10:00")
-    move = day.root.get("/jobs/{day.small}/move").json_at("proposal")
+    move = day.root.get("/jobs/{small}/move").json_at("proposal")
     expect move == move_body(day.first.route, day.second.route, saved_cost: 0)
-    expect day.root.post("/jobs/{day.small}/{each("move", "withdraw")}", move).status() == 200
+    expect day.root.post("/jobs/{small}/{each("move", "withdraw")}", move).status() == 200
 
     relief = add_user(day.root, "cy", "courier")
-    _ = day.root.put("/vehicles/spare", `{"capacity":10}`)
+    _ = day.set_capacity("spare", 10)
     expect hand_over(day.root, day.first.route, relief.id).status() == 200
     expect plan_of(swap_vehicle(day.root, day.first.route, "spare"))
       == "sets off 09:00, A heading 09:55, B planned 10:10"
@@ -79,7 +81,7 @@ test "an overdue route can give up a job, and stays overdue whoever drives it in
 
 test "a confirmation that races an overdue courier's report succeeds only after it" with scenarios {
   with_server(() => {
-    day = morning.begin()
+    (day, large) = workday.begin_heading()
     set_clock("10:00")
 
     // The route would offer just this, but for its courier, both before the report and after it.
@@ -88,7 +90,7 @@ test "a confirmation that races an overdue courier's report succeeds only after 
       if i == 0 {
         day.confirm(job, proposal_body(day.first.route, 2, 100))
       } else {
-        day.finish("pickup")
+        day.finish(large, "pickup")
       }
     }))
 

@@ -1,5 +1,6 @@
 // Helpers for the tests that run the real server, on a simulated network, disk and clock. A name
-// that ends in `_body` builds a request's JSON, and sends nothing.
+// that ends in `_body` builds a request's JSON, and sends nothing. For a scene that needs exact
+// times, start from the `Day` in workday.tests.
 import json
 import time
 import server/scenarios { Reply, TestClient, anonymous, as_user, move_clock, power_loss, start }
@@ -26,6 +27,11 @@ fn on_the_day(clock: Str) -> Moment { time.parse(today(clock)) else panic("it's 
 
 // A scene's clock moves by whole milliseconds, and mustn't fall short.
 pub fn set_clock(clock: Str) { move_clock(on_the_day(clock) - Clock.now().round_down(1ms)) }
+
+pub fn set_clock_after(clock: Str, offset: Duration) {
+  set_clock(clock)
+  move_clock(offset)
+}
 
 // Users
 

@@ -1,58 +1,23 @@
-// Swapping a route's vehicle, on the whole server. Every leg takes 10 minutes and costs 100. The
-// clock stands still, so that times are exact.
-import json
+// Swapping a route's vehicle, on the whole server.
 import tasks
-import server/scenarios { Reply, TestClient, main_host, power_loss, start, stored_rows }
+import server/scenarios { Reply, main_host, power_loss, start, stored_rows }
 import ./scenes {
-  Driver, add_driver, add_user, book_all_day_job, conflict, enter_job, plan_of, proposal_body,
-  proposal_for, report, route_body, set_clock, signed_in, supply_even_legs, supply_street,
-  swap_vehicle, window, with_server,
+  Driver, add_driver, add_user, book_all_day_job, conflict, plan_of, proposal_body, proposal_for,
+  route_body, set_clock, signed_in, supply_street, swap_vehicle, with_server,
 }
+import ./workday { Day, only_later }
 
-// The route `first` has the vehicle red and the job `later`, whose load is 4. The route `second`
-// has blue, and is empty. Those vehicles and spare hold 10, and truck holds 20.
-data Day { root: TestClient, dispatcher: TestClient, first: Driver, second: Driver, later: Text }
-
-const waiting_plan = "sets off 14:50, A planned 15:00, B planned 15:10"
-
-fn book_day() -> Day {
-  // A scene starts just after 09:00, and a change's time doesn't follow so small a step back.
-  set_clock("07:00")
-  root = signed_in("root")
-  supply_even_legs(root, "DABXY")
-  dispatcher = add_user(root, "dan", "dispatcher").client
-  (first, second) = (
-    add_driver(root, "red", 10, "08:00", "18:00", "D"),
-    add_driver(root, "blue", 10, "08:00", "18:00", "D"),
-  )
-  later = enter_job(root, 4, window("A", "15:00", "16:00"), window("B", "15:00", "17:00"))
-  day = Day { root, dispatcher, first, second, later }
+// The job that the route `first` is waiting for has a load of 4. Two vehicles are free.
+fn begin_with_spares() -> (Day, Text) {
+  (day, later) = workday.begin_waiting()
   _ = day.set_capacity("spare", 10)
   _ = day.set_capacity("truck", 20)
-
-  main_host().set_clock_speed(0)
-  set_clock("09:00")
-  expect plan_of(day.confirm(later, proposal_for(root, later))) == waiting_plan
-  day
+  (day, later)
 }
-
-fn Day.route(self, driver: Driver) -> Reply { @root.get("/routes/{driver.route}") }
 
 fn Day.swap(self, driver: Driver, vehicle: Str) -> Reply {
   swap_vehicle(@dispatcher, driver.route, vehicle)
 }
-
-fn Day.set_capacity(self, vehicle: Str, capacity: Int) -> Reply {
-  @root.put("/vehicles/{vehicle}", json.object().put("capacity", capacity).finish())
-}
-
-fn Day.enter_noon_job(self, load: Int) -> Text {
-  enter_job(@root, load, window("X", "12:00", "13:00"), window("Y", "12:00", "14:00"))
-}
-
-fn Day.confirm(self, job: Str, offer: Str) -> Reply { @root.post("/jobs/{job}/confirm", offer) }
-
-fn Day.finish(self, job: Str, kind: Str) -> Reply { report(@first.client, @first.route, job, kind) }
 
 // Its name and its capacity.
 fn vehicle_of(shown: Reply) -> (Text, Int) { (shown.text_at("vehicle"), shown.int_at("capacity")) }
@@ -60,12 +25,12 @@ fn vehicle_of(shown: Reply) -> (Text, Int) { (shown.text_at("vehicle"), shown.in
 test "a dispatcher swaps a route's vehicle, and its courier sees that after a crash"
     with scenarios {
   with_server(() => {
-    day = book_day()
+    (day, _) = begin_with_spares()
     (courier, route) = (day.first.client, day.first.route)
     expect swap_vehicle(courier, route, "truck").status() == 403
     swapped = day.swap(day.first, "truck")
     expect swapped.status() == 200 and vehicle_of(swapped) == ("truck", 20)
-    expect plan_of(swapped) == waiting_plan
+    expect plan_of(swapped) == only_later
     expect courier.get("/routes/{route}").body == swapped.body
 
     power_loss()
@@ -76,7 +41,7 @@ test "a dispatcher swaps a route's vehicle, and its courier sees that after a cr
 
 test "proposals, confirmations and moves go by the new vehicle" with scenarios {
   with_server(() => {
-    day = book_day()
+    (day, _) = begin_with_spares()
     heavy = day.enter_noon_job(15)
     refused = day.root.get("/jobs/{heavy}/proposal")
     expect refused.json_at("proposal") == "null"
@@ -103,7 +68,7 @@ test "proposals, confirmations and moves go by the new vehicle" with scenarios {
 
 test "a route follows its new vehicle's capacity, and the old one is free" with scenarios {
   with_server(() => {
-    day = book_day()
+    (day, _) = begin_with_spares()
     _ = day.swap(day.first, "spare")
     expect day.set_capacity("spare", 12).status() == 200
     for capacity in [30, 1] {
@@ -120,16 +85,16 @@ test "a route follows its new vehicle's capacity, and the old one is free" with 
 test "a courier carries on in the new vehicle, which the route keeps once it's closed"
     with scenarios {
   with_server(() => {
-    day = book_day()
+    (day, later) = begin_with_spares()
     set_clock("15:00")
-    _ = day.finish(day.later, "pickup")
+    _ = day.finish(later, "pickup")
     set_clock("15:05")
     swapped = day.swap(day.first, "spare")
     expect plan_of(swapped) == "sets off 15:00, A finished, B heading 15:10"
     expect swapped.text_at("stops.0.finished_at") == "2027-03-01T15:00:00.000Z"
     expect swapped.int_at("stops.0.load_after") == 4
 
-    expect day.finish(day.later, "delivery").status() == 200
+    expect day.finish(later, "delivery").status() == 200
     expect day.root.post("/routes/{day.first.route}/close", "").status() == 204
     for vehicle in ["red", "spare", "blue", "ghost", ""] {
       expect conflict(day.swap(day.first, vehicle)) == "closed"
@@ -141,7 +106,7 @@ test "a courier carries on in the new vehicle, which the route keeps once it's c
 
 test "a swap that's refused, or names the route's own vehicle, changes nothing" with scenarios {
   with_server(() => {
-    day = book_day()
+    (day, _) = begin_with_spares()
     for small in ["blue", "bike"] { _ = day.set_capacity(small, 3) }
     (before, rows) = (day.route(day.first).body, stored_rows())
     for unknown in ["ghost", "", "x".repeat(101)] {
@@ -161,7 +126,7 @@ test "a swap that's refused, or names the route's own vehicle, changes nothing" 
 test "a swap changes only the vehicle, whatever the route and its courier are doing"
     with scenarios {
   with_server(() => {
-    day = book_day()
+    (day, _) = begin_with_spares()
     _ = day.root.post("/users/{day.first.id}/{each("enable", "disable")}", "")
 
     // The courier is waiting, just leaving, late, or past the end of their shift.
@@ -186,7 +151,7 @@ test "a route can be swapped before its shift starts" with scenarios {
 
 test "a route keeps its place in a tie" with scenarios {
   with_server(() => {
-    day = book_day()
+    (day, _) = begin_with_spares()
     job = day.enter_noon_job(1)
     for (driver, vehicle) in [(day.first, "truck"), (day.second, "red")] {
       expect day.swap(driver, vehicle).status() == 200
@@ -198,10 +163,10 @@ test "a route keeps its place in a tie" with scenarios {
 test "a smaller vehicle can take over only once the load that it can't hold is delivered"
     with scenarios {
   with_server(() => {
-    day = book_day()
+    (day, later) = begin_with_spares()
     heavy = day.enter_noon_job(15)
     _ = day.swap(day.first, "truck")
-    _ = day.confirm(heavy, proposal_for(day.root, heavy))
+    _ = day.book(heavy)
     for kind in ["pickup", "delivery"] {
       expect conflict(day.swap(day.first, "spare")) == "overloaded"
       expect vehicle_of(day.finish(heavy, kind)) == ("truck", 20)
@@ -217,14 +182,14 @@ test "a smaller vehicle can take over only once the load that it can't hold is d
     // The truck's load gets in the way of nothing that follows.
     expect conflict(day.set_capacity("spare", 3)) == "overloaded"
     expect day.set_capacity("spare", 4).status() == 200
-    expect day.root.post("/jobs/{day.later}/withdraw", "").status() == 200
-    expect vehicle_of(day.confirm(day.later, proposal_for(day.root, day.later))) == ("spare", 4)
+    expect day.root.post("/jobs/{later}/withdraw", "").status() == 200
+    expect vehicle_of(day.book(later)) == ("spare", 4)
   })
 }
 
 test "repeating a swap's idempotency key doesn't undo a later swap" with scenarios {
   with_server(() => {
-    day = book_day()
+    (day, _) = begin_with_spares()
     keyed = day.dispatcher.with_header("idempotency-key", "k")
     first_reply = swap_vehicle(keyed, day.first.route, "spare")
     expect vehicle_of(first_reply) == ("spare", 10)
@@ -237,7 +202,7 @@ test "repeating a swap's idempotency key doesn't undo a later swap" with scenari
 
 test "of two dispatchers who swap to one vehicle at once, just one succeeds" with scenarios {
   with_server(() => {
-    day = book_day()
+    (day, _) = begin_with_spares()
     dispatchers = [day.dispatcher, add_user(day.root, "dee", "dispatcher").client]
     drivers = [day.first, day.second]
     replies = simulate(only: [], () => tasks.map_index(2, i => {
@@ -254,7 +219,7 @@ test "of two dispatchers who swap to one vehicle at once, just one succeeds" wit
 test "of a swap and a change that rules it out, just one succeeds" with scenarios {
   set_time_limit(5m)
   with_server(() => {
-    day = book_day()
+    (day, _) = begin_with_spares()
     _ = day.swap(day.first, "truck")
     (heavy, third) = (day.enter_noon_job(15), add_user(day.root, "di", "courier").id)
     offer = proposal_for(day.root, heavy)
@@ -280,12 +245,12 @@ test "of a swap and a change that rules it out, just one succeeds" with scenario
 
 test "a swap and a report that race both count" with scenarios {
   with_server(() => {
-    day = book_day()
+    (day, later) = begin_with_spares()
     statuses = simulate(only: [], () => tasks.map_index(2, i => {
       if i == 0 {
         day.swap(day.first, "spare").status()
       } else {
-        day.finish(day.later, "pickup").status()
+        day.finish(later, "pickup").status()
       }
     }))
 
@@ -299,7 +264,7 @@ test "whatever fails, just one of a swap's two vehicles is busy, and a retry suc
     with scenarios {
   set_time_limit(5m)
   with_server(() => {
-    day = book_day()
+    (day, _) = begin_with_spares()
     main_host().set_clock_speed(100)
     retrying = day.dispatcher.with_header("idempotency-key", "k")
     reply = simulate(() => swap_vehicle(retrying, day.first.route, "truck"))
@@ -312,7 +277,7 @@ test "whatever fails, just one of a swap's two vehicles is busy, and a retry suc
     }
 
     retried = swap_vehicle(retrying, day.first.route, "truck")
-    expect vehicle_of(retried) == ("truck", 20) and plan_of(retried) == waiting_plan
+    expect vehicle_of(retried) == ("truck", 20) and plan_of(retried) == only_later
     expect day.route(day.first).body == retried.body
   })
 }

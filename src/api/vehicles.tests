@@ -1,6 +1,8 @@
 import server/scenarios { anonymous, power_loss, start }
-import /src/morning
-import /src/scenes { add_user, conflict, enter_job, set_clock, signed_in, window, with_server }
+import /src/scenes {
+  add_user, conflict, enter_all_day_job, enter_job, set_clock, signed_in, window, with_server,
+}
+import /src/workday
 
 test "a vehicle needs a token and a capacity above zero" with scenarios {
   with_server(() => {
@@ -45,14 +47,15 @@ test "a vehicle's name has at most 100 bytes" with scenarios {
 
 test "a capacity can be lowered once the load that it can't hold is delivered" with scenarios {
   with_server(() => {
-    day = morning.begin()
+    (day, large) = workday.begin_heading()
+    small = enter_all_day_job(day.root, "A", "B")
     for (clock, kind) in [("09:15", "pickup"), ("09:25", "delivery")] {
-      expect conflict(day.root.put("/vehicles/red", `{"capacity":8}`)) == "overloaded"
+      expect conflict(day.set_capacity("red", 8)) == "overloaded"
       set_clock(clock)
-      expect day.finish(kind).status() == 200
+      expect day.finish(large, kind).status() == 200
     }
 
-    expect day.root.put("/vehicles/red", `{"capacity":4}`).status() == 200
+    expect day.set_capacity("red", 4).status() == 200
     lowered = day.route(day.first)
     expect lowered.int_at("capacity") == 4 and lowered.int_at("stops.0.load_after") == 9
     power_loss()
@@ -60,7 +63,7 @@ test "a capacity can be lowered once the load that it can't hold is delivered" w
     expect day.route(day.first).body == lowered.body
     expect day.obstacle_to(enter_job(day.root, 8, window("A"), window("B"))) == "vehicle_too_small"
 
-    offer = day.root.get("/jobs/{day.small}/proposal?route={day.first.route}").json_at("proposal")
-    expect day.confirm(day.small, offer).int_at("stops.size") == 4
+    offer = day.root.get("/jobs/{small}/proposal?route={day.first.route}").json_at("proposal")
+    expect day.confirm(small, offer).int_at("stops.size") == 4
   })
 }
