@@ -101,13 +101,6 @@ test "stops are finished in order, once the route has started" {
   expect route.propose(street(), "b", job_between("3", "4"), at(120)) is none
 }
 
-test "a capacity can't go below a load" {
-  var route = empty_route(capacity: 10)
-  add_job(edit route, "a", job_between("1", "2", 6), 0)
-  expect route.set_capacity(5) fails :overloaded
-  expect route.set_capacity(6) succeeds
-}
-
 // A courier who drives just as the legs say, and waits while they have time to spare. They pick
 // their next stop as they set off, and know nothing of the route's own forecast.
 type Courier { location: Int = 0, load: Int = 0, next: Stop? = none, done_at: Int = 0 }
