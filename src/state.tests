@@ -4,19 +4,23 @@
 import server/members
 import ./samples
 
-// Each edit is made just as the route starts.
+// The route starts then, and so each edit is made then, unless a test says otherwise.
 const starts = 100
 
 // Returns the name of the rule that refuses this edit, if one does.
-fn broken_rule(before: State, role: Role, make_edit: fn(edit State)) -> Text? {
-  broken_for("cat", before, role, make_edit)
-}
-
-fn broken_for(user: Str, before: State, role: Role, make_edit: fn(edit State)) -> Text? {
-  var after = copy before, tx = saved_state.fake_tx(user, samples.at(starts), role.rank)
+fn broken_in(take tx: Tx, before: State, make_edit: fn(edit State)) -> Text? {
+  var after = copy before
   make_edit(edit after)
   saved_state.run_rules(before, after, edit tx)
   tx.broken_rule.map(broken => "{broken.text()}")
+}
+
+fn broken_for(user: Str, before: State, role: Role, make_edit: fn(edit State)) -> Text? {
+  broken_in(saved_state.fake_tx(user, samples.at(starts), role.rank), before, make_edit)
+}
+
+fn broken_rule(before: State, role: Role, make_edit: fn(edit State)) -> Text? {
+  broken_for("cat", before, role, make_edit)
 }
 
 test "an admin isn't disabled after their own change" {
@@ -28,8 +32,7 @@ test "an admin isn't disabled after their own change" {
   tx.members = setup.members
   disabled = each(0, 1)
   members.disable(edit tx, ids[disabled], members.allowed_by_app(), database)
-  saved_state.run_rules(State {}, State {}, edit tx)
-  expect tx.broken_rule.map(broken => "{broken.text()}")
+  expect broken_in(tx, State {}, _ => {})
     == if disabled == 0 { some("an admin isn't disabled after their own change") } else { none }
 }
 
@@ -166,11 +169,9 @@ test "an overdue courier gets no job" {
   silence = each(30m, 30m + 1s)
   var before = state_with_route()
   save_jobs(edit before, [("first", first)])
-  var after = copy before
-  save_jobs(edit after, [("first", first), ("second", second)])
-  var tx = saved_state.fake_tx("dan", samples.at(starts + 50) + silence, Role.dispatcher.rank)
-  saved_state.run_rules(before, after, edit tx)
-  expect tx.broken_rule.map(broken => "{broken.text()}")
+  tx = saved_state.fake_tx("dan", samples.at(starts + 50) + silence, Role.dispatcher.rank)
+  jobs: List<(Text, Job)> = [("first", first), ("second", second)]
+  expect broken_in(tx, before, state => save_jobs(edit state, jobs))
     == if silence > 30m { some("an overdue courier gets no job") } else { none }
 }
 
