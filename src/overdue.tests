@@ -102,3 +102,25 @@ test "a confirmation that races an overdue courier's report succeeds only after 
     }
   })
 }
+
+test "only finishing the stop that a courier is overdue at ends it, and no other report does"
+    with scenarios {
+  with_server(() => {
+    (day, large) = workday.begin_heading()
+    small = enter_all_day_job(day.root, "A", "B")
+    set_clock("09:15")
+    expect day.finish(large, "pickup").status() == 200
+    set_clock_after("09:55", -1s)
+    expect day.root.get("/jobs/{small}/proposal").text_at("proposal.route") == day.first.route
+
+    set_clock("10:00")
+    expect day.obstacle_to(small) == "courier_overdue"
+    expect day.finish(large, "pickup").status() == 200
+    expect day.obstacle_to(small) == "courier_overdue"
+    expect day.set_off(large, "delivery").status() == 200
+    expect day.obstacle_to(small) == "courier_overdue"
+
+    expect day.finish(large, "delivery").status() == 200
+    expect proposal_for(day.root, small) == proposal_body(day.first.route, 2, 200)
+  })
+}

@@ -3,8 +3,8 @@ import json
 import tasks
 import server/scenarios { Reply, main_host, power_loss, start, stored_rows }
 import ./scenes {
-  add_driver, conflict, enter_job, move_body, plan_of, proposal_body, proposal_for, set_clock,
-  set_clock_after, window, with_server,
+  add_driver, conflict, enter_job, move_body, only_obstacle, plan_of, proposal_body, proposal_for,
+  set_clock, set_clock_after, window, with_server,
 }
 import ./workday { Day, only_later }
 
@@ -34,12 +34,6 @@ fn Day.move_offer(self, job: Str, to_route: Str = "") -> Text {
 }
 
 fn Day.move(self, job: Str, offer: Str) -> Reply { @dispatcher.post("/jobs/{job}/move", offer) }
-
-// The route and the reason.
-fn only_obstacle(reply: Reply) -> (Text, Text) {
-  expect reply.json_at("proposal") == "null" and reply.int_at("obstacles.size") == 1
-  (reply.text_at("obstacles.0.route"), reply.text_at("obstacles.0.reason"))
-}
 
 test "a job that's withdrawn is waiting again, and leaves no trace on its route" with scenarios {
   with_server(() => {

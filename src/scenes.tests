@@ -212,6 +212,18 @@ pub fn conflict(reply: Reply) -> Text {
   reply.text_at("error")
 }
 
+// The field that a reply objects to, which has to be a 400.
+pub fn bad_field(reply: Reply) -> Text {
+  expect reply.status() == 400
+  reply.text_at("field")
+}
+
+// The route and the reason, of a reply that has to have no proposal and one obstacle.
+pub fn only_obstacle(reply: Reply) -> (Text, Text) {
+  expect reply.json_at("proposal") == "null" and reply.int_at("obstacles.size") == 1
+  (reply.text_at("obstacles.0.route"), reply.text_at("obstacles.0.reason"))
+}
+
 pub fn moment_at(reply: Reply, path: Str) -> Moment {
   time.parse(reply.text_at(path)) else panic("{path} isn't a time")
 }

@@ -2,8 +2,8 @@
 import tasks
 import server/scenarios { Reply, main_host, power_loss, start, stored_rows }
 import ./scenes {
-  Driver, add_driver, add_user, book_all_day_job, conflict, plan_of, proposal_body, proposal_for,
-  route_body, set_clock, signed_in, supply_street, swap_vehicle, with_server,
+  Driver, add_driver, add_user, bad_field, book_all_day_job, conflict, plan_of, proposal_body,
+  proposal_for, route_body, set_clock, signed_in, supply_street, swap_vehicle, with_server,
 }
 import ./workday { Day, only_later }
 
@@ -110,8 +110,7 @@ test "a swap that's refused, or names the route's own vehicle, changes nothing" 
     for small in ["blue", "bike"] { _ = day.set_capacity(small, 3) }
     (before, rows) = (day.route(day.first).body, stored_rows())
     for unknown in ["ghost", "", "x".repeat(101)] {
-      refused = day.swap(day.first, unknown)
-      expect refused.status() == 400 and refused.text_at("field") == "vehicle"
+      expect bad_field(day.swap(day.first, unknown)) == "vehicle"
       expect swap_vehicle(day.dispatcher, "unknown", unknown).status() == 404
     }
 

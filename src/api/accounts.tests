@@ -141,3 +141,13 @@ test "whomever three admins disable at once, one of them is left" with scenarios
     }
   })
 }
+
+test "the users that an admin added keep their access when that admin is disabled" with scenarios {
+  with_server(() => {
+    root = first_admin()
+    ann = add_user(root.client, "ann", "admin")
+    meg = add_user(ann.client, "meg", "manager")
+    expect manage(root, "disable", ann) == 204
+    expect meg.client.get("/users").status() == 200 and login_status("meg") == 200
+  })
+}

@@ -1,5 +1,5 @@
 import server/scenarios
-import /src/scenes { add_user, legs_body, signed_in, with_server }
+import /src/scenes { add_user, bad_field, leg_body, legs_body, signed_in, with_server }
 
 const there = `{"from":"a","to":"b","seconds":60,"cost":5}`
 const slower = `{"from":"a","to":"b","seconds":90,"cost":5}`
@@ -39,5 +39,27 @@ test "a full batch is accepted when its Greek addresses are escaped" with scenar
     root = signed_in("root")
     expect root.post("/legs", legs_body(legs)).end is :status(204)
     expect root.get("/legs?limit=1").text_at("items.0.to") == "α".repeat(35)
+  })
+}
+
+test "a leg takes at most 30 days, and costs at most a trillion" with scenarios {
+  with_server(() => {
+    root = signed_in("root")
+    (seconds, cost) = (2_592_000, 1_000_000_000_000)
+    expect root.post("/legs", legs_body([leg_body("a", "b", seconds, cost)])).status() == 204
+    for (leg, field) in [
+      (leg_body("a", "b", seconds + 1, cost), "legs[0].seconds"),
+      (leg_body("a", "b", seconds, cost + 1), "legs[0].cost"),
+    ] {
+      expect bad_field(root.post("/legs", legs_body([leg]))) == field
+    }
+  })
+}
+
+test "a batch has at most 10,000 legs" with scenarios {
+  set_time_limit(5m)
+  with_server(() => {
+    legs = List.filled_by(10_001, n => leg_body("{n}", "b", 60, 5))
+    expect bad_field(signed_in("root").post("/legs", legs_body(legs))) == "legs"
   })
 }

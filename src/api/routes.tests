@@ -1,8 +1,10 @@
 import server/scenarios { stored_rows, wait }
 import /src/scenes {
-  add_driver, add_user, book_all_day_job, enter_all_day_job, job_body, legs_body, leg_body,
-  proposal_for, report, route_body, signed_in, supply_street, window, with_server,
+  add_driver, add_user, book_all_day_job, conflict, enter_all_day_job, job_body, leg_body,
+  legs_body, only_obstacle, proposal_body, proposal_for, report, route_body, signed_in,
+  supply_street, window, with_server,
 }
+import /src/workday
 
 test "a courier sees only their own routes" with scenarios {
   with_server(() => {
@@ -143,5 +145,45 @@ test "a route that's handed over belongs to its new courier alone" with scenario
 
     expect root.post("/routes/{cat.route}/close", "").status() == 204
     expect root.put("/routes/{cat.route}/courier", to_cy).text_at("error") == "closed"
+  })
+}
+
+test "a handover that's refused, or names the route's own courier, changes nothing" with scenarios {
+  with_server(() => {
+    (day, _) = workday.begin_heading()
+    (dee, cy) = (add_user(day.root, "dee", "dispatcher"), add_user(day.root, "cy", "courier"))
+    expect day.root.post("/users/{cy.id}/disable", "").status() == 204
+    (route, before) = (day.first.route, day.route(day.first).body)
+
+    expect conflict(scenes.hand_over(day.dispatcher, route, day.second.id)) == "courier_busy"
+    for user in [dee, cy] {
+      refused = scenes.hand_over(day.dispatcher, route, user.id)
+      expect refused.status() == 400 and refused.text_at("error") == "unknown_courier"
+    }
+
+    for step in ["enable", "disable"] {
+      expect day.root.post("/users/{day.first.id}/{step}", "").status() == 204
+      same = scenes.hand_over(day.dispatcher, route, day.first.id)
+      expect same.status() == 200 and same.body == before
+    }
+
+    expect day.route(day.first).body == before
+  })
+}
+
+test "a closed route can be closed again, takes no job and keeps its capacity" with scenarios {
+  with_server(() => {
+    (day, _) = workday.begin_heading()
+    (small, route) = (enter_all_day_job(day.root, "A", "B"), day.second.route)
+    offer = day.root.get("/jobs/{small}/proposal?route={route}").json_at("proposal")
+    expect offer == proposal_body(route, 0, 200)
+    for _ in 0..2 {
+      expect day.root.post("/routes/{route}/close", "").status() == 204
+    }
+
+    expect conflict(day.confirm(small, offer)) == "closed"
+    expect only_obstacle(day.root.get("/jobs/{small}/proposal?route={route}")) == (route, "closed")
+    expect day.set_capacity("blue", 1).status() == 200
+    expect day.route(day.second).int_at("capacity") == 10
   })
 }

@@ -1,6 +1,7 @@
 import server/scenarios { anonymous, power_loss, start }
 import /src/scenes {
-  add_user, conflict, enter_all_day_job, enter_job, set_clock, signed_in, window, with_server,
+  add_user, bad_field, conflict, enter_all_day_job, enter_job, set_clock, signed_in, window,
+  with_server,
 }
 import /src/workday
 
@@ -40,8 +41,28 @@ test "a vehicle's name has at most 100 bytes" with scenarios {
     root = signed_in("root")
     longest = "%2F".repeat(100)
     expect root.put("/vehicles/{longest}", `{"capacity":10}`).text_at("name") == "/".repeat(100)
-    refused = root.put("/vehicles/{longest}x", `{"capacity":10}`)
-    expect refused.status() == 400 and refused.text_at("field") == "name"
+    expect bad_field(root.put("/vehicles/{longest}x", `{"capacity":10}`)) == "name"
+  })
+}
+
+test "a vehicle's name can't be . or .., or have a control character" with scenarios {
+  with_server(() => {
+    root = signed_in("root")
+    for name in ["%2E", "%2E%2E", "a%0Ab"] {
+      refused = root.put("/vehicles/{name}", `{"capacity":10}`)
+      expect refused.status() == 400 and refused.text_at("error") == "odd_path"
+    }
+
+    expect root.put("/vehicles/a.b", `{"capacity":10}`).status() == 200
+  })
+}
+
+test "a request's body has at most 64 KiB" with scenarios {
+  with_server(() => {
+    root = signed_in("root")
+    expect root.put("/vehicles/v", `{"capacity":10}`.pad_end(65_536)).status() == 200
+    refused = root.put("/vehicles/v", `{"capacity":10}`.pad_end(65_537))
+    expect refused.status() == 413 and refused.text_at("error") == "too_large"
   })
 }
 
