@@ -8,13 +8,18 @@ pub spec fn Route.has_stop(self, job: Str, kind: StopKind, start: Int, end: Int)
   }
 }
 
+// Whether a report of this stop is to be accepted: it's finished already, or it's the next one and
+// the route has started.
+spec fn Route.takes_report(self, job: Str, kind: StopKind, now: Moment) -> Bool {
+  done = @finished_at.size
+  has_started = now >= @shift.starts_at or done > 0 or @is_departure_final
+  @has_stop(job, kind, 0, done) or (@has_stop(job, kind, done, done + 1) and has_started)
+}
+
 // Reporting a stop again changes nothing, so a courier who got no reply can safely retry.
 pub fn Route.finish(edit self, travel: Travel, job: Str, kind: StopKind, now: Moment) {
-  spec done = (old @finished_at).size
-  spec is_repeat = (old self).has_stop(job, kind, 0, done)
-  spec is_next = (old self).has_stop(job, kind, done, done + 1)
-  spec is_under_way = now >= (old @shift).starts_at or done > 0 or old @is_departure_final
-  claim succeeds == (is_repeat or (is_next and is_under_way))
+  spec is_repeat = (old self).has_stop(job, kind, 0, (old @finished_at).size)
+  claim succeeds == (old self).takes_report(job, kind, now)
 
   // It finishes that one stop, and plans the drive to the next. Nothing else ever changes.
   claim if succeeds and not is_repeat {
@@ -36,9 +41,7 @@ pub fn Route.finish(edit self, travel: Travel, job: Str, kind: StopKind, now: Mo
 pub fn Route.set_off(edit self, job: Str, kind: StopKind, now: Moment) {
   spec done = (old @finished_at).size
   spec is_finished = (old self).has_stop(job, kind, 0, done)
-  spec is_next = (old self).has_stop(job, kind, done, done + 1)
-  spec is_under_way = now >= (old @shift).starts_at or done > 0 or old @is_departure_final
-  claim succeeds == (is_finished or (is_next and is_under_way))
+  claim succeeds == (old self).takes_report(job, kind, now)
 
   claim if succeeds and not is_finished and (old self).fixed_count(now) == done {
     identical(self, Route { ..old self, sets_off_at: now, is_departure_final: true })
