@@ -15,11 +15,14 @@ import server/saved_state
 import ./access { Role }
 import ./api/accounts
 import ./api/dispatch
+import ./api/handovers
 import ./api/jobs
 import ./api/legs
 import ./api/moves
 import ./api/refusals
+import ./api/reports
 import ./api/routes
+import ./api/swaps
 import ./api/vehicles
 import ./api/withdrawals
 import ./state { database }
@@ -38,6 +41,9 @@ fn add_routes(edit router: http.Router<Text>) {
   legs.add_routes(edit router)
   jobs.add_routes(edit router)
   routes.add_routes(edit router)
+  reports.add_routes(edit router)
+  handovers.add_routes(edit router)
+  swaps.add_routes(edit router)
   dispatch.add_routes(edit router)
   withdrawals.add_routes(edit router)
   moves.add_routes(edit router)

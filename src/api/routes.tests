@@ -1,8 +1,7 @@
-import server/scenarios { stored_rows, wait }
+import server/scenarios
 import /src/scenes {
-  add_driver, add_user, book_all_day_job, conflict, enter_all_day_job, job_body, leg_body,
-  legs_body, only_obstacle, proposal_body, proposal_for, report, route_body, signed_in,
-  supply_street, window, with_server,
+  add_driver, add_user, conflict, enter_all_day_job, job_body, leg_body, legs_body, only_obstacle,
+  proposal_body, proposal_for, route_body, signed_in, supply_street, window, with_server,
 }
 import /src/workday
 
@@ -54,65 +53,6 @@ test "an open route follows its vehicle's capacity" with scenarios {
   })
 }
 
-test "a courier reports their stops in order, and nobody else can" with scenarios {
-  with_server(() => {
-    root = signed_in("root")
-    supply_street(root)
-    cat = add_driver(root, "cat", 10)
-    job = book_all_day_job(root, "2", "8")
-    cy = add_driver(root, "cy", 10)
-    expect report(cy.client, cat.route, job, "pickup").status() == 404
-    expect report(root, cat.route, job, "pickup").status() == 403
-    expect report(cat.client, cat.route, job, "delivery").text_at("error") == "out_of_order"
-
-    wait(5m)
-    reported = report(cat.client, cat.route, job, "pickup")
-    expect reported.text_at("stops.0.status") == "finished"
-    expect reported.text_at("stops.1.status") == "heading"
-    expect reported.is_time_near("stops.1.expected.begins_at", 6m)
-
-    // A repeat doesn't start the drive again.
-    wait(1m)
-    expect report(cat.client, cat.route, job, "pickup").body == reported.body
-
-    // The new job is on the way to location 8, but Cat is already heading there.
-    _ = root.post("/routes/{cy.route}/close", "")
-    later = book_all_day_job(root, "3", "4")
-    expect root.get("/routes/{cat.route}").text_at("stops.2.job") == later
-  })
-}
-
-test "a repeated report stores nothing, even with a new idempotency key" with scenarios {
-  with_server(() => {
-    root = signed_in("root")
-    supply_street(root)
-    cat = add_driver(root, "cat", 10)
-    job = book_all_day_job(root, "2", "8")
-    reported = report(cat.client, cat.route, job, "pickup")
-    row_count = stored_rows().size
-    for key in ["a", "b", "b"] {
-      keyed = cat.client.with_header("idempotency-key", key)
-      expect report(keyed, cat.route, job, "pickup").body == reported.body
-    }
-
-    expect stored_rows().size == row_count
-  })
-}
-
-test "a report is refused before the route starts, or for a stop that isn't on it" with scenarios {
-  with_server(() => {
-    root = signed_in("root")
-    supply_street(root)
-    cat = add_driver(root, "cat", 10, starts: "10:00")
-    (booked, waiting) = (book_all_day_job(root, "2", "8"), enter_all_day_job(root, "2", "8"))
-    expect report(cat.client, cat.route, booked, "pickup").text_at("error") == "not_started"
-
-    wait(1h)
-    expect report(cat.client, cat.route, waiting, "pickup").text_at("error") == "unknown_stop"
-    expect report(cat.client, cat.route, booked, "pickup").status() == 200
-  })
-}
-
 test "a slower road is accepted, and the route shows what it makes late" with scenarios {
   with_server(() => {
     root = signed_in("root")
@@ -123,51 +63,6 @@ test "a slower road is accepted, and the route shows what it makes late" with sc
     expect confirmed.json_at("stops.1.expected.is_late") == "false"
     expect root.post("/legs", legs_body([leg_body("1", "2", 3_600, 1)])).status() == 204
     expect root.get("/routes/{cat.route}").json_at("stops.1.expected.is_late") == "true"
-  })
-}
-
-test "a route that's handed over belongs to its new courier alone" with scenarios {
-  with_server(() => {
-    root = signed_in("root")
-    supply_street(root)
-    (cat, cy) = (add_driver(root, "cat", 10), add_user(root, "cy", "courier"))
-    job = book_all_day_job(root, "2", "8")
-    retrying = cat.client.with_header("idempotency-key", "k")
-    expect report(retrying, cat.route, job, "pickup").status() == 200
-
-    to_cy = json.object().put("courier", cy.id).finish()
-    expect cat.client.put("/routes/{cat.route}/courier", to_cy).status() == 403
-    expect root.put("/routes/{cat.route}/courier", to_cy).status() == 200
-    expect cat.client.get("/routes/{cat.route}").status() == 404
-    expect not report(retrying, cat.route, job, "pickup").contains(job)
-    expect report(cat.client, cat.route, job, "delivery").status() == 404
-    expect report(cy.client, cat.route, job, "delivery").status() == 200
-
-    expect root.post("/routes/{cat.route}/close", "").status() == 204
-    expect root.put("/routes/{cat.route}/courier", to_cy).text_at("error") == "closed"
-  })
-}
-
-test "a handover that's refused, or names the route's own courier, changes nothing" with scenarios {
-  with_server(() => {
-    (day, _) = workday.begin_heading()
-    (dee, cy) = (add_user(day.root, "dee", "dispatcher"), add_user(day.root, "cy", "courier"))
-    expect day.root.post("/users/{cy.id}/disable", "").status() == 204
-    (route, before) = (day.first.route, day.route(day.first).body)
-
-    expect conflict(scenes.hand_over(day.dispatcher, route, day.second.id)) == "courier_busy"
-    for user in [dee, cy] {
-      refused = scenes.hand_over(day.dispatcher, route, user.id)
-      expect refused.status() == 400 and refused.text_at("error") == "unknown_courier"
-    }
-
-    for step in ["enable", "disable"] {
-      expect day.root.post("/users/{day.first.id}/{step}", "").status() == 204
-      same = scenes.hand_over(day.dispatcher, route, day.first.id)
-      expect same.status() == 200 and same.body == before
-    }
-
-    expect day.route(day.first).body == before
   })
 }
 

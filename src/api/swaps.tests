@@ -1,11 +1,10 @@
-// Swapping a route's vehicle, on the whole server.
 import tasks
 import server/scenarios { Reply, main_host, power_loss, start, stored_rows }
-import ./scenes {
+import /src/scenes {
   Driver, add_driver, add_user, bad_field, book_all_day_job, conflict, plan_of, proposal_body,
   proposal_for, route_body, set_clock, signed_in, supply_street, swap_vehicle, with_server,
 }
-import ./workday { Day, only_later }
+import /src/workday { Day, only_later }
 
 // The job that the route `first` is waiting for has a load of 4. Two vehicles are free.
 fn begin_with_spares() -> (Day, Text) {

@@ -1,6 +1,6 @@
 // Proves that a courier learns nothing of other couriers' routes by asking for a route or reporting
 // on one. Nothing calls this code. A proof can't follow the list of routes, so main.tests tests it.
-part of routes
+part of reports
 
 type Outcome = replied(RouteView) | refused(error.Error)
 
@@ -9,16 +9,16 @@ fn outcome_of(
   take state: State,
   caller: SignedIn<Text>,
   id: Str,
-  report: (Report, Progress)?,
+  report: (Report, Milestone)?,
   now: Moment,
 ) -> Outcome {
-  if report is some((stop, progress)) {
+  if report is some((stop, milestone)) {
     // allow(lost-edit): only the reply is compared.
-    :replied(save_report(edit state, caller, id, stop, progress, now) catch why {
+    :replied(save_report(edit state, caller, id, stop, milestone, now) catch why {
       return :refused(why)
     })
   } else {
-    :replied(find_view(state, caller, id, now) catch why { return :refused(why) })
+    :replied(routes.find_view(state, caller, id, now) catch why { return :refused(why) })
   }
 }
 
@@ -27,7 +27,7 @@ pub fn other_routes_change_no_reply(
   edit state: State,
   caller: SignedIn<Text>,
   asked_id: Str,
-  report: (Report, Progress)?,
+  report: (Report, Milestone)?,
   now: Moment,
   other_id: Str,
   take other: Private<Route>?,

@@ -1,0 +1,80 @@
+// Swapping a route's vehicle for another.
+import error
+import json { Json }
+import server/http { Request, Response, SignedIn }
+import server/private_rows { Private }
+import server/verbs { Verbs }
+import /src/access { Dispatcher, Role }
+import /src/promises
+import /src/state { database, State }
+import /src/vehicle { VehicleName }
+import ./route_view { RouteView }
+import ./routes
+
+pub fn add_routes(edit router: http.Router<Text>) {
+  router.write("PUT /routes/:id/vehicle", change_vehicle)
+}
+
+data Swap is Json { vehicle: VehicleName }
+
+fn change_vehicle(
+  dispatcher: Dispatcher,
+  request: Request,
+  id: Str,
+  body: http.Later<Swap>,
+) -> Response {
+  database.write(request, dispatcher.caller, (state, tx) => {
+    // The route's refusals come first, even if no vehicle could have this name.
+    _ = routes.find_open_route(state, dispatcher.caller, id)
+    http.json_of(200, save_swap(edit state, dispatcher.caller, id, body.read().vehicle, tx.now))
+  })
+}
+
+fn save_swap(
+  edit state: State,
+  caller: SignedIn<Text>,
+  id: Str,
+  vehicle: Str,
+  now: Moment,
+) -> RouteView {
+  // The route has that vehicle, and no other route changes.
+  claim if succeeds { promises.saved_route(state, id)?.vehicle == vehicle }
+  claim state.routes.differs_only_at((old state).routes, id)
+
+  // A dispatcher may give an open route any free vehicle that can hold the rest of its load.
+  claim if caller.role >= Role.dispatcher.rank
+      and promises.saved_route(old state, id) is some(was)
+      and not was.is_closed
+      and (old state).vehicles.row(vehicle) is some(spare)
+      and (old state).routes.count_by(it => it.busy_vehicle, vehicle) == 0
+      and (every count in was.finished_at.size..=was.stops.size {
+        was.load_after(count) <= spare.capacity
+      }) {
+    succeeds
+  }
+
+  // Naming its own vehicle changes nothing.
+  claim if promises.saved_route(old state, id)?.vehicle == vehicle { identical(state, old state) }
+
+  claim if promises.shares_no_vehicle(old state) { promises.shares_no_vehicle(state) }
+  claim promises.swaps_only_the_vehicle(old state, state)
+  claim promises.keeps_fixed_stops(old state, state, now)
+  claim promises.keeps_windows(old state, state, now)
+  claim promises.spares_overdue_routes(old state, state, now)
+  claim promises.moves_one_stop_at_a_time(old state, state, now)
+  claim promises.sets_off_on_time(old state, state, now)
+
+  var (courier, route) = routes.find_open_route(state, caller, id)
+  if vehicle != route.vehicle {
+    capacity = routes.capacity_of(state, vehicle)
+    routes.check_free_vehicle(state, vehicle)
+    route.swap_vehicle(vehicle, capacity) catch why {
+      fail error.conflict("This vehicle can't hold the rest of the route's load.", code: "{why}")
+    }
+
+    state.routes.put(id, Private(courier, route))
+    prove promises.saved_route(state, id) == route
+  }
+
+  route_view.of(id, courier, route, state.travel, now)
+}
