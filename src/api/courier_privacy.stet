@@ -14,7 +14,7 @@ fn outcome_of(
 ) -> Outcome {
   if report is some((stop, milestone)) {
     // allow(lost-edit): only the reply is compared.
-    :replied(save_report(edit state, caller, id, stop, milestone, now) catch why {
+    :replied(answer_report(edit state, caller, id, stop, milestone, now) catch why {
       return :refused(why)
     })
   } else {

@@ -50,8 +50,21 @@ fn take_report(
   milestone: Milestone,
 ) -> Response {
   database.write(request, rules.caller(caller).ignore_idempotency_key(), (state, tx) => {
-    http.json_of(200, save_report(edit state, caller, id, report, milestone, tx.now))
+    http.json_of(200, answer_report(edit state, caller, id, report, milestone, tx.now))
   })
+}
+
+// This is apart from its handler so that courier_privacy.stet can prove things of the reply.
+fn answer_report(
+  edit state: State,
+  caller: SignedIn<Text>,
+  id: Str,
+  report: Report,
+  milestone: Milestone,
+  now: Moment,
+) -> RouteView {
+  route = save_report(edit state, caller, id, report, milestone, now)
+  route_view.of(id, caller.id, route, state.travel, now)
 }
 
 fn save_report(
@@ -61,7 +74,7 @@ fn save_report(
   report: Report,
   milestone: Milestone,
   now: Moment,
-) -> RouteView {
+) -> Route {
   // Only its courier reports on a route. It stays theirs, and no other route changes.
   claim if succeeds {
     (old state).routes.row(id)?.owner == caller.id and state.routes.row(id)?.owner == caller.id
@@ -110,5 +123,5 @@ fn save_report(
 
   state.routes.put(id, Private(caller.id, route))
   prove promises.saved_route(state, id) == route
-  route_view.of(id, caller.id, route, state.travel, now)
+  route
 }

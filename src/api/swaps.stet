@@ -6,9 +6,10 @@ import server/private_rows { Private }
 import server/verbs { Verbs }
 import /src/access { Dispatcher, Role }
 import /src/promises
+import /src/route { Route }
 import /src/state { database, State }
 import /src/vehicle { VehicleName }
-import ./route_view { RouteView }
+import ./route_view
 import ./routes
 
 pub fn add_routes(edit router: http.Router<Text>) {
@@ -26,17 +27,19 @@ fn change_vehicle(
   database.write(request, dispatcher.caller, (state, tx) => {
     // The route's refusals come first, even if no vehicle could have this name.
     _ = routes.find_open_route(state, dispatcher.caller, id)
-    http.json_of(200, save_swap(edit state, dispatcher.caller, id, body.read().vehicle, tx.now))
+    (courier, route) = save_swap(edit state, dispatcher.caller, id, body.read().vehicle, tx.now)
+    http.json_of(200, route_view.of(id, courier, route, state.travel, tx.now))
   })
 }
 
+// Returns the route's courier, and the route as it's saved.
 fn save_swap(
   edit state: State,
   caller: SignedIn<Text>,
   id: Str,
   vehicle: Str,
   now: Moment,
-) -> RouteView {
+) -> (Text, Route) {
   // The route has that vehicle, and no other route changes.
   claim if succeeds { promises.saved_route(state, id)?.vehicle == vehicle }
   claim state.routes.differs_only_at((old state).routes, id)
@@ -76,5 +79,5 @@ fn save_swap(
     prove promises.saved_route(state, id) == route
   }
 
-  route_view.of(id, courier, route, state.travel, now)
+  (courier, route)
 }
