@@ -1,7 +1,6 @@
 // What's proved of everything that's saved, whichever request saves it. None of this runs.
 // `State.rules` requires it of every change, and checks the same rules again at run time.
 import server/private_rows
-import ./feasibility { load_change }
 import ./job { Stop }
 import ./route { Route }
 import ./state { State }
@@ -44,13 +43,6 @@ pub spec fn keeps_confirmed_jobs(before: State, after: State) -> Bool {
     if before.orders.row(id) is some(order) and order.route is not none {
       after.orders.row(id)?.job == order.job
     }
-  }
-}
-
-// Whether that's enough for what's on board, and for the load on every leg that's still to come.
-pub spec fn can_go_on_with(route: Route, capacity: Int) -> Bool {
-  every count in route.finished_at.size..=route.stops.size {
-    route.stops[..count].sum(stop => load_change(stop)) <= capacity
   }
 }
 

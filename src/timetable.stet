@@ -1,6 +1,6 @@
-// When a route's stops are expected to happen, for claims. It goes by the route as it's saved, and
-// knows nothing of proposals.
-import ./feasibility { Van, drive, failure_is_final, serve }
+// When a route's stops are expected to happen, and what it costs and carries, for claims. It goes
+// by the route as it's saved, and knows nothing of proposals.
+import ./feasibility { Van, drive, failure_is_final, load_change, serve }
 import ./route { Route }
 import ./travel { Travel }
 
@@ -18,6 +18,13 @@ pub spec fn driving_cost(route: Route, travel: Travel, count: Int) -> Int {
   if count <= 0 { return 0 }
   leg = travel.supplied(whereabouts(route, count - 1), whereabouts(route, count))
   driving_cost(route, travel, count - 1) + (leg?.cost else 0)
+}
+
+// Whether that's enough for what's on board, and for the load on every leg that's still to come.
+pub spec fn can_go_on_with(route: Route, capacity: Int) -> Bool {
+  every count in route.finished_at.size..=route.stops.size {
+    route.stops[..count].sum(stop => load_change(stop)) <= capacity
+  }
 }
 
 // How long the drive to the first unfinished stop takes.

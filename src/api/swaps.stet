@@ -8,6 +8,7 @@ import /src/access { Dispatcher, Role }
 import /src/promises
 import /src/route { Route }
 import /src/state { database, State }
+import /src/timetable
 import /src/vehicle { VehicleName }
 import ./route_view
 import ./routes
@@ -50,9 +51,7 @@ fn save_swap(
       and not was.is_closed
       and (old state).vehicles.row(vehicle) is some(spare)
       and (old state).routes.count_by(it => it.busy_vehicle, vehicle) == 0
-      and (every count in was.finished_at.size..=was.stops.size {
-        was.load_after(count) <= spare.capacity
-      }) {
+      and timetable.can_go_on_with(was, spare.capacity) {
     succeeds
   }
 

@@ -7,6 +7,7 @@ import server/verbs { Verbs }
 import /src/access { Dispatcher, Manager, Role }
 import /src/promises
 import /src/state { database, State }
+import /src/timetable
 import /src/vehicle { Load, Vehicle, VehicleName }
 import ./paging { Listing, Paging }
 import ./refusals
@@ -45,7 +46,7 @@ fn set_capacity(edit state: State, caller: SignedIn<Text>, name: Str, capacity: 
       promises.saved_route(old state, id) is some(was)
         and not was.is_closed
         and was.vehicle == name
-        and not promises.can_go_on_with(was, capacity)
+        and not timetable.can_go_on_with(was, capacity)
     }
   }
 
