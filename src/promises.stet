@@ -107,9 +107,19 @@ pub spec fn keeps_schedules(before: State, after: State) -> Bool {
   }
 }
 
+// All that's promised of a route's stops and their times. Add a new promise of that kind here, and
+// every change has to prove it, as does each function that claims this.
+pub spec fn keeps_stops_and_times(before: State, after: State, now: Moment) -> Bool {
+  keeps_fixed_stops(before, after, now)
+    and keeps_windows(before, after, now)
+    and spares_overdue_routes(before, after, now)
+    and moves_one_stop_at_a_time(before, after, now)
+    and sets_off_on_time(before, after, now)
+}
+
 // No route is removed, and neither its finished stops nor the one that its courier is heading for
 // move. What was reported stays reported.
-pub spec fn keeps_fixed_stops(before: State, after: State, now: Moment) -> Bool {
+spec fn keeps_fixed_stops(before: State, after: State, now: Moment) -> Bool {
   every id: Text {
     if saved_route(before, id) is some(was) {
       saved_route(after, id) is some(route)
@@ -121,7 +131,7 @@ pub spec fn keeps_fixed_stops(before: State, after: State, now: Moment) -> Bool 
 
 // A route starts out empty. Whenever it gains a stop, it expects to keep the window of each stop
 // that could move, and to be done by its end. Losing a job makes nothing late, or later.
-pub spec fn keeps_windows(before: State, after: State, now: Moment) -> Bool {
+spec fn keeps_windows(before: State, after: State, now: Moment) -> Bool {
   every id: Text {
     if saved_route(after, id) is some(route) {
       if saved_route(before, id) is some(was) {
@@ -136,7 +146,7 @@ pub spec fn keeps_windows(before: State, after: State, now: Moment) -> Bool {
 }
 
 // A route whose courier is overdue may lose a job, but its stops change in no other way.
-pub spec fn spares_overdue_routes(before: State, after: State, now: Moment) -> Bool {
+spec fn spares_overdue_routes(before: State, after: State, now: Moment) -> Bool {
   every id: Text {
     if saved_route(before, id) is some(was)
         and saved_route(after, id) is some(route)
@@ -153,7 +163,7 @@ spec fn has_lost_a_job(was: Route, route: Route) -> Bool {
 
 // A change finishes at most a route's next stop. A new route's first drive is due at the start of
 // its shift.
-pub spec fn moves_one_stop_at_a_time(before: State, after: State, now: Moment) -> Bool {
+spec fn moves_one_stop_at_a_time(before: State, after: State, now: Moment) -> Bool {
   every id: Text {
     if saved_route(before, id) is some(was) and saved_route(after, id) is some(route) {
       route.finished_at == was.finished_at
@@ -167,7 +177,7 @@ pub spec fn moves_one_stop_at_a_time(before: State, after: State, now: Moment) -
 // A courier who is heading for a stop stays so until they finish it, and the time that they left at
 // doesn't change. For any other, it's worked out afresh whenever their stops or their next drive
 // change. Otherwise it stays as it is, unless they leave early, which is final.
-pub spec fn sets_off_on_time(before: State, after: State, now: Moment) -> Bool {
+spec fn sets_off_on_time(before: State, after: State, now: Moment) -> Bool {
   every id: Text {
     if saved_route(before, id) is some(was) and saved_route(after, id) is some(route) {
       if fixed_count(was, now) > route.finished_at.size {

@@ -116,11 +116,7 @@ pub State is saved_state.Stored {
       proved require if promises.capacities_match(before) { promises.capacities_match(after) }
       proved require if promises.shares_no_vehicle(before) { promises.shares_no_vehicle(after) }
       proved require promises.swaps_only_the_vehicle(before, after)
-      proved require promises.keeps_fixed_stops(before, after, tx.now)
-      proved require promises.keeps_windows(before, after, tx.now)
-      proved require promises.spares_overdue_routes(before, after, tx.now)
-      proved require promises.moves_one_stop_at_a_time(before, after, tx.now)
-      proved require promises.sets_off_on_time(before, after, tx.now)
+      proved require promises.keeps_stops_and_times(before, after, tx.now)
     }
 
     guard_change(before, after, edit tx)

@@ -220,11 +220,7 @@ pub fn book(
 
   claim if promises.jobs_match_routes(old state) { promises.jobs_match_routes(state) }
   claim if promises.capacities_match(old state) { promises.capacities_match(state) }
-  claim promises.keeps_fixed_stops(old state, state, now)
-  claim promises.keeps_windows(old state, state, now)
-  claim promises.spares_overdue_routes(old state, state, now)
-  claim promises.moves_one_stop_at_a_time(old state, state, now)
-  claim promises.sets_off_on_time(old state, state, now)
+  claim promises.keeps_stops_and_times(old state, state, now)
 
   job = state.unconfirmed_job(id)
   var (courier, route) = access.find_route(state, caller, route_id)

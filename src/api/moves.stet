@@ -122,11 +122,7 @@ fn make_move(
 
   claim if succeeds and promises.jobs_match_routes(old state) { promises.jobs_match_routes(state) }
   claim if succeeds and promises.capacities_match(old state) { promises.capacities_match(state) }
-  claim if succeeds { promises.keeps_fixed_stops(old state, state, now) }
-  claim if succeeds { promises.keeps_windows(old state, state, now) }
-  claim if succeeds { promises.spares_overdue_routes(old state, state, now) }
-  claim if succeeds { promises.moves_one_stop_at_a_time(old state, state, now) }
-  claim if succeeds { promises.sets_off_on_time(old state, state, now) }
+  claim if succeeds { promises.keeps_stops_and_times(old state, state, now) }
 
   if error.found(state.orders.get(id)).route != move.from_route {
     fail error.conflict("This job isn't on that route now. Ask again.", code: "stale_proposal")

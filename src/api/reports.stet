@@ -107,8 +107,7 @@ fn save_report(
     promises.saved_route(state, id) == was
   }
 
-  claim promises.keeps_fixed_stops(old state, state, now)
-  claim promises.sets_off_on_time(old state, state, now)
+  claim promises.keeps_stops_and_times(old state, state, now)
 
   var route = access.find_own_route(state, caller, id)
   prove promises.saved_route(state, id) == route

@@ -60,11 +60,7 @@ fn save_swap(
 
   claim if promises.shares_no_vehicle(old state) { promises.shares_no_vehicle(state) }
   claim promises.swaps_only_the_vehicle(old state, state)
-  claim promises.keeps_fixed_stops(old state, state, now)
-  claim promises.keeps_windows(old state, state, now)
-  claim promises.spares_overdue_routes(old state, state, now)
-  claim promises.moves_one_stop_at_a_time(old state, state, now)
-  claim promises.sets_off_on_time(old state, state, now)
+  claim promises.keeps_stops_and_times(old state, state, now)
 
   var (courier, route) = routes.find_open_route(state, caller, id)
   if vehicle != route.vehicle {

@@ -73,11 +73,7 @@ pub fn take_off(edit state: State, caller: SignedIn<Text>, id: Str, now: Moment)
 
   claim if promises.jobs_match_routes(old state) { promises.jobs_match_routes(state) }
   claim if promises.capacities_match(old state) { promises.capacities_match(state) }
-  claim promises.keeps_fixed_stops(old state, state, now)
-  claim promises.keeps_windows(old state, state, now)
-  claim promises.spares_overdue_routes(old state, state, now)
-  claim promises.moves_one_stop_at_a_time(old state, state, now)
-  claim promises.sets_off_on_time(old state, state, now)
+  claim promises.keeps_stops_and_times(old state, state, now)
 
   withdrawal = plan(state, caller, id, now)
   state.routes.put(withdrawal.route_id, Private(withdrawal.courier, withdrawal.route))
