@@ -1,5 +1,10 @@
 // What's proved of everything that's saved, whichever request saves it. None of this runs.
-// `State.rules` requires it of every change, and checks the same rules again at run time.
+// `State.rules` requires it of every change.
+//
+// Most of it is checked again at run time, by state_rules.stet, route_rules.stet and the unique
+// index of busy vehicles. But `swaps_only_the_vehicle`, `moves_one_stop_at_a_time` and
+// `sets_off_on_time` rest on their proofs: the run-time rules limit who may make such a change, and
+// keep a fixed stop fixed, without checking the rest.
 import server/private_rows
 import ./job { Stop }
 import ./route { Route }

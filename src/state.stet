@@ -1,4 +1,6 @@
 // The stored data, and the rules that every change to it has to pass.
+part state_rules
+
 import error
 import server/private_rows { Private }
 import server/saved_state { Tx }
@@ -68,6 +70,12 @@ pub fn State.unconfirmed_job(self, id: Str) -> Job {
   order.job
 }
 
+// This reads any courier's route. The claim in main.stet lets only the rules and the review below
+// call it, so a handler has to use access.read_route.
+fn read_as_owner(stored: Private<Route>) -> read Route {
+  stored.read(private_rows.read_as(stored.owner)) else panic("its owner can read it")
+}
+
 // Brings each courier's wait into line with the legs.
 pub fn State.review_departures(edit self, now: Moment) {
   claim identical(self, State { ..old self, routes: @routes })
@@ -94,7 +102,7 @@ pub fn State.review_departures(edit self, now: Moment) {
 
     // Most need no change, and a long route is slow to copy.
     reviewed = @routes.read(id, stored => {
-      was = stored.read(private_rows.read_as(stored.owner)) else panic("its owner can read it")
+      was = read_as_owner(stored)
       if not was.needs_review(@travel, now) { return none }
       var route = copy was
       route.review_departure(@travel, now)
@@ -121,85 +129,4 @@ pub State is saved_state.Stored {
 
     guard_change(before, after, edit tx)
   }
-}
-
-// The handlers refuse a bad request themselves. These are for the day that one has a bug. They're
-// kept out of `rules`, where each handler's proof would have to follow them, and runs out of time.
-fn guard_change(before: State, after: State, edit tx: Tx) {
-  // A new table won't compile until it's listed here.
-  State { vehicles, travel, orders, routes } = after
-  is_manager = tx.role >= Role.manager.rank
-  is_dispatcher = tx.role >= Role.dispatcher.rank
-
-  // Only an admin can disable an admin, so this leaves at least one.
-  tx.guard_rule(
-    "an admin isn't disabled after their own change",
-    tx.role < Role.admin.rank or tx.members.get(tx.user_id)?.disabled != true,
-  )
-
-  tx.guard_rule(
-    "only a manager sets up vehicles",
-    vehicles.all_changes(before.vehicles, (_, _, _) => is_manager),
-  )
-
-  tx.guard_rule(
-    "only a manager supplies legs",
-    travel.legs.all_changes(before.travel.legs, (_, _, _) => is_manager),
-  )
-
-  tx.guard_rule(
-    "only a dispatcher changes jobs",
-    orders.all_changes(before.orders, (_, _, _) => is_dispatcher),
-  )
-
-  confirmed_are_kept = orders.all_changes(before.orders, (_, was, order) => {
-    was?.route is none or order?.job == was?.job
-  })
-
-  tx.guard_rule("a confirmed job keeps its load and its windows", confirmed_are_kept)
-
-  confirmed_are_routed = orders.all_changes(before.orders, (id, _, order) => {
-    route_id = order?.route else return true
-    has_stop_on(after, route_id, id)
-  })
-
-  tx.guard_rule("a confirmed job is on its route", confirmed_are_routed)
-
-  nothing_is_left = orders.all_changes(before.orders, (id, was, order) => {
-    old_route_id = was?.route else return true
-    order?.route == old_route_id or not has_stop_on(after, old_route_id, id)
-  })
-
-  tx.guard_rule("a job leaves no stop on its old route", nothing_is_left)
-
-  // A vehicle's row and its open route both have its capacity, and either could be edited.
-  vehicles_match = vehicles.all_changes(before.vehicles, (name, _, vehicle) => {
-    (_, stored) = routes.find(it => it.busy_vehicle, name) else return true
-    stored.read(private_rows.read_as(stored.owner))?.capacity == vehicle?.capacity
-  })
-
-  tx.guard_rule("a route has its vehicle's capacity", vehicles_match)
-
-  var changes = List<RouteChange>()
-  none_removed = routes.all_changes(before.routes, (id, was, now) => {
-    stored = now else return false
-    changes.push(RouteChange {
-      id,
-      old_courier: was?.owner,
-      courier: stored.owner,
-      old_route: if was is some(row) { row.read(private_rows.read_as(row.owner)) } else { none },
-      route: stored.read(private_rows.read_as(stored.owner)) else panic("its owner can read it"),
-    })
-
-    true
-  })
-
-  tx.guard_rule("a route is never removed", none_removed)
-  for change in changes { route_rules.guard(change, after, edit tx) }
-}
-
-fn has_stop_on(state: State, route_id: Str, job_id: Str) -> Bool {
-  stored = state.routes.get(route_id) else return false
-  stored.read(private_rows.read_as(stored.owner)) is some(route)
-    and route.stops.any(stop => stop.job == job_id)
 }
