@@ -1,8 +1,11 @@
 # Pickup insertion dispatcher
 
-An HTTP service that slots new jobs into live courier routes, at the cheapest position that respects
-each vehicle's capacity and every promised time window. NOTES.md has the rules, and the choices made
-where SPEC.md is silent.
+This is an HTTP service for a courier company. A dispatcher enters a job, which is a load with a pickup
+and a delivery, and the service proposes where it adds the least cost to a live route. It never overloads a
+vehicle or breaks a promised time window to do so. Couriers see their own routes, and report their stops.
+
+NOTES.md lists the rules that must always hold, and [the last section](#how-sure-each-rule-is) here says how
+sure each one is. AGENTS.md shows a programmer around the code.
 
 ## Running it
 
@@ -37,14 +40,6 @@ token=$(call POST /login '{"name": "cat", "password": "another password"}' | jq 
 call POST /routes/$route/finish '{"job": "'$job'", "kind": "pickup"}' | jq '.stops[].status'
 ```
 
-### If no trusted admin can log in
-
-1. Stop the server. Start it on the same data with a new `ADMIN_PASSWORD`, and an `ADMIN_NAME` that no user
-   has, which adds that admin. An old name won't do: it's neither enabled nor given the new password.
-2. Log in, find the admins in `GET /users`, and disable each that you don't trust, and anyone they added.
-
-Any admin can disable the new one too. So until you're done, use a `HOST` and `PORT` that only you can reach.
-
 ## The API
 
 The roles are `courier`, `dispatcher`, `manager` and `admin`. Each may do what those before it may,
@@ -76,8 +71,9 @@ except set off or report stops.
 | `POST /routes/:id/set-off` | its courier | The same, to report leaving early for that stop |
 
 A proposal has the `route`, the `pickup_index` and `delivery_index` that the two stops would have
-among its stops (from 0), and the `added_cost`. It holds no room. Confirming gets 409
-`stale_proposal` unless it's still what that route would propose, and you then ask again.
+among its stops (from 0), and the `added_cost`. A tie goes to the route that was opened first, then the
+earliest pickup, then the earliest delivery. A proposal holds no room. Confirming gets 409 `stale_proposal`
+unless it's still what that route would propose, and you then ask again.
 
 If a job fits nowhere, `proposal` is null, and `obstacles` has a `reason` and a `message` for each
 route. The reasons are `closed`, `no_courier`, `courier_overdue`, `route_full`, `vehicle_too_small`,
@@ -99,6 +95,8 @@ the first of these that applies, and then nothing changes:
 3. `missing_leg`: the remaining route needs a leg that hasn't been supplied. The reply names the first,
    as in `"missing_leg": {"from": "depot", "to": "mill"}`.
 4. `breaks_promise`: a remaining stop, or the route's end, would be late, and later than it's expected now.
+
+A job whose courier sets off for it at once is `heading` as it's confirmed, so it can never be withdrawn.
 
 A move is a withdrawal and a confirmation in one step. Its proposal also has `from_route`, and
 `saved_cost`, which is how much less that route's driving would cost, and may be negative. It's offered
@@ -122,8 +120,7 @@ refused for the first of these that applies:
 4. 409 `overloaded`: it can't hold what's on board, or the load on a leg that's still to come.
 
 A vehicle's new capacity is judged in the same way, and gets `overloaded` only for that. Legs to finished
-stops don't count, so a finished stop may show a `load_after` above its route's `capacity`. Going back to a
-version in which they did count takes a backup.
+stops don't count, so a finished stop may show a `load_after` above its route's `capacity`.
 
 ## When a courier sets off
 
@@ -138,9 +135,8 @@ its window's opening less the drive. A route shows it as `sets_off_at`, unless n
   `heading` or `finished`, it changes nothing. They may also finish the next stop without setting off.
 - **Setting the machine's clock back can free a stop,** but only if its courier had to wait for it, and
   didn't set off early.
-
-In data from before couriers could wait, a stop that's fixed when this version first starts stays
-fixed, and a route that hasn't started gets its wait then. Going back to that version takes a backup.
+- **A clock that runs ahead can fix a stop for good.** If the server restarts or a leg is supplied while
+  the clock is past `sets_off_at`, the stop stays `heading` even once the clock is put right.
 
 ## What a route shows of lateness
 
@@ -157,7 +153,8 @@ fixed, and a route that hasn't started gets its wait then. Going back to that ve
 
 A courier is overdue once their `heading` stop is unreported **more than 30 minutes** after it should have
 been finished. That's counted from `sets_off_at`, with the drive by the current legs, any wait for the
-window, and the work there. So a report ends it, and a slower leg can, but a handover or a swap doesn't.
+window, and the work there. Finishing that stop ends it, and a slower leg can. Setting off, repeating an
+earlier report, a handover and a swap don't.
 
 Meanwhile their route takes no job. Its obstacle is `courier_overdue`, and confirming or moving a job onto
 it gets 409 `courier_overdue`. Only `no_courier` comes before that. Everything else works as usual.
@@ -165,125 +162,127 @@ it gets 409 `courier_overdue`. Only `no_courier` comes before that. Everything e
 The service can't know where a van is. One that has broken down is still offered jobs until those 30
 minutes are up, or for as long as it has no stop to head for, and one that's only slow to report gets none.
 
-## What's proved, and what isn't
+## Looking after the server
 
-A stop is *fixed* once it's finished, or its courier is heading for it. A position for a job is
-*feasible* if it moves no fixed stop, uses only supplied legs, never overloads the vehicle, and meets the
-route's end and the window of every stop that isn't fixed. src/feasibility.stet has the exact definition,
-and src/timetable.stet defines a route's expected times.
+### Memory and speed
 
-**Proved of everything that's saved,** by any request, including one that's added later
-(src/promises.stet):
+All of the data is in memory. The largest, 500 open routes of 400 stops, needs more than 300 MB, and the
+server has peaked at 500 MB with it. When memory is short, a repeated idempotency key may get 409
+`already_done` in place of its reply.
 
-- A confirmed job is on exactly one route, where it's picked up once and then delivered once. No
-  other job is on any route. A change may withdraw or move it, but can't delete it, or alter its load or
-  its windows.
-- No route has more load than its capacity, on board or on a leg that's still to come. An open
-  route's capacity is its vehicle's.
-- No vehicle has two open routes.
-- Only an open route gets another vehicle. That changes neither its courier, its shift, its stops, their
-  statuses or expected times, nor when the courier sets off.
-- When a job is added, the saved route expects to meet the window of each stop that could still move,
-  and its own end, counting waiting and loading. That's by the legs of that moment, so a slower road
-  or a slow courier can still make it late.
-- No job is added to a route whose courier is overdue.
-- Taking a job off a route makes no other stop late, and no late stop later. The same goes for the
-  route's end.
-- Finished stops, and the one that the courier is heading for, never move or disappear. No route is
-  removed, and a closed one has no unfinished stop.
-- A change finishes at most a route's next stop.
-- No change frees the stop that a courier is heading for, or alters the time that they set off. For any
-  other courier, that time is worked out as above whenever their stops or their next drive change. So
-  no job, report of a finished stop or travel time ties a courier to a stop that they'd have to wait at.
-- A departure that needed no wait, or was early, is saved as final, and then holds whatever the clock
-  says.
+At that size, asking for a proposal or a move takes one to three seconds, and confirming takes milliseconds. A
+batch of legs that moves every courier's wait takes about half of the second that a change is allowed.
 
-For the first three, the proof is that they hold of an empty store, and that no change breaks them. Data
-that an earlier version saved is outside that proof, but had to pass the run-time checks below.
+### Backups and upgrades
 
-**Proved of the function that answers each request:**
+**A partial copy of the data folder can look whole.** The server takes a journal that's cut short for an
+interrupted write, and starts without the changes that are missing.
 
-- A proposal is feasible, has the pickup before the delivery, and adds the cost that it says. No
-  feasible position is cheaper, on any open route that isn't full, and has a courier who isn't overdue (or
-  on the one that `?route=` names). It's null only if there's no such position, and is never for an overdue
-  courier. A tie goes to the lowest route id, then the earliest pickup, then the earliest delivery.
-- A dispatcher's confirmation is accepted exactly when the job is waiting, the route has a courier, and
-  that route would still make the same proposal. The job is then on that route, no other route changes,
-  and the stop that the courier is heading for isn't delayed.
-- A withdrawal that's accepted takes just the job's stops off its route, and leaves the job waiting.
-- A move's proposal is the cheapest in the same way, among the routes other than the job's own. It's made
-  only for a job that could be withdrawn, and its `saved_cost` is right.
-- A dispatcher's move is accepted only if the job is on `from_route`, withdrawing it saves `saved_cost`,
-  and the new route would still make the same proposal. The job is then on the new route, and the old one
-  is as a withdrawal leaves it.
-- Only a route's courier can report setting off or finishing, and only for the next stop or a finished
-  one. Once the shift has started, their report of the next stop is accepted, and leaves that stop fixed.
-  A repeat changes nothing, and setting off finishes no stop.
-- A dispatcher's swap of an open route is accepted if the vehicle is set up, is free and can hold the rest
-  of the load. The route then has that vehicle, and no other route changes. Naming its own changes nothing.
-- A manager's new capacity is saved unless the vehicle's open route has more than that still to carry.
-- A route is shown with its own vehicle, capacity, stops, loads, statuses and `sets_off_at`, and the
-  timetable's times and lateness. Its `overruns`, and each finished stop's `is_late`, are as above,
-  and so is a time past the year 9999.
-- A courier who asks for a route, or reports on one, gets the same reply or refusal whatever other
+This version opens the data that earlier ones saved, but **take a backup before you upgrade.** You can't
+go back without one to a version from before couriers could wait, or to one in which the legs to finished
+stops counted against a new capacity. In data from before couriers could wait, a stop that's fixed when
+this version first starts stays fixed, and a route that hasn't started gets its wait then.
+
+### If no trusted admin can log in
+
+1. Stop the server. Start it on the same data with a new `ADMIN_PASSWORD`, and an `ADMIN_NAME` that no user
+   has, which adds that admin. An old name won't do: it's neither enabled nor given the new password.
+2. Log in, find the admins in `GET /users`, and disable each that you don't trust, and anyone they added.
+
+Any admin can disable the new one too. So until you're done, use a `HOST` and `PORT` that only you can reach.
+
+## How sure each rule is
+
+What's *proved* holds for every input, up to [where the proofs stop](#where-the-proofs-stop). A rule that's
+proved *of every change* also binds any request that's added later (src/promises.stet). One that's *checked*
+is tried on each change as the server runs, and a change that breaks it isn't saved. What's *only tested* has
+been tried on examples. The whole server is also compared with a plain model, on random days
+(src/model.tests).
+
+| Rule in NOTES.md | How sure it is |
+|-|-|
+| 1. The cheapest position is offered. | It's proved of the function that makes a proposal. |
+| 2. No vehicle is overloaded. | It's proved of every change. That a route has its vehicle's capacity is checked too. |
+| 3. No job that's added or taken off breaks a promise. | It's proved of every change, and checked. That goes by the legs of that moment, so a slower road or a slow courier can still make a stop late. |
+| 4. A confirmed job is on exactly one route. | It's proved of every change, and checked. So is that the job keeps its load and its windows, and isn't deleted. |
+| 5. Fixed stops stay as they are. | It's proved of every change, if the clock isn't set back. That they don't move is checked too. |
+| 6. A courier has only their own routes. | It's proved of asking for one route and of reporting, and who reports is checked too. The list of routes is only tested, and nothing checks what a reply's timing gives away. |
+| 7. A crash loses nothing that was confirmed. | It's only tested. |
+| 8. No vehicle or courier has two open routes. | Both are checked. For a vehicle, it's proved of every change too. |
+| 9. An overdue courier gets no job. | It's proved of every change and of a proposal, and checked. |
+| 10. One admin is always left. | It's checked that an admin isn't disabled after their own change. Admins who disable each other at once are only tested. |
+
+Of the other rules in NOTES.md, those on windows, a route's end, late routes, missing legs, costs and
+expected times are part of the definitions that the proofs use. What a confirmation checks and when a
+report is accepted are proved as below. The rest are at most tested, and no test here covers running out
+of memory or how long a reply is kept.
+
+### What the proofs say
+
+A stop is *fixed* once it's finished, or its courier is heading for it. A position is *feasible* if it
+moves no fixed stop, uses only supplied legs, never overloads the vehicle, and meets the route's end and
+the window of every stop that isn't fixed. src/feasibility.stet and src/timetable.stet have the exact
+definitions.
+
+Besides the table, it's proved of **every change** that it removes no route, closes none with an
+unfinished stop, swaps only an open route's vehicle, keeps the courier in a swap, and finishes at most a
+route's next stop. A waiting courier's departure is worked out afresh whenever their stops or their next
+drive change, so no job, finished stop or travel time ties them to a stop that they'd have to wait at. A
+departure that needed no wait, or was early, holds whatever the clock says.
+
+These are proved of **the function that answers each request:**
+
+- **A proposal** is feasible, has the pickup first, and adds the cost that it says. No feasible position is
+  cheaper on any open route that isn't full and has a courier who isn't overdue, and it's null only if there's
+  no such position. With `?route=`, that's said of just that route. A tie goes to the lowest route id, and
+  then as above. A move's proposal is the cheapest in the same way among the other routes, is only for a job
+  that could be withdrawn, and has the right `saved_cost`.
+- **A confirmation** is accepted exactly when the job is waiting, the route has a courier, and that route
+  would still propose the same. It puts the job on that route, changes no other, and doesn't delay a
+  `heading` stop.
+- **A withdrawal** takes off just the job's stops, and leaves it waiting. **A move** does that and then
+  confirms, and is accepted only if `from_route`, `saved_cost` and the proposal are still right.
+- **A report** is accepted only from the route's courier, for the next stop or a finished one. Once the
+  shift has started, one for the next stop always is, and fixes it. A repeat changes nothing, and setting
+  off finishes no stop.
+- **A swap** of an open route is accepted if the vehicle is set up, is free and can hold the rest of the
+  load. It changes no other route, and naming the route's own vehicle changes nothing. **A new capacity**
+  is saved unless the vehicle's open route has more than that still to carry.
+- **A route is shown** with its own vehicle, capacity, stops, loads and statuses, and with times and
+  lateness as above. A courier who asks for one, or reports on one, gets the same answer whatever other
   couriers' routes hold, and whether or not they exist. A handler can look inside a stored route only
   through one function, which gives a courier only their own.
 
-**Proved of the code that edits one route,** though it's only tested that each request calls that code
-and saves its answer:
+Three things are proved only of **the code that edits one route,** and it's only tested that the request
+calls it and saves its answer. A job's stops go in at the proposed indexes, and the others keep their
+order. A report is refused until the route has started. A job can be taken off unless it's under way, or
+the rest of the route would lack a leg or break a promise.
 
-- A job's two stops go in at the proposed indexes, and the other stops keep their order.
-- A report is refused until the route has started.
-- A job can be taken off unless it's under way, or the rest of the route would lack a leg or break a
-  promise.
+### Where the proofs stop
 
-**The proofs stop** at the store and at sign-in, which they trust, and say nothing of a call that
-panics. So a request that's "accepted" above can still be refused by a full store, or by a run-time
-check. They also trust the clock, and setting that back can free a stop (see "When a courier sets off").
-A change counts from when it's checked, and not from when its saving ends (NOTES.md).
+They trust the store, sign-in and the clock, and say nothing of a call that panics. So a request that's
+"accepted" above can still be refused by a full store, or by a check. A change counts from when it's
+checked, and not from when its saving ends. For rules 2, 4 and 8, the proof is that they hold of an empty
+store, and that no change breaks them. Data that an earlier version saved is outside that proof, though it
+had to pass the checks.
 
-What goes into the proved functions, and what comes out, is only tested:
+Two more rules are only checked. Jobs keep their order on a route. Only the right user edits vehicles, legs,
+jobs and routes, or swaps a vehicle, though the server itself reviews departures as it starts.
 
-- Reading the request and the clock, and writing JSON.
-- That a job, a leg, a vehicle or a new route is saved as it was sent.
-- That the job which gets a proposal, or the route which is shown, is the one that was asked for.
-- Deciding whether a courier's account can drive.
-- Deciding that a vehicle is free, as it should be once its route is closed or swapped to another.
-- That a route belongs to the right courier: the one named when it was opened or last handed over. Only
-  a report and a swap are proved to leave that alone.
+These are **only tested:**
 
-**Checked on every change,** which is refused if it fails: only the right role edits vehicles, legs
-and jobs; only a dispatcher or its courier edits a route, apart from the server's review of departures
-as it starts; only its courier finishes its stops or sets off early; only a dispatcher swaps its vehicle;
-jobs keep their order on a route; a vehicle or a courier has one open route; and an admin who makes a
-change isn't disabled after it. The rules above on jobs, vehicles' capacities, windows, overdue couriers and
-fixed stops are checked there again.
-
-**Only tested:**
-
-- That the route opened first has the lowest id, even across a restart.
-- That old data opens with its fixed stops fixed and its other routes waiting, and that a restart
-  changes no wait. Also that an old route shows what was late, and takes a new capacity.
-- That a confirmation, either report and a handover each survive crashes and full disks, and these races:
-  a confirmation with another, either report, a closing, a new capacity or a deletion, and a report with a
-  handover.
-- That a withdrawal and a move survive those faults too, and a race with either report, and that a move
-  survives one with a confirmation or another move.
-- That a withdrawal or a move is refused only for the reasons above, and in that order.
-- That a swap survives those faults, and a race with another swap, a new route, a new capacity, a
-  confirmation or a report of a finished stop.
-- That a swap's refusals come in the order above, that naming the route's own vehicle succeeds, and that
-  a swap honors an idempotency key.
-- Who may call each request, such as that a courier can't close their route or hand it over.
-- Who may disable and enable whom, and that one admin is left when several disable each other at once.
-- That a courier's list of routes gives nothing away about others'. How long a reply takes isn't checked.
-- That a courier can't make the store grow by repeating a report.
-- The reasons why a job doesn't fit, and which refusal a confirmation gets.
-- That a confirmation which races an overdue courier's report succeeds only after it.
-- The whole server, against a plain model of random days (src/model.tests).
-
-With 20 routes of 398 stops, a proposal took 50 ms. At the limits, 500 such routes, it took 1.2 s, or
-2.5 s to explain a job that fit nowhere, and the server peaked at 500 MB. Confirming took 5 ms.
-A batch of legs that moved all 500 couriers' waits took 0.5 s, of the second or so that a change may take.
-With 493 such routes, asking for a move took 1.8 s where a proposal took 1.5 s. Moving took 11 ms, and
-withdrawing 5 ms. With 500 open routes, 100 of them full, swapping a full one's vehicle took 3 ms.
+- Reading a request and the clock, and writing JSON. That includes saving a job, a leg, a vehicle or a
+  route as it was sent, and answering about the job or the route that was asked for.
+- Who may call each request, who may disable whom, whether a courier's account can drive, and that a route
+  belongs to the courier who was last named for it. Only a report and a swap are proved to leave that
+  alone.
+- That a vehicle is free once its route is closed or swapped, and that the route opened first has the
+  lowest id.
+- The reason why a job doesn't fit, which refusal a request gets, and their order. That includes that a
+  withdrawal or a move is refused for no other reason, and that naming a route's own vehicle succeeds.
+- That confirmations, withdrawals, moves, swaps, reports and handovers survive crashes, full disks and
+  retries, and that a courier's repeats don't make the store grow.
+- Races. The tests try some pairs of those requests, or one of them against a closing, a new route, a new
+  capacity or a deletion, but they don't try every pair.
+- That a restart changes no wait, and that old data opens with its fixed stops fixed, shows what was late, and
+  takes moves, swaps and new capacities (src/old_data.tests).
