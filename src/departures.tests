@@ -188,8 +188,11 @@ test "of setting off and a job that would go ahead, just one succeeds" with scen
     (day, later) = book_ahead()
     sooner = day.enter_sooner_job()
     offer = proposal_for(day.root, sooner)
+
+    // Either task may be the one that confirms, which doubles the orders that are tried.
+    confirmer = each(0..2)
     statuses = simulate(only: [], () => tasks.map_index(2, i => {
-      if i == 0 {
+      if i == confirmer {
         day.confirm(sooner, offer).status()
       } else {
         day.set_off(later, "pickup").status()
@@ -198,7 +201,8 @@ test "of setting off and a job that would go ahead, just one succeeds" with scen
 
     shown = day.route(day.first)
     expect shown.text_at("stops.0.status") == "heading"
-    expect statuses == if shown.text_at("stops.0.job") == sooner { [200, 409] } else { [409, 200] }
+    expect [statuses[confirmer], statuses[1 - confirmer]]
+      == if shown.text_at("stops.0.job") == sooner { [200, 409] } else { [409, 200] }
   })
 }
 
